@@ -1,0 +1,158 @@
+// A melody at a table, and the judge of whether it works as a round.
+import ./harmony { Interval }
+import ./scale { Pitch }
+import ./setting { Setting }
+
+// There's only one melody, which every singer reads. A note is none until it has been drawn.
+pub data Round { setting: Setting, notes: List<Pitch?> } where notes.size == setting.beats
+
+// On some beat, a singer clashes with a later singer, or sets off on a leap that's too far.
+pub data Fault { beat: Int, singer: Int, kind: FaultKind }
+pub type FaultKind = clash(other: Int) | leap
+
+pub fn Round.sung(self, singer: Int, beat: Int) -> Pitch? {
+  require 0 <= singer < @setting.singers() and 0 <= beat < @setting.beats
+  claim result == @notes[(beat - @setting.delays[singer]).floor_mod(@setting.beats)]
+
+  @notes[@setting.place(singer, beat)]
+}
+
+// What it means for a round to pass, as a listener would put it.
+pub spec fn Round.is_harmonious(self) -> Bool {
+  @is_complete() and every beat in 0..@setting.beats {
+    every singer in 0..@setting.singers() { @is_clean(beat, singer) }
+  }
+}
+
+spec fn Round.is_clean(self, beat: Int, singer: Int) -> Bool {
+  require 0 <= singer < @setting.singers() and 0 <= beat < @setting.beats
+
+  not @leaps(beat, singer)
+    and every other in singer + 1..@setting.singers() { not @clashes(beat, singer, other) }
+}
+
+pub fn Round.passes(self) -> Bool {
+  claim result == @is_harmonious()
+
+  faults = @faults()
+  prove faults.is_empty() or faults.has(faults[0])
+  prove faults.is_empty() or @has_fault(faults[0])
+  prove faults.is_empty() or not @is_clean(faults[0].beat, faults[0].singer)
+  prove every beat in 0..@setting.beats {
+    every singer in 0..@setting.singers() { not faults.is_empty() or @is_clean(beat, singer) }
+  } by {
+    clean_without_faults(self, faults, beat, singer)
+  }
+
+  @is_complete() and faults.is_empty()
+}
+
+proof fn clean_without_faults(round: Round, faults: [Fault], beat: Int, singer: Int) {
+  require 0 <= singer < round.setting.singers() and 0 <= beat < round.setting.beats
+  require every fault: Fault { faults.has(fault) == round.has_fault(fault) }
+  claim if faults.is_empty() { round.is_clean(beat, singer) }
+
+  if not faults.is_empty() { return }
+  prove not faults.has(Fault { beat, singer, kind: :leap })
+  prove every other in singer + 1..round.setting.singers() {
+    not round.clashes(beat, singer, other)
+  } by {
+    prove not faults.has(Fault { beat, singer, kind: :clash(other) })
+    prove not round.has_fault(Fault { beat, singer, kind: :clash(other) })
+  }
+}
+
+pub fn Round.is_complete(self) -> Bool { @notes.all(note => note is not none) }
+
+// Everything that goes wrong in one lap with everyone singing, with the leader's faults first.
+pub fn Round.faults(self) -> List<Fault> {
+  claim every fault: Fault { result.has(fault) == @has_fault(fault) }
+
+  var faults = List<Fault>()
+  for singer in 0..@setting.singers() {
+    invariant every fault: Fault {
+      faults.has(fault) == (@has_fault(fault) and fault.singer < singer)
+    }
+
+    for beat in 0..@setting.beats {
+      invariant every fault: Fault {
+        faults.has(fault) == (@has_fault(fault) and (fault.singer, fault.beat) < (singer, beat))
+      }
+
+      faults.append(@faults_at(beat, singer))
+    }
+  }
+
+  faults
+}
+
+fn Round.faults_at(self, beat: Int, singer: Int) -> List<Fault> {
+  require 0 <= singer < @setting.singers() and 0 <= beat < @setting.beats
+  claim every fault: Fault {
+    result.has(fault) == (@has_fault(fault) and fault.beat == beat and fault.singer == singer)
+  }
+
+  var faults = List<Fault>()
+  for other in singer + 1..@setting.singers() {
+    invariant every fault: Fault {
+      faults.has(fault)
+        == (fault.beat == beat
+          and fault.singer == singer
+          and fault.kind is :clash(later)
+          and singer < later < other
+          and @clashes(beat, singer, later))
+    }
+
+    if @clashes(beat, singer, other) { faults.push(Fault { beat, singer, kind: :clash(other) }) }
+  }
+
+  if @leaps(beat, singer) { faults.push(Fault { beat, singer, kind: :leap }) }
+
+  faults
+}
+
+spec fn Round.has_fault(self, fault: Fault) -> Bool {
+  (beat, singer) = (fault.beat, fault.singer)
+  0 <= beat < @setting.beats and 0 <= singer < @setting.singers() and match fault.kind {
+    :clash(other) => singer < other < @setting.singers() and @clashes(beat, singer, other)
+    :leap => @leaps(beat, singer)
+  }
+}
+
+fn Round.clashes(self, beat: Int, singer: Int, other: Int) -> Bool {
+  interval = @interval(@setting.place(singer, beat), @setting.place(other, beat)) else return false
+  @setting.harmony.is_clash(interval)
+}
+
+fn Round.leaps(self, beat: Int, singer: Int) -> Bool {
+  next = @setting.place(singer, @setting.after(beat))
+  interval = @interval(@setting.place(singer, beat), next) else return false
+  @setting.harmony.is_too_far(interval)
+}
+
+// The interval between two places in the melody, if both have been drawn.
+pub fn Round.interval(self, first: Int, second: Int) -> Interval? {
+  @setting.harmony.interval(try @notes[first], try @notes[second])
+}
+
+// Whichever two singers you listen to in a round that passes, on whichever beat, both have a note,
+// the table allows the two together, and it allows the move to the next note too.
+pub proof fn nothing_sour_is_heard(round: Round, beat: Int, singer: Int, other: Int) {
+  require round.is_harmonious() and 0 <= beat < round.setting.beats
+  require 0 <= singer < round.setting.singers() and 0 <= other < round.setting.singers()
+  require singer != other
+
+  spec harmony = round.setting.harmony
+  claim round.sung(singer, beat) is some(note)
+    and round.sung(other, beat) is some(against)
+    and round.sung(singer, (beat + 1) % round.setting.beats) is some(next)
+    and not harmony.is_clash(harmony.interval(note, against))
+    and not harmony.is_too_far(harmony.interval(note, next))
+
+  prove round.is_clean(beat, singer) and round.is_clean(beat, other)
+  prove (beat + 1) % round.setting.beats == round.setting.after(beat)
+  prove not round.clashes(beat, min(singer, other), max(singer, other))
+  prove every a: Pitch {
+    every b: Pitch { harmony.interval(a, b) == harmony.interval(b, a) }
+  }
+}

@@ -1,0 +1,32 @@
+fn round_of(delays: List<Int>, notes: List<Pitch?>) -> Round {
+  Round { setting: Setting { beats: notes.size, delays }, notes }
+}
+
+test "the opening of Frère Jacques passes" {
+  expect round_of([0, 4], [0, 1, 2, 0, 2, 3, 4, 4]).passes()
+}
+
+test "a guest sings the leader's notes later, and not earlier" {
+  round = round_of([0, 1], [0, 2, 4, 7])
+  expect [0, 1, 2, 3].map(beat => round.sung(1, beat)) == [7, 0, 2, 4]
+}
+
+test "a melody with a gap has no faults, but doesn't pass" {
+  round = round_of([0, 2], [0, 0, none, 0])
+  expect round.faults().is_empty() and not round.passes()
+}
+
+test "a clash is found across the join" {
+  expect round_of([0, 1], [0, none, none, 1]).faults()
+    == [Fault { beat: 0, singer: 0, kind: :clash(1) }]
+}
+
+test "a leap is found across the join, in every voice" {
+  expect round_of([0, 2], [0, 2, 4, 7]).faults()
+    == [Fault { beat: 3, singer: 0, kind: :leap }, Fault { beat: 1, singer: 1, kind: :leap }]
+}
+
+test "two guests can clash with each other while neither clashes with the leader" {
+  round = round_of([0, 3, 4], [0, 1, none, none, none, none, none, none, none, none])
+  expect round.faults() == [Fault { beat: 4, singer: 1, kind: :clash(2) }]
+}

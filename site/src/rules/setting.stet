@@ -1,0 +1,35 @@
+// How a table is laid: the length of the loop, when each singer comes in, and what may be sung.
+import ./harmony { Harmony }
+
+pub const max_singers = 6
+
+pub type Beats = Int where 4 <= it <= 24
+
+// `delays` says how many beats after the leader each singer comes in. The leader is singer 0.
+pub data Setting { beats: Beats, delays: List<Int>, harmony: Harmony = Harmony {} }
+  where is_seating(beats, delays)
+
+// Whether there are enough singers for a round, each at a beat of their own, in order.
+pub fn is_seating(beats: Int, delays: [Int]) -> Bool {
+  2 <= delays.size <= max_singers
+    and delays[0] == 0
+    and delays.all(delay => 0 <= delay < beats)
+    and (delays.size - 1).all_below(singer => delays[singer] < delays[singer + 1])
+}
+
+pub fn Setting.singers(self) -> Int { @delays.size }
+
+// The last beat is followed by the first.
+pub fn Setting.after(self, beat: Int) -> Int {
+  if beat + 1 == @beats { 0 } else { beat + 1 }
+}
+
+// The place in the melody that a singer has reached at one of the loop's beats.
+pub fn Setting.place(self, singer: Int, beat: Int) -> Int {
+  require 0 <= singer < @singers() and 0 <= beat < @beats
+  claim 0 <= result < @beats
+  claim result == (beat - @delays[singer]).floor_mod(@beats)
+
+  delay = @delays[singer]
+  if beat >= delay { beat - delay } else { beat - delay + @beats }
+}
