@@ -5,6 +5,8 @@ pub const top_pitch = 7
 // A ring's number, from the innermost and lowest to the outermost, which is an octave above it.
 pub type Pitch = Int where 0 <= it <= top_pitch
 
+pub const pitches: List<Pitch> = [0, 1, 2, 3, 4, 5, 6, 7]
+
 // `semitones` is how far the note is above do.
 pub table Syllable | semitones: Int {
   do               | 0

@@ -1,5 +1,3 @@
-const pitches: List<Pitch> = [0, 1, 2, 3, 4, 5, 6, 7]
-
 test "each scale has the semitones that a piano gives it" {
   expect pitches.map(pitch => Scale.major.semitones(pitch)) == [0, 2, 4, 5, 7, 9, 11, 12]
   expect pitches.map(pitch => Scale.minor.semitones(pitch)) == [-3, -1, 0, 2, 4, 5, 7, 9]

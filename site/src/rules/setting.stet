@@ -33,3 +33,9 @@ pub fn Setting.place(self, singer: Int, beat: Int) -> Int {
   delay = @delays[singer]
   if beat >= delay { beat - delay } else { beat - delay + @beats }
 }
+
+// Whether one singer is ever at the first of these places while another is at the second.
+pub fn Setting.are_sung_together(self, first: Int, second: Int) -> Bool {
+  gap = (second - first).floor_mod(@beats)
+  gap != 0 and @delays.any(delay => @delays.has((delay + gap) % @beats))
+}

@@ -1,0 +1,125 @@
+// Looks for a passing round that's close to a given melody. Nothing here is proved, since whatever
+// it finds goes before the judge.
+import ./round { Round }
+import ./scale { Pitch, pitches }
+import ./setting { Setting }
+
+// A set of pitches, with a bit for each.
+type Choices = u8
+
+const any_pitch: Choices = 0xff
+
+fn only(pitch: Pitch) -> Choices { u8(1) << pitch }
+
+fn members(choices: Choices) -> List<Pitch> {
+  pitches.filter(pitch => (choices & only(pitch)) != 0)
+}
+
+// What's wanted at one place in the melody.
+pub type Wish = must(Pitch) | keep(Pitch) | near(Pitch)
+
+fn Wish.pitch(self) -> Pitch {
+  match self {
+    :must(pitch) | :keep(pitch) | :near(pitch) => pitch
+  }
+}
+
+// Returns the round that loses the fewest notes to `keep`, of those that it meets in `steps` steps.
+// It's none if they all lose more than `max_losses`.
+pub fn nearest_round(setting: Setting, wishes: [Wish], max_losses: Int, steps: Int) -> Round? {
+  require wishes.size == setting.beats
+
+  partners =
+    List.filled_by(setting.beats, gap => pitches.map(pitch => partners_of(setting, gap, pitch)))
+  var search = Search { wishes, partners, max_losses, steps_left: steps }
+  choices = wishes.map(wish => if wish is :must(pitch) { only(pitch) } else { any_pitch })
+  search.explore(choices, List.filled_by(setting.beats, place => place))
+
+  Round { setting, notes: (try search.best).map(chosen => members(chosen).first()) }
+}
+
+// The pitches that may come `gap` beats after this one. That's the same all the way round the loop.
+fn partners_of(setting: Setting, gap: Int, pitch: Pitch) -> Choices {
+  are_neighbors = gap == 1 or gap == setting.beats - 1
+  are_together = setting.are_sung_together(0, gap)
+
+  var partners: Choices = 0
+  for other in pitches {
+    interval = setting.harmony.interval(pitch, other)
+    if are_neighbors and setting.harmony.is_too_far(interval) { continue }
+    if are_together and setting.harmony.is_clash(interval) { continue }
+    partners |= only(other)
+  }
+
+  partners
+}
+
+type Search {
+  wishes: List<Wish>,
+  partners: List<List<Choices>>,
+  max_losses: Int,
+  steps_left: Int,
+  best: List<Choices>? = none,
+}
+
+// Each call settles one more note, so this goes no deeper than the melody is long.
+fn Search.explore(edit self, take choices: List<Choices>, take changed: List<Int>) {
+  if @steps_left <= 0 or @max_losses < 0 { return }
+  @steps_left -= 1
+
+  if not @narrow(edit choices, changed) { return }
+  losses = @count_losses(choices)
+  if losses > @max_losses { return }
+
+  place = @most_pressing(choices) else {
+    @best = choices
+    @max_losses = losses - 1
+    return
+  }
+
+  wanted = @wishes[place].pitch()
+  for pitch in members(choices[place]).sorted_by(pitch => (pitch - wanted).abs()) {
+    choices[place] = only(pitch)
+    @explore(choices, [place])
+  }
+}
+
+// Removes the pitches that the changed places rule out, and those that this rules out in turn.
+// Returns false if some place has none left.
+fn Search.narrow(self, edit choices: List<Choices>, take changed: List<Int>) -> Bool {
+  while changed.pop() is some(place) {
+    possible = members(choices[place])
+    for gap in 1..choices.size {
+      var allowed: Choices = 0
+      for pitch in possible { allowed |= @partners[gap][pitch] }
+
+      other = (place + gap) % choices.size
+      if (choices[other] & ~allowed) == 0 { continue }
+      choices[other] &= allowed
+      if choices[other] == 0 { return false }
+      changed.push(other)
+    }
+  }
+
+  true
+}
+
+fn Search.count_losses(self, choices: [Choices]) -> Int {
+  var losses = 0
+  for place, wish in @wishes {
+    if wish is :keep(pitch) and (choices[place] & only(pitch)) == 0 { losses += 1 }
+  }
+
+  losses
+}
+
+// The unsettled place to try next. Notes that can still be kept come first, and then the places
+// with the fewest choices.
+fn Search.most_pressing(self, choices: [Choices]) -> Int? {
+  open =
+    List.filled_by(choices.size, place => place).filter(place => choices[place].count_ones() > 1)
+  open.min_by(place => {
+    can_keep = @wishes[place] is :keep(pitch) and (choices[place] & only(pitch)) != 0
+    (not can_keep, choices[place].count_ones())
+  })
+}
