@@ -1,0 +1,29 @@
+import ./harmony { Harmony, Interval }
+import ./model { AnySetting, sounds_right }
+
+test "a composed puzzle is for the setting that was asked for, and can be solved" (
+  table: AnySetting,
+  seed: u16,
+) {
+  setting = table.setting()
+  puzzle = compose(setting, 3, seed) else {
+    // Where unisons are allowed, there's always a round to find.
+    expect setting.harmony.is_clash(:unison)
+    return
+  }
+
+  expect puzzle.answer.setting == setting and sounds_right(puzzle.answer)
+  expect puzzle.opening().notes.count(note => note is not none) == 3
+}
+
+test "an impossible setting gives no puzzle" {
+  setting = Setting { beats: 8, delays: [0, 3], harmony: Harmony { clashes: Interval.all } }
+  expect compose(setting, 3, 1) is none
+}
+
+test "a round that doesn't pass can't be made into a puzzle" {
+  setting = Setting { beats: 4, delays: [0, 2] }
+  expect Puzzle.from_round(Round { setting, notes: [0, 0, 2, 0] }, [2]) is not none
+  expect Puzzle.from_round(Round { setting, notes: [0, 0, 1, 0] }, [2]) is none
+  expect Puzzle.from_round(Round { setting, notes: [0, none, 2, 0] }, [2]) is none
+}
