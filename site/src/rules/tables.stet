@@ -1,0 +1,100 @@
+// The evening's tables, from the easiest to the hardest.
+import ./harmony { Harmony, Interval }
+import ./puzzle { Puzzle }
+import ./round { Round }
+import ./scale { Pitch }
+import ./setting { Setting }
+
+pub data Table { name: Text, welcome: Text, puzzle: Puzzle }
+
+const no_doubling: List<Interval> = [:unison, :second, :seventh, :tritone]
+
+pub const all: List<Table> = [
+  Table {
+    name: "Tea for Two",
+    welcome: "Draw a line all the way round, through the brass pins. Your guest sings it too, half a lap behind.",
+    puzzle: lay([0, 4], Harmony {}, "0! 1 2! 0 2 3! 4 4"),
+  },
+  Table {
+    name: "Late for Lunch",
+    welcome: "Your guest is three beats behind, and won't share a note with you. Unisons clash here.",
+    puzzle: lay([0, 3], Harmony { clashes: no_doubling }, "4! 5 7 6 7! 5 4 3! 1 0! 1 3"),
+  },
+  Table {
+    name: "Three's Company",
+    welcome: "With three voices, each note has to agree with two others.",
+    puzzle: lay([0, 4, 8], Harmony {}, "0! 1 2 3! 4 5 7! 5 4 3 2! 3"),
+  },
+  Table {
+    name: "A Winter Supper",
+    welcome: "It's a minor key, with smaller leaps, and everyone wants a note of their own.",
+    puzzle: lay(
+      [0, 4, 8],
+      Harmony { scale: :minor, clashes: no_doubling, widest_leap: 3 },
+      "0! 2 3 1! 3 4 7 6! 5 6 5! 3",
+    ),
+  },
+  Table {
+    name: "Sunday Roast",
+    welcome: "Four voices sit square to the table, as in the rounds that you sang at school.",
+    puzzle: lay([0, 4, 8, 12], Harmony { widest_leap: 3 }, "4! 5 6! 5 4 3! 1 0! 2 3 4 5 6 7! 6 5"),
+  },
+  Table {
+    name: "A Baker's Dozen",
+    welcome: "Thirteen beats won't divide by anything, so each note tugs at all the rest.",
+    puzzle: lay(
+      [0, 5, 10],
+      Harmony { scale: :dorian, widest_leap: 3 },
+      "0! 1 3 4! 5 7 6! 3 2 1! 3 4 3",
+    ),
+  },
+  Table {
+    name: "The In-Laws",
+    welcome: "Two couples face each other. In each, one finishes the other's sentences.",
+    puzzle: lay(
+      [0, 3, 10, 13],
+      Harmony { scale: :minor, widest_leap: 3 },
+      "0 1! 2 4 6! 7 6 4 3 2 2! 1 0 2 4 5! 6 4 3! 2",
+    ),
+  },
+  Table {
+    name: "The Wedding Party",
+    welcome: "There are five voices, and nobody has looked at the seating plan.",
+    puzzle: lay(
+      [0, 5, 7, 12, 14],
+      Harmony { scale: :mixolydian, widest_leap: 3 },
+      "0 1 2! 3 4 3! 1 0 1! 2 3 4 3 4! 7 6 7 6! 4 3 1",
+    ),
+  },
+  Table {
+    name: "Picky Eaters",
+    welcome: "Only three are left, and they agree about almost nothing. Very few tunes will do.",
+    puzzle: lay(
+      [0, 3, 6],
+      Harmony { scale: :dorian, clashes: no_doubling },
+      "0! 1 5 7! 3 1 2! 6! 3 4 1 5! 6 3",
+    ),
+  },
+  Table {
+    name: "The Midnight Feast",
+    welcome: "Everyone is back. Six voices come in five beats apart, then three, then five again.",
+    puzzle: lay(
+      [0, 5, 8, 13, 16, 21],
+      Harmony { widest_leap: 3 },
+      "0! 1 2 4 5 7 6! 5 2 1! 2 4 3! 2 4 5! 4 1 2 4 3 2! 1 0",
+    ),
+  },
+]
+
+// In `melody`, a required note is marked with "!". This runs as the page is built, so a table whose
+// melody doesn't pass stops the build.
+fn lay(take delays: List<Int>, take harmony: Harmony, melody: Str) -> Puzzle {
+  var notes = List<Pitch?>(), required_places = List<Int>()
+  for word in melody.words() {
+    if word.ends_with("!") { required_places.push(notes.size) }
+    notes.push(Pitch.of(word[0] - '0'))
+  }
+
+  round = Round { setting: Setting { beats: notes.size, delays, harmony }, notes }
+  Puzzle.from_round(round, required_places) else panic("a table's melody doesn't pass")
+}
