@@ -1,0 +1,16 @@
+.shadow { fill: rgb(0 0 0 / 0.35); }
+.rim { stroke: #b27c44; stroke-width: 2; }
+.linen { stroke: #d9c49a; stroke-width: 3; }
+.band { fill: none; stroke: rgb(160 120 60 / 0.07); }
+.ring { fill: none; stroke: #bfa678; stroke-width: 1.2; stroke-dasharray: 5 5; }
+.spoke { stroke: #c9b388; stroke-width: 1.4; }
+text { text-anchor: middle; dominant-baseline: central; }
+.beat-number { fill: #fbe9c6; font-size: 17px; font-weight: 600; }
+
+.ring-name {
+  fill: #7d6437;
+  stroke: #f7edd6;
+  stroke-width: 6;
+  paint-order: stroke;
+  font: italic 19px var(--font-heading);
+}
