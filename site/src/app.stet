@@ -1,6 +1,8 @@
 // A Round for the Table: draw one melody that harmonizes with delayed copies of itself.
+import widgets/tooltips { Tooltips }
 import ./state/game
 import ./views/board { Board }
+import ./views/controls { Controls }
 
 view Page() {
   <div class="room dark">
@@ -8,6 +10,8 @@ view Page() {
     <main>
       <hgroup class="welcome"><h2>{game.table.name}</h2><p>{game.table.welcome}</p></hgroup>
       <div class="stage"><Board/></div>
+      <div class="sideboard"><Controls/></div>
     </main>
+    <Tooltips/>
   </div>
 }

@@ -37,3 +37,7 @@ pub fn on_spoke(beat: Int, beats: Int, radius: F64) -> Point {
 }
 
 pub fn degrees(beat: F64, beats: Int) -> F64 { beat * 360.0 / F64(beats) }
+
+pub fn Spot.nearest_beat(self, beats: Int) -> Int {
+  @beat.round().to_int_clamped().floor_mod(beats)
+}

@@ -58,8 +58,8 @@ fn tunefulness(round: Round) -> Int {
 // Required notes of many pitches keep a flat line, or a single chord, from solving the puzzle.
 fn choose_required(round: Round, count: Int, edit rng: Rng) -> List<Int> {
   spreads = List.filled_by(spreads_tried, _ => spread(round.setting.beats, count, edit rng))
-  best = spreads.max_by(places => Set.of(places.map(place => round.notes[place])).size)
-  best else panic("some spreads were tried")
+  spreads.max_by(places => Set.of(places.map(place => round.notes[place])).size)
+    else panic("some spreads were tried")
 }
 
 // Cuts the loop into `count` arcs, and picks a place in each.

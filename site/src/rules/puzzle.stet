@@ -15,6 +15,14 @@ pub fn Puzzle.from_round(take answer: Round, take required_places: List<Int>) ->
 
 pub fn Puzzle.is_required(self, place: Int) -> Bool { @required_places.has(place) }
 
+// Whether a melody is for this table, and has all the required notes.
+pub fn Puzzle.admits(self, round: Round) -> Bool {
+  round.setting == @answer.setting
+    and round.notes.size.all_below(
+      place => not @is_required(place) or round.notes[place] == @answer.notes[place]
+    )
+}
+
 // The melody that a player starts from, which has just the required notes.
 pub fn Puzzle.opening(self) -> Round {
   claim result.setting == @answer.setting

@@ -80,7 +80,7 @@ fn Search.explore(edit self, take choices: List<Choices>, take changed: List<Int
   wanted = @wishes[place].pitch()
   for pitch in members(choices[place]).sorted_by(pitch => (pitch - wanted).abs()) {
     choices[place] = only(pitch)
-    @explore(choices, [place])
+    @explore(copy choices, [place])
   }
 }
 

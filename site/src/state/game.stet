@@ -1,10 +1,60 @@
 // The table that the player is at, and the melody on it.
+import extra/undo { History }
+import ../drawing/geometry { Spot }
+import ../drawing/stroke { Stroke }
+import ../rules/draft { Draft }
 import ../rules/knots { knots_of }
 import ../rules/tables
 
 pub var table = tables.all[0]
+pub var history = History<Draft>.new()
 
-pub live round = @table.puzzle.opening()
+// A stroke is kept apart until it ends, so that it's one step to undo, and can be abandoned.
+var settled = Draft(tables.all[0].puzzle)
+var stroke: Stroke? = none
+
+pub live draft = with_stroke(@settled, @stroke)
+pub live round = @draft.round
 pub live setting = @round.setting
 pub live beats = @setting.beats
 pub live knots = knots_of(@round)
+pub live is_blank = @round == @draft.puzzle.opening()
+
+fn with_stroke(take drawn: Draft, latest: Stroke?) -> Draft {
+  if latest is some(line) {
+    for place, pitch in line.notes() { drawn.draw(place, pitch) }
+  }
+
+  drawn
+}
+
+pub fn begin_stroke(spot: Spot) { @stroke = Stroke(@beats, spot) }
+
+pub fn extend_stroke(spot: Spot) {
+  if edit @stroke is some(line) { line.move_to(spot) }
+}
+
+pub fn finish_stroke() { change_to(@draft) }
+
+pub fn abandon_stroke() { @stroke = none }
+
+pub fn clear() {
+  var next = @settled
+  next.clear()
+  change_to(next)
+}
+
+fn change_to(take next: Draft) {
+  abandon_stroke()
+  if next != @settled { @history.record(replace(edit @settled, next)) }
+}
+
+pub fn undo() {
+  abandon_stroke()
+  @history.undo(edit @settled)
+}
+
+pub fn redo() {
+  abandon_stroke()
+  @history.redo(edit @settled)
+}

@@ -1,1 +1,1 @@
-svg { display: block; width: 100%; user-select: none; -webkit-user-select: none; }
+svg { display: block; width: 100%; cursor: crosshair; touch-action: none; user-select: none; -webkit-user-select: none; }

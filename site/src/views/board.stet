@@ -1,5 +1,6 @@
 // The picture of the table, with everything on it and everyone round it.
-import ../drawing/geometry { on_spoke }
+import ../drawing/geometry { Point, Spot, on_spoke, picture_size }
+import ../drawing/stroke { can_start_at }
 import ../rules/guests { Guest }
 import ../state/game
 import ./cloth { Cloth }
@@ -8,8 +9,49 @@ import ./melody { Beads, Threads }
 
 const seat_radius = 448.0
 
+// Only the pointer that began a stroke can go on with it.
+var drawing_pointer: Int? = none
+
+fn spot_of(event: PointerEvent) -> Spot {
+  x = (event.x / event.width - 0.5) * picture_size
+  y = (event.y / event.height - 0.5) * picture_size
+  Point { x, y }.spot(game.beats)
+}
+
+fn press(event: PointerEvent) {
+  is_second_pointer = @drawing_pointer is some(id) and id != event.id
+  if is_second_pointer or event.button != 0 or not can_start_at(spot_of(event)) { return }
+  @drawing_pointer = event.id
+  game.begin_stroke(spot_of(event))
+}
+
+fn move(event: PointerEvent) {
+  if @drawing_pointer == event.id { game.extend_stroke(spot_of(event)) }
+}
+
+fn release(event: PointerEvent) {
+  if @drawing_pointer != event.id { return }
+  @drawing_pointer = none
+  game.finish_stroke()
+}
+
+fn cancel(event: PointerEvent) {
+  if @drawing_pointer != event.id { return }
+  @drawing_pointer = none
+  game.abandon_stroke()
+}
+
 pub view Board() {
-  <svg id="board" viewBox="-500 -500 1000 1000" role="img" aria-label="The table">
+  <svg
+    id="board"
+    viewBox="-500 -500 1000 1000"
+    role="img"
+    aria-label="The table"
+    on.pointerdown={press(event)}
+    on.pointermove={move(event)}
+    on.pointerup={release(event)}
+    on.pointercancel={cancel(event)}
+  >
     <Cloth beats={game.beats} scale={game.setting.harmony.scale}/>
     <Threads/>
     <Beads/>

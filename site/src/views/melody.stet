@@ -29,7 +29,7 @@ pub view Threads() {
 pub view Beads() {
   for place, note in game.round.notes key place {
     pitch = note else continue
-    is_required = game.table.puzzle.is_required(place)
+    is_required = game.draft.puzzle.is_required(place)
     <g
       class="bead"
       class.required={is_required}

@@ -1,0 +1,52 @@
+import test_tabs { css, open_tab }
+import ../player { draw, melody, point_at, position }
+
+with test_tabs
+
+test "a stroke draws a note on each beat, and leaves the required notes alone" {
+  tab = open_tab("/")
+  draw(tab, 1, [4, 4, 4, 4, 5, 5, 6, 7])
+  expect melody(tab) == "do sol mi sol la fa ti do"
+}
+
+test "the guest's copy appears while the line is still being drawn" {
+  tab = open_tab("/")
+  point_at(tab, 7, 4)
+  tab.pointer_down()
+  copy_path = tab.attribute(css(".voice:not(.leader) .thread"), "d") else ""
+  expect copy_path.starts_with("M -156.3 156.3 ") and copy_path.ends_with(" -255.0 0.0")
+  expect tab.attribute(css(".leader .thread"), "d") == copy_path
+}
+
+test "a whole stroke is one step to undo, and so is clearing the table" {
+  tab = open_tab("/")
+  draw(tab, 4, [1, 2])
+  tab.click("Undo")
+  expect melody(tab) == "do - mi - - fa - -" and tab.is_disabled("Undo")
+  tab.click("Redo")
+  tab.click("Clear the table")
+  expect melody(tab) == "do - mi - - fa - -" and tab.is_disabled("Clear the table")
+  tab.click("Undo")
+  expect melody(tab) == "do - mi re mi fa - -"
+}
+
+test "a press in the middle, off the table or on a required note draws nothing" {
+  tab = open_tab("/")
+  (x, y) = each((10.0, 10.0), (400.0, -400.0), (0.0, -300.0))
+  tab.point_at(css("#board"), x, y)
+  tab.pointer_down()
+  tab.pointer_up()
+  expect melody(tab) == "do - mi - - fa - -" and tab.is_disabled("Undo")
+}
+
+test "a second finger is ignored, and an interrupted touch leaves no mark" {
+  tab = open_tab("/")
+  (x, y) = position(tab, 2, 3)
+  tab.finger_down(css("#board"), x, y)
+  tab.finger_down(css("#board"), -x, y, finger: 2)
+  tab.finger_move(css("#board"), -250.0, 0.0, finger: 2)
+  tab.finger_up(finger: 2)
+  expect melody(tab) == "do fa mi - - fa - -"
+  tab.cancel_touch()
+  expect melody(tab) == "do - mi - - fa - -"
+}

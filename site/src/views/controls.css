@@ -1,0 +1,1 @@
+.controls { display: flex; flex-wrap: wrap; gap: 0.4rem; align-items: center; }

@@ -1,0 +1,35 @@
+// The buttons beside the table.
+import icons { Icon }
+import ../state/game
+
+pub view Controls() {
+  <div class="controls">
+    <button
+      class="ghost icon"
+      aria-label="Undo"
+      data-tip="Undo"
+      disabled={not game.history.can_undo()}
+      on.click={game.undo()}
+    >
+      <Icon name={icons.undo_2}/>
+    </button>
+    <button
+      class="ghost icon"
+      aria-label="Redo"
+      data-tip="Redo"
+      disabled={not game.history.can_redo()}
+      on.click={game.redo()}
+    >
+      <Icon name={icons.redo_2}/>
+    </button>
+    <button
+      class="ghost icon"
+      aria-label="Clear the table"
+      data-tip="Clear the table"
+      disabled={game.is_blank}
+      on.click={game.clear()}
+    >
+      <Icon name={icons.eraser}/>
+    </button>
+  </div>
+}
