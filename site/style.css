@@ -20,7 +20,7 @@ h1, h2 { margin: 0; font-family: var(--font-heading); font-weight: 500; letter-s
 h1 { font-size: 1.5rem; font-style: italic; color: var(--brass); }
 h2 { font-size: 1.9rem; }
 
-.room { max-width: 92rem; margin-inline: auto; padding: 0.75rem 1.5rem; }
+.room { max-width: 92rem; margin-inline: auto; padding: 0.75rem 1.5rem; background: none; }
 .room > header { display: flex; flex-wrap: wrap; gap: 0.5rem 1rem; align-items: center; justify-content: space-between; }
 
 main {
@@ -31,8 +31,11 @@ main {
 }
 
 .welcome { grid-area: welcome; margin-top: 0.75rem; }
+.welcome p { color: #d9c7b8; }
 .stage { grid-area: stage; justify-self: center; width: min(100%, max(30rem, 100dvh - 7.5rem)); }
 .sideboard { grid-area: side; display: grid; gap: 1rem; align-content: start; min-width: 0; }
+.verdict { margin: 0; font: italic 1.3rem var(--font-heading); }
+.verdict.passes { color: var(--brass); }
 
 @media (width < 56rem) {
   .room { padding-inline: 0.75rem; }

@@ -3,6 +3,9 @@ import widgets/tooltips { Tooltips }
 import ./state/game
 import ./views/board { Board }
 import ./views/controls { Controls }
+import ./views/intervals { IntervalTable }
+import ./views/tangles { KnotList }
+import ./views/wording
 
 view Page() {
   <div class="room dark">
@@ -10,7 +13,14 @@ view Page() {
     <main>
       <hgroup class="welcome"><h2>{game.table.name}</h2><p>{game.table.welcome}</p></hgroup>
       <div class="stage"><Board/></div>
-      <div class="sideboard"><Controls/></div>
+      <div class="sideboard">
+        <p class="verdict" class.passes={game.passes} role="status">
+          {wording.verdict(game.gaps, game.knots.size)}
+        </p>
+        <Controls/>
+        <IntervalTable/>
+        <KnotList/>
+      </div>
     </main>
     <Tooltips/>
   </div>

@@ -32,3 +32,5 @@ pub fn melody(tab: BrowserTab) -> Text {
 
   names.join(" ")
 }
+
+pub fn verdict(tab: BrowserTab) -> Text { tab.texts(css(".verdict")).join("") }

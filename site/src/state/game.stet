@@ -18,6 +18,8 @@ pub live round = @draft.round
 pub live setting = @round.setting
 pub live beats = @setting.beats
 pub live knots = knots_of(@round)
+pub live gaps = @round.notes.count(note => note is none)
+pub live passes = @round.passes()
 pub live is_blank = @round == @draft.puzzle.opening()
 
 fn with_stroke(take drawn: Draft, latest: Stroke?) -> Draft {

@@ -3,9 +3,11 @@ import ../drawing/geometry { Point, Spot, on_spoke, picture_size }
 import ../drawing/stroke { can_start_at }
 import ../rules/guests { Guest }
 import ../state/game
+import ./candle { Candle }
 import ./cloth { Cloth }
 import ./faces { Face }
 import ./melody { Beads, Threads }
+import ./tangles { Tangles }
 
 const seat_radius = 448.0
 
@@ -53,7 +55,9 @@ pub view Board() {
     on.pointercancel={cancel(event)}
   >
     <Cloth beats={game.beats} scale={game.setting.harmony.scale}/>
+    <Candle is_lit={game.passes}/>
     <Threads/>
+    <Tangles/>
     <Beads/>
     for singer, delay in game.setting.delays key singer {
       <g transform="translate({on_spoke(delay, game.beats, seat_radius).svg()})">

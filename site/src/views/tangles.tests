@@ -1,0 +1,43 @@
+import test_tabs { css, open_tab }
+import ../player { draw, verdict }
+
+with test_tabs
+
+test "a clash is knotted between the two voices, and echoed where it's heard again" {
+  tab = open_tab("/")
+  expect verdict(tab) == "5 notes to draw"
+  draw(tab, 5, [1])
+  expect verdict(tab) == "4 notes to draw, 1 knot to untie"
+  expect tab.texts(css(".knot-list li")) == ["Second clashes: beat 1 (do) against beat 5 (re)"]
+  expect tab.attribute(css(":not(.echo) > .mark"), "transform") == "translate(0.0 -136.0)"
+  expect tab.attribute(css(".echo > .mark"), "transform") == "translate(0.0 136.0)"
+  expect tab.count(css(".culprit[data-beat='1'], .culprit[data-beat='5']")) == 2
+  expect tab.texts(css("tr:has(.broken)")) == ["Second 1 clash fine"]
+}
+
+test "a leap across the join keeps the candle from lighting, until it's mended" {
+  tab = open_tab("/")
+  draw(tab, 1, [0, 1, 2, 2, 2, 3, 4, 5])
+  expect verdict(tab) == "1 knot to untie" and tab.count(css(".flame")) == 0
+  expect tab.texts(css(".knot-list li")) == ["Sixth is too far: beat 8 (la) to beat 1 (do)"]
+  expect tab.attribute(css(":not(.echo) > .mark"), "transform") == "translate(-78.1 -188.5)"
+  expect tab.texts(css(".broken")) == ["too far"]
+
+  draw(tab, 8, [4])
+  expect verdict(tab) == "It's a round!" and tab.count(css(".flame")) == 1
+  expect tab.count(css(".knot")) == 0
+}
+
+test "the table of intervals gives the first table's rules" {
+  expect open_tab("/").texts(css(".intervals tbody tr")) == [
+    "Unison 0 sweet fine",
+    "Second 1 clash fine",
+    "Third 2 sweet fine",
+    "Fourth 3 sweet fine",
+    "Fifth 4 sweet fine",
+    "Sixth 5 sweet too far",
+    "Seventh 6 clash too far",
+    "Octave 7 sweet too far",
+    "Tritone fa and ti clash too far",
+  ]
+}

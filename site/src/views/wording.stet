@@ -1,0 +1,29 @@
+// The sentences in which the page describes a round.
+import ../rules/knots { Knot }
+import ../rules/round { Round }
+
+pub fn note_name(round: Round, place: Int) -> Text {
+  round.setting.harmony.scale.note_name(round.notes[place] else return "no note")
+}
+
+pub fn knot_title(knot: Knot) -> Text {
+  match knot.cause.kind {
+    :clash => "{knot.interval.label} clashes"
+    :leap => "{knot.interval.label} is too far"
+  }
+}
+
+pub fn knot_notes(round: Round, knot: Knot) -> Text {
+  (first, second) = (knot.cause.first, knot.cause.second)
+  link = if knot.cause.kind == :clash { "against" } else { "to" }
+  "beat {first + 1} ({note_name(round, first)}) {link} beat {second + 1} ({note_name(round, second)})"
+}
+
+pub fn verdict(gaps: Int, knots: Int) -> Text {
+  match (gaps, knots) {
+    (0, 0) => "It's a round!"
+    (_, 0) => "{gaps.with_noun("note")} to draw"
+    (0, _) => "{knots.with_noun("knot")} to untie"
+    else => "{gaps.with_noun("note")} to draw, {knots.with_noun("knot")} to untie"
+  }
+}
