@@ -1,11 +1,14 @@
 // A Round for the Table: draw one melody that harmonizes with delayed copies of itself.
 import widgets/tooltips { Tooltips }
+import ./sound/speakers { BrowserSpeakers, Speakers }
 import ./state/game
 import ./views/board { Board }
 import ./views/controls { Controls }
 import ./views/intervals { IntervalTable }
 import ./views/tangles { KnotList }
 import ./views/wording
+
+with Speakers = BrowserSpeakers {}
 
 view Page() {
   <div class="room dark">

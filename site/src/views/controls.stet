@@ -1,9 +1,31 @@
 // The buttons beside the table.
 import icons { Icon }
+import ../state/choir
 import ../state/game
 
 pub view Controls() {
   <div class="controls">
+    <button
+      class="primary sing"
+      on.click={if choir.is_singing { choir.stop() } else { choir.start() }}
+    >
+      if choir.is_singing {
+        <Icon name={icons.square}/>"Stop"
+      } else {
+        <Icon name={icons.play}/>"Sing it"
+      }
+    </button>
+    <label class="tempo">
+      "Tempo"
+      <input
+        type="range"
+        min="60"
+        max="180"
+        step="5"
+        value={choir.beats_a_minute}
+        on.input={choir.set_tempo(value)}
+      />
+    </label>
     <button
       class="ghost icon"
       aria-label="Undo"

@@ -1,0 +1,28 @@
+// A performance of a round. The singers come in one by one, each sings the melody three times, and
+// they drop out in the same order. A step is a beat, counted from the start of the performance.
+import ./round { Round }
+import ./scale { Pitch }
+import ./setting { Setting }
+
+const laps = 3
+
+pub fn count_steps(setting: Setting) -> Int {
+  laps * setting.beats + setting.delays[setting.singers() - 1]
+}
+
+pub fn note_at(round: Round, singer: Int, step: Int) -> Pitch? {
+  require 0 <= singer < round.setting.singers() and step >= 0
+
+  // What's performed is what was judged.
+  claim result is none or result == round.sung(singer, step % round.setting.beats)
+
+  (beats, delay) = (round.setting.beats, round.setting.delays[singer])
+  if delay <= step < delay + laps * beats { round.sung(singer, step % beats) } else { none }
+}
+
+// Every singer sings exactly the melody's notes, in order, starting at their own delay.
+pub proof fn everyone_sings_the_melody(round: Round, singer: Int, count: u8) {
+  require 0 <= singer < round.setting.singers() and count < laps * round.setting.beats
+  claim note_at(round, singer, round.setting.delays[singer] + count)
+    == round.notes[count % round.setting.beats]
+}

@@ -1,0 +1,100 @@
+// Plays tones through the browser. It's a port, so that a test can listen in.
+import browser
+import random
+import ./voice { Tone }
+
+// `pan` goes from -1 on the left to 1 on the right.
+pub data Cue { tone: Tone, pan: F64 = 0.0 }
+
+pub port Speakers {
+  // Sings the cues together, on a beat that's `wait` from now.
+  play(cues: List<Cue>, length: Duration, wait: Duration)
+
+  // Silences all that's playing or waiting to play.
+  hush()
+}
+
+// A browser only allows sound after a click or a key press, so the room is made for the first note.
+var room: Room? = none
+
+pub data BrowserSpeakers {}
+
+pub BrowserSpeakers is Speakers {
+  fn play(self, cues: List<Cue>, length: Duration, wait: Duration) {
+    play_in_room(cues, length, wait)
+  }
+
+  fn hush(self) { hush_room() }
+}
+
+fn play_in_room(cues: [Cue], length: Duration, wait: Duration) {
+  if @room is none and window.supports("AudioContext") { @room = Room() }
+  if edit @room is some(room) { room.play(cues, in_seconds(length), in_seconds(wait)) }
+  wake()
+}
+
+fn hush_room() {
+  if edit @room is some(room) { room.hush() }
+}
+
+// A phone suspends a page's sound for a call. If it won't resume yet, the next note tries again.
+action wake() {
+  restart if running
+
+  context = @room?.context else return
+  if context.state != :running {
+    await context.resume() catch _ { return }
+  }
+}
+
+fn in_seconds(time: Duration) -> F64 { F64(time.ms()) / 1000.0 }
+
+// Sound goes from `voices` to `mix`, and from there both straight out and by way of an echo.
+type Room { context: AudioContext, voices: GainNode, mix: GainNode, next_beat: F64 = 0.0 }
+
+fn Room.new() -> Room {
+  context = AudioContext()
+  (voices, mix) = (GainNode(context), GainNode(context, gain: 1.6))
+  limiter = DynamicsCompressorNode(context, threshold: -8, knee: 6)
+  voices.connect(mix).connect(limiter).connect(context.destination)
+  echo = ConvolverNode(context, buffer: echo_of_a_clap(context.sample_rate))
+  mix.connect(echo).connect(GainNode(context, gain: 0.45)).connect(limiter)
+  Room { context, voices, mix }
+}
+
+fn Room.play(edit self, cues: [Cue], length: F64, wait: F64) {
+  // The audio clock is read in coarse ticks, so a beat that's nearly on time is put exactly on
+  // time.
+  asked = @context.current_time + wait
+  beat = if (asked - @next_beat).abs() < 0.03 { @next_beat } else { asked }
+  @next_beat = beat + length
+
+  for cue in cues {
+    samples = voice.sing(cue.tone, length)
+    buffer = AudioBuffer(length: samples.size, sample_rate: voice.sample_rate)
+    buffer.copy_to_channel(samples, 0)
+    source = AudioBufferSourceNode(@context, buffer: buffer)
+    source.connect(StereoPannerNode(@context, pan: cue.pan)).connect(@voices)
+    source.start(max(beat - voice.lead_in, 0.0))
+  }
+}
+
+fn Room.hush(edit self) {
+  @voices.gain.set_target_at_time(0, @context.current_time, 0.03)
+  @voices = GainNode(@context)
+  @voices.connect(@mix)
+}
+
+// A room's echo is much like noise that dies away.
+fn echo_of_a_clap(sample_rate: F64) -> AudioBuffer {
+  length = (1.3 * sample_rate).to_int_clamped(1, 1_000_000)
+  buffer = AudioBuffer(length: length, number_of_channels: 2, sample_rate: sample_rate)
+  var rng = random.new(1)
+  for channel in 0..2 {
+    noise =
+      List.filled_by(length, at => F32((rng.float() - 0.5) * (-6.0 * F64(at) / F64(length)).exp()))
+    buffer.copy_to_channel(noise, channel)
+  }
+
+  buffer
+}

@@ -1,0 +1,98 @@
+// The conductor. It reads the melody afresh for each beat, so it can be redrawn while it's sung.
+import ../drawing/geometry { on_spoke }
+import ../rules/guests { Guest }
+import ../rules/performance { count_steps, note_at }
+import ../rules/scale { Pitch }
+import ../sound/speakers { Cue, Speakers }
+import ../sound/voice { Tone }
+import ./game
+
+// Each beat is sent to the speakers this long before it's due, so that a busy page keeps time.
+const head_start = 200ms
+
+pub var is_singing = false
+pub var beats_a_minute = 120
+pub var hushed = Set<Int>()
+
+// How many beats of the performance have gone by. It's none until the first has begun.
+pub var progress: F64? = none
+pub live step = @progress.map(beats => beats.floor().to_int_clamped())
+
+// The step that was last sent to the speakers.
+data Downbeat { step: Int, due: MonotonicTime, length: Duration }
+var downbeat: Downbeat? = none
+
+pub fn start() { @is_singing = true }
+
+pub fn stop() {
+  if @is_singing { Speakers.hush() }
+  finish()
+}
+
+fn finish() {
+  @is_singing = false
+  @downbeat = none
+  @progress = none
+}
+
+pub fn set_tempo(tempo: Int) { @beats_a_minute = tempo }
+
+pub fn toggle_hushed(singer: Int) {
+  if @hushed.has(singer) { @hushed.swap_remove(singer) } else { @hushed.add(singer) }
+}
+
+// The note that a singer can be heard singing now.
+pub fn note_of(singer: Int) -> Pitch? { heard_at(singer, try @step) }
+
+fn heard_at(singer: Int, at_step: Int) -> Pitch? {
+  if @hushed.has(singer) { none } else { note_at(game.round, singer, at_step) }
+}
+
+task conduct {
+  run while @is_singing
+
+  var due = Clock.monotonic() + head_start
+  for next in 0..count_steps(game.setting) {
+    length = 1m / @beats_a_minute
+
+    // After a stall, carry on from now, and don't sing all the missed beats at once.
+    due = max(due, Clock.monotonic())
+    Speakers.play(cues_at(next), length, due - Clock.monotonic())
+    @downbeat = Downbeat { step: next, due, length }
+    due += length
+    await sleep(due - head_start - Clock.monotonic())
+  }
+
+  await sleep(head_start)
+  finish()
+}
+
+task follow_the_beat {
+  run while @is_singing
+
+  loop {
+    _ = await Window.next_frame()
+    latest = @downbeat else continue
+    beats = F64(latest.step) + F64((Clock.monotonic() - latest.due).ms()) / F64(latest.length.ms())
+    if beats >= 0.0 { @progress = beats }
+  }
+}
+
+fn cues_at(at_step: Int) -> List<Cue> {
+  var cues = List<Cue>()
+  for singer, delay in game.setting.delays {
+    pitch = heard_at(singer, at_step) else continue
+    cues.push(Cue { tone: tone_of(singer, pitch), pan: on_spoke(delay, game.beats, 0.7).x })
+  }
+
+  cues
+}
+
+fn tone_of(singer: Int, pitch: Pitch) -> Tone {
+  scale = game.setting.harmony.scale
+  Tone {
+    guest: Guest.all[singer],
+    syllable: scale.syllable(pitch),
+    semitones: scale.semitones(pitch),
+  }
+}
