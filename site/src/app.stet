@@ -5,6 +5,7 @@ import ./state/game
 import ./views/board { Board }
 import ./views/controls { Controls }
 import ./views/intervals { IntervalTable }
+import ./views/singers { GuestList }
 import ./views/tangles { KnotList }
 import ./views/wording
 
@@ -21,6 +22,7 @@ view Page() {
           {wording.verdict(game.gaps, game.knots.size)}
         </p>
         <Controls/>
+        <GuestList/>
         <IntervalTable/>
         <KnotList/>
       </div>

@@ -44,6 +44,17 @@ pub fn toggle_hushed(singer: Int) {
 // The note that a singer can be heard singing now.
 pub fn note_of(singer: Int) -> Pitch? { heard_at(singer, try @step) }
 
+// Whether a singer can be heard clashing with another now.
+pub fn is_clashing(singer: Int) -> Bool {
+  pitch = note_of(singer) else return false
+  harmony = game.setting.harmony
+  game.setting.singers().any_below(other => {
+    other != singer
+      and note_of(other) is some(against)
+      and harmony.is_clash(harmony.interval(pitch, against))
+  })
+}
+
 fn heard_at(singer: Int, at_step: Int) -> Pitch? {
   if @hushed.has(singer) { none } else { note_at(game.round, singer, at_step) }
 }

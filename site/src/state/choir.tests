@@ -1,5 +1,5 @@
-import test_tabs { open_tab, wait }
-import ../player { draw }
+import test_tabs { css, open_tab, wait }
+import ../player { draw, verdict }
 
 type Ears {}
 
@@ -55,4 +55,28 @@ test "a note that's drawn ahead of the singers is sung when they reach it" {
   draw(tab, 4, [4])
   wait(1700ms)
   expect heard(:cat) == "0-47"
+}
+
+test "the faces sing what's heard, and wince only once both voices of a clash are in" {
+  tab = open_tab("/")
+  draw(tab, 5, [1])
+  tab.click("Sing it")
+  wait(450ms)
+  expect tab.texts(css(".syllable")) == ["do"] and tab.count(css("[data-mood=wincing]")) == 0
+  wait(2s)
+  expect tab.texts(css(".syllable")) == ["re", "do"] and tab.count(css("[data-mood=wincing]")) == 2
+
+  // The hand is halfway from beat 5 to beat 6.
+  turn = (tab.attribute(css(".hand"), "transform") else "").replace("rotate(", "").replace(")", "")
+  expect turn.to_float() is some(degrees) and degrees.is_near(202.5, 4.0)
+}
+
+test "a hushed guest isn't heard, but their knots still count" {
+  tab = open_tab("/")
+  draw(tab, 5, [1])
+  tab.click("Frog +4")
+  tab.click("Sing it")
+  wait(4s)
+  expect heard(:frog).replace("-", "") == "" and heard(:cat).contains("0-4-25")
+  expect verdict(tab) == "4 notes to draw, 1 knot to untie"
 }

@@ -1,15 +1,13 @@
 // The picture of the table, with everything on it and everyone round it.
-import ../drawing/geometry { Point, Spot, on_spoke, picture_size }
+import ../drawing/geometry { Point, Spot, picture_size }
 import ../drawing/stroke { can_start_at }
-import ../rules/guests { Guest }
+import ../state/choir
 import ../state/game
 import ./candle { Candle }
 import ./cloth { Cloth }
-import ./faces { Face }
 import ./melody { Beads, Threads }
+import ./singers { Hand, Seats }
 import ./tangles { Tangles }
-
-const seat_radius = 448.0
 
 // Only the pointer that began a stroke can go on with it.
 var drawing_pointer: Int? = none
@@ -59,10 +57,7 @@ pub view Board() {
     <Threads/>
     <Tangles/>
     <Beads/>
-    for singer, delay in game.setting.delays key singer {
-      <g transform="translate({on_spoke(delay, game.beats, seat_radius).svg()})">
-        <Face guest={Guest.all[singer]}/>
-      </g>
-    }
+    if choir.progress is some(progress) { <Hand progress={progress}/> }
+    <Seats/>
   </svg>
 }

@@ -1,5 +1,6 @@
 .voice { fill: currentColor; opacity: 0.8; transition: opacity 0.2s; }
 .voice.leader { opacity: 1; }
+.voice.hushed { opacity: 0.15; }
 path { fill: none; stroke-linecap: round; stroke-linejoin: round; }
 .thread { stroke: currentColor; stroke-width: 4.5; }
 .twist { stroke: rgb(255 255 255 / 0.4); stroke-width: 1.3; stroke-dasharray: 4 7; }

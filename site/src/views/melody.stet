@@ -2,6 +2,7 @@
 import ../drawing/geometry { degrees, on_spoke, ring_radius }
 import ../drawing/thread
 import ../rules/guests { Guest }
+import ../state/choir
 import ../state/game
 
 // A guest's thread is the leader's own, turned so that it starts at their seat.
@@ -13,6 +14,7 @@ pub view Threads() {
     <g
       class="voice"
       class.leader={singer == 0}
+      class.hushed={choir.hushed.has(singer)}
       style.color={Guest.all[singer].color}
       transform="rotate({turn})"
     >

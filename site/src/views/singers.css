@@ -1,0 +1,28 @@
+.syllable { fill: #ffe9b8; font: italic 34px var(--font-heading); text-anchor: middle; dominant-baseline: central; }
+.hand path { stroke: #e8a317; stroke-width: 5; stroke-linecap: round; opacity: 0.75; }
+.hand circle { stroke: white; stroke-width: 4; }
+
+@media (prefers-reduced-motion: no-preference) {
+  .head { transition: rotate 0.45s ease-in-out, scale 0.2s; }
+  .swaying { rotate: 8deg; scale: 1.08; }
+  .swaying.back { rotate: -8deg; }
+  .syllable { animation: rise 0.5s ease-out; }
+}
+
+@keyframes rise { from { translate: 0 12px; opacity: 0.3; } }
+
+.guest-list { display: flex; flex-wrap: wrap; gap: 0.35rem; }
+
+button {
+  display: inline-flex;
+  gap: 0.3rem;
+  align-items: center;
+  padding: 0.15rem 0.65rem 0.15rem 0.35rem;
+  border: 2px solid;
+  border-radius: 2rem;
+  font-size: 0.85rem;
+}
+
+button:hover { background: rgb(255 255 255 / 0.08); }
+button[aria-pressed="false"] { border-style: dashed; opacity: 0.65; }
+.portrait { width: 1.6rem; height: 1.6rem; }

@@ -1,0 +1,75 @@
+// The singers in their seats, and the hand that sweeps the table as they sing.
+import icons { Icon }
+import ../drawing/geometry { Spot, cloth_radius, degrees, on_spoke, ring_radius }
+import ../drawing/thread
+import ../rules/guests { Guest }
+import ../state/choir
+import ../state/game
+import ./faces { Face, Mood }
+
+const seat_radius = 448.0
+
+pub view Seats() {
+  for singer, delay in game.setting.delays key singer { <Seat singer={singer} delay={delay}/> }
+}
+
+view Seat(singer: Int, delay: Int) {
+  live mood = mood_of(singer)
+  live beside =
+    Spot { beat: F64(delay) + F64(game.beats) / 36.0, radius: seat_radius }.point(game.beats)
+
+  <g transform="translate({on_spoke(delay, game.beats, seat_radius).svg()})">
+    <g
+      class="head"
+      class.swaying={@mood == :singing}
+      class.back={((choir.step else 0) + singer) % 2 == 1}
+    >
+      <Face guest={Guest.all[singer]} mood={@mood}/>
+    </g>
+  </g>
+  if choir.note_of(singer) is some(pitch) {
+    <text key={choir.step} class="syllable" x={@beside.x} y={@beside.y}>
+      {game.setting.harmony.scale.syllable(pitch).name}
+    </text>
+  }
+}
+
+fn mood_of(singer: Int) -> Mood {
+  if choir.is_clashing(singer) { return :wincing }
+  if choir.note_of(singer) is not none { return :singing }
+  if game.passes { :pleased } else { :waiting }
+}
+
+// Each voice that's singing is a light, where the hand crosses its thread.
+pub view Hand(progress: F64) {
+  <g class="hand" transform="rotate({degrees(progress, game.beats).to_fixed(2)})">
+    <path d="M 0 -74 V {-cloth_radius}"/>
+    for singer, delay in game.setting.delays key singer {
+      pitch = choir.note_of(singer) else continue
+      place = (choir.step else continue) - delay
+      radius = thread.radius_at(game.round.notes, place, progress - progress.floor())
+        else ring_radius(pitch)
+      <circle cy={-radius} r="11" fill={Guest.all[singer].color}/>
+    }
+  </g>
+}
+
+pub view GuestList() {
+  <div class="guest-list" role="group" aria-label="Who sings">
+    for singer, delay in game.setting.delays key singer {
+      guest = Guest.all[singer]
+      is_hushed = choir.hushed.has(singer)
+      <button
+        class="plain"
+        aria-pressed={not is_hushed}
+        data-tip="Comes in on beat {delay + 1}. Press to {if is_hushed { "hear" } else { "hush" }} this voice."
+        style.border-color={guest.color}
+        on.click={choir.toggle_hushed(singer)}
+      >
+        <svg class="portrait" viewBox="-48 -52 96 96" aria-hidden="true"><Face guest={guest}/></svg>
+        if delay == 0 { {guest.label} } else { "{guest.label} +{delay}" }
+        if is_hushed { <Icon name={icons.volume_x}/> }
+      </button>
+    }
+  </div>
+}
