@@ -4,6 +4,7 @@ import ./sound/speakers { BrowserSpeakers, Speakers }
 import ./state/game
 import ./views/board { Board }
 import ./views/controls { Controls }
+import ./views/cursor { NoteBar }
 import ./views/intervals { IntervalTable }
 import ./views/singers { GuestList }
 import ./views/tangles { KnotList }
@@ -16,7 +17,7 @@ view Page() {
     <header><h1>"A Round for the Table"</h1></header>
     <main>
       <hgroup class="welcome"><h2>{game.table.name}</h2><p>{game.table.welcome}</p></hgroup>
-      <div class="stage"><Board/></div>
+      <div class="stage"><Board/><NoteBar/></div>
       <div class="sideboard">
         <p class="verdict" class.passes={game.passes} role="status">
           {wording.verdict(game.gaps, game.knots.size)}

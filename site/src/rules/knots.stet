@@ -2,6 +2,7 @@
 // A knot gathers the faults that the same two notes cause, so that it's one thing to mend.
 import ./harmony { Interval }
 import ./round { Fault, Round }
+import ./scale { Pitch, pitches }
 
 pub type KnotKind = clash | leap
 
@@ -37,4 +38,13 @@ fn cause_of(round: Round, fault: Fault) -> Cause {
       Cause { kind: :clash, first: min(here, there), second: max(here, there) }
     }
   }
+}
+
+// The pitches that could go at a place without being part of any knot.
+pub fn fitting_pitches(round: Round, place: Int) -> List<Pitch> {
+  pitches.filter(pitch => {
+    var trial = copy round
+    trial.notes[place] = pitch
+    not trial.faults().any(fault => cause_of(trial, fault).involves(place))
+  })
 }

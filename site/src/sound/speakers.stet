@@ -28,6 +28,8 @@ pub BrowserSpeakers is Speakers {
 }
 
 fn play_in_room(cues: [Cue], length: Duration, wait: Duration) {
+  // A first touch doesn't allow sound until it lifts, and its notes would then all come at once.
+  if window.supports("UserActivation") and not navigator.user_activation.has_been_active { return }
   if @room is none and window.supports("AudioContext") { @room = Room() }
   if edit @room is some(room) { room.play(cues, in_seconds(length), in_seconds(wait)) }
   wake()

@@ -89,6 +89,17 @@ task follow_the_beat {
   }
 }
 
+live selected_note = game.selected.map(place => (place, game.round.notes[place]))
+
+// Between performances, the leader tries out each note as it's drawn.
+task try_out_note {
+  restart on @selected_note
+
+  (_, some(pitch)) = @selected_note else return
+  if @is_singing or @hushed.has(0) { return }
+  Speakers.play([Cue { tone: tone_of(0, pitch) }], 280ms, 70ms)
+}
+
 fn cues_at(at_step: Int) -> List<Cue> {
   var cues = List<Cue>()
   for singer, delay in game.setting.delays {

@@ -80,3 +80,10 @@ test "a hushed guest isn't heard, but their knots still count" {
   expect heard(:frog).replace("-", "") == "" and heard(:cat).contains("0-4-25")
   expect verdict(tab) == "4 notes to draw, 1 knot to untie"
 }
+
+test "each note is tried out as it's drawn, and nothing sounds before that" {
+  tab = open_tab("/")
+  expect heard(:cat) == ""
+  for key in ["left", "5", "up"] { tab.press_in(css("#board"), key) }
+  expect heard(:cat) == "79"
+}

@@ -4,7 +4,9 @@ import ../drawing/geometry { Spot }
 import ../drawing/stroke { Stroke }
 import ../rules/draft { Draft }
 import ../rules/knots { knots_of }
+import ../rules/scale { Pitch, top_pitch }
 import ../rules/tables
+import ./choir
 
 pub var table = tables.all[0]
 pub var history = History<Draft>.new()
@@ -12,6 +14,9 @@ pub var history = History<Draft>.new()
 // A stroke is kept apart until it ends, so that it's one step to undo, and can be abandoned.
 var settled = Draft(tables.all[0].puzzle)
 var stroke: Stroke? = none
+
+// The place in the melody that the keyboard works on.
+pub var selected: Int? = none
 
 pub live draft = with_stroke(@settled, @stroke)
 pub live round = @draft.round
@@ -30,15 +35,40 @@ fn with_stroke(take drawn: Draft, latest: Stroke?) -> Draft {
   drawn
 }
 
-pub fn begin_stroke(spot: Spot) { @stroke = Stroke(@beats, spot) }
+pub fn begin_stroke(spot: Spot) {
+  @stroke = Stroke(@beats, spot)
+  @selected = @stroke?.place
+}
 
 pub fn extend_stroke(spot: Spot) {
-  if edit @stroke is some(line) { line.move_to(spot) }
+  if edit @stroke is some(line) {
+    line.move_to(spot)
+    @selected = line.place
+  }
 }
 
 pub fn finish_stroke() { change_to(@draft) }
 
 pub fn abandon_stroke() { @stroke = none }
+
+pub fn select_next(direction: Int) {
+  from = @selected else if direction > 0 { -1 } else { 0 }
+  @selected = (from + direction).floor_mod(@beats)
+}
+
+pub fn set_selected(note: Pitch?) {
+  var next = @settled
+  next.draw(@selected else return, note)
+  change_to(next)
+}
+
+// Moves the selected note up or down. One that hasn't been drawn starts level with the one before.
+pub fn nudge(rings: Int) {
+  place = @selected else return
+  before = @round.notes[(place - 1).floor_mod(@beats)] else (top_pitch / 2)
+  pitch = if @round.notes[place] is some(note) { note + rings } else { before }
+  set_selected(pitch.clamp(0, top_pitch))
+}
 
 pub fn clear() {
   var next = @settled
@@ -48,6 +78,7 @@ pub fn clear() {
 
 fn change_to(take next: Draft) {
   abandon_stroke()
+  if next.round.passes() and not @settled.round.passes() { choir.start() }
   if next != @settled { @history.record(replace(edit @settled, next)) }
 }
 

@@ -5,12 +5,14 @@ import ../state/choir
 import ../state/game
 import ./candle { Candle }
 import ./cloth { Cloth }
+import ./cursor { Guide, press_key }
 import ./melody { Beads, Threads }
 import ./singers { Hand, Seats }
 import ./tangles { Tangles }
 
 // Only the pointer that began a stroke can go on with it.
 var drawing_pointer: Int? = none
+var hovered: Int? = none
 
 fn spot_of(event: PointerEvent) -> Spot {
   x = (event.x / event.width - 0.5) * picture_size
@@ -26,7 +28,10 @@ fn press(event: PointerEvent) {
 }
 
 fn move(event: PointerEvent) {
-  if @drawing_pointer == event.id { game.extend_stroke(spot_of(event)) }
+  spot = spot_of(event)
+  is_hovering = @drawing_pointer is none and can_start_at(spot)
+  @hovered = if is_hovering { spot.nearest_beat(game.beats) } else { none }
+  if @drawing_pointer == event.id { game.extend_stroke(spot) }
 }
 
 fn release(event: PointerEvent) {
@@ -45,15 +50,24 @@ pub view Board() {
   <svg
     id="board"
     viewBox="-500 -500 1000 1000"
-    role="img"
-    aria-label="The table"
+    role="application"
+    tabindex="0"
+    aria-label="The table. Left and Right choose a beat, and Up and Down move its note."
     on.pointerdown={press(event)}
     on.pointermove={move(event)}
     on.pointerup={release(event)}
     on.pointercancel={cancel(event)}
+    on.pointerleave={@hovered = none}
+    on.keydown={
+      @hovered = none
+      press_key(event)
+    }
   >
     <Cloth beats={game.beats} scale={game.setting.harmony.scale}/>
     <Candle is_lit={game.passes}/>
+    if (@hovered else game.selected) is some(place) and place < game.beats {
+      <Guide place={place}/>
+    }
     <Threads/>
     <Tangles/>
     <Beads/>
