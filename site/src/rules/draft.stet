@@ -2,6 +2,9 @@
 import ./puzzle { Puzzle }
 import ./round { Round }
 import ./scale { Pitch }
+import ./search { Wish, nearest_round }
+
+const steps_for_a_hint = 4000
 
 pub type Draft { pub readonly puzzle: Puzzle, pub readonly round: Round }
   // However it's drawn over, it has all the required notes.
@@ -21,3 +24,65 @@ pub fn Draft.draw(edit self, place: Int, note: Pitch?) {
 }
 
 pub fn Draft.clear(edit self) { @round = @puzzle.opening() }
+
+// Moves one note to where it is in the nearest passing round that can be found, and returns its
+// place. A note that has to change comes before one that hasn't been drawn.
+pub fn Draft.take_hint(edit self) -> Int? {
+  claim (result is none) == old @round.is_harmonious()
+
+  // So taking hint after hint always ends in a round that passes.
+  claim result is none or distance(@round, @puzzle.answer) < old distance(@round, @puzzle.answer)
+  claim every place in 0..@round.notes.size {
+    place == result or @round.notes[place] == old @round.notes[place]
+  }
+
+  claim if result is some(place) { not old @puzzle.is_required(place) }
+  claim @puzzle.required_places == old @puzzle.required_places
+
+  if @round.passes() { return none }
+  @adopt_nearer_answer()
+
+  places =
+    @round.setting.places().filter(place => @round.notes[place] != @puzzle.answer.notes[place])
+  place = places.first_where(place => @round.notes[place] is not none) else places[0]
+  @round.notes[place] = @puzzle.answer.notes[place]
+  proof one_note_nearer(old @round, @round, @puzzle.answer, place)
+  place
+}
+
+// The puzzle's answer follows the player's own ideas, so that a hint undoes as little as it can.
+fn Draft.adopt_nearer_answer(edit self) {
+  claim @round == old @round and @puzzle.required_places == old @puzzle.required_places
+  claim distance(@round, @puzzle.answer) <= old distance(@round, @puzzle.answer)
+
+  found = nearest_round(@round.setting, @wishes(), @round.notes.size, steps_for_a_hint) else return
+  if distance(@round, found) >= distance(@round, @puzzle.answer) { return }
+  puzzle = Puzzle.from_round(found, @puzzle.required_places) else return
+  if puzzle.admits(@round) { @puzzle = puzzle }
+}
+
+fn Draft.wishes(self) -> List<Wish> {
+  List.filled_by(@round.notes.size, place => match @round.notes[place] {
+    some(pitch) => if @puzzle.is_required(place) { Wish.must(pitch) } else { Wish.keep(pitch) }
+    none => Wish.near(@puzzle.answer.notes[place] else panic("an answer has no gaps"))
+  })
+}
+
+// How many notes two melodies disagree about.
+fn distance(a: Round, b: Round) -> Int {
+  a.setting.places().count(place => a.notes.get(place) != b.notes.get(place))
+}
+
+proof fn one_note_nearer(before: Round, after: Round, goal: Round, place: Int) {
+  require before.setting == after.setting == goal.setting and 0 <= place < goal.notes.size
+  require after.notes == before.notes.with_item_at(place, goal.notes[place])
+  require before.notes[place] != goal.notes[place]
+  claim distance(after, goal) == distance(before, goal) - 1
+
+  count_differs_at(
+    goal.setting.places(),
+    place,
+    at => before.notes.get(at) != goal.notes.get(at),
+    at => after.notes.get(at) != goal.notes.get(at),
+  )
+}

@@ -8,6 +8,9 @@ pub type Puzzle { pub readonly answer: Round, pub readonly required_places: List
 
 pub fn Puzzle.from_round(take answer: Round, take required_places: List<Int>) -> Puzzle? {
   claim (result is not none) == answer.is_harmonious()
+  claim if result is some(puzzle) {
+    puzzle.answer == answer and puzzle.required_places == required_places
+  }
 
   if not answer.passes() { return none }
   Puzzle { answer, required_places }

@@ -19,6 +19,8 @@ pub fn is_seating(beats: Int, delays: [Int]) -> Bool {
 
 pub fn Setting.singers(self) -> Int { @delays.size }
 
+pub fn Setting.places(self) -> List<Int> { List.filled_by(@beats, place => place) }
+
 // The last beat is followed by the first.
 pub fn Setting.after(self, beat: Int) -> Int {
   if beat + 1 == @beats { 0 } else { beat + 1 }

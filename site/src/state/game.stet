@@ -70,6 +70,12 @@ pub fn nudge(rings: Int) {
   set_selected(pitch.clamp(0, top_pitch))
 }
 
+pub fn take_hint() {
+  var next = @settled
+  @selected = some(next.take_hint() else return)
+  change_to(next)
+}
+
 pub fn clear() {
   var next = @settled
   next.clear()

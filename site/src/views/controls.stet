@@ -15,6 +15,13 @@ pub view Controls() {
         <Icon name={icons.play}/>"Sing it"
       }
     </button>
+    <button
+      data-tip="Moves one note toward a round"
+      disabled={game.passes}
+      on.click={game.take_hint()}
+    >
+      <Icon name={icons.lightbulb}/>"Hint"
+    </button>
     <label class="tempo">
       "Tempo"
       <input
