@@ -1,0 +1,38 @@
+import ./composer { compose }
+import ./model { AnySetting, sounds_right }
+import ./tables
+
+const first_table = "major-0.4-168-4-a1c02d44"
+
+test "the first table's code is the one that old links and saves have" {
+  expect write(tables.all[0].puzzle) == first_table
+}
+
+test "a puzzle reads back the same" (table: AnySetting) {
+  puzzle = compose(table.setting(), 2, 0) else return
+  expect read(write(puzzle)) == puzzle
+}
+
+test "a damaged code is refused" {
+  code = each(
+    "",
+    "major-0.4-168-4",
+    "lydian-0.4-168-4-a1c02d44",
+    "major-0-168-4-a1c02d44",
+    "major-0.8-168-4-a1c02d44",
+    "major-0.4.4-168-4-a1c02d44",
+    "major-0.4-169-4-a1c02d44",
+    "major-0.4-168-0-a1c02d44",
+    "major-0.4-168-4-a1c02d48",
+    "major-0.4-168-4-a1c02dé",
+    "major-0.4-168-4-0000000000000000000000000",
+    "major-0.4-168-4-a1c01d44",
+  )
+  expect read(code) is none
+}
+
+test "a code with a slip in it is refused, or is still a good round" (at: u8, symbol: Char) {
+  cut = at % first_table.size
+  puzzle = read("{first_table[..cut]}{symbol}{first_table[cut + 1..]}") else return
+  expect sounds_right(puzzle.answer)
+}
