@@ -34,7 +34,8 @@ main {
 .welcome p { color: #d9c7b8; }
 .stage { grid-area: stage; justify-self: center; width: min(100%, max(30rem, 100dvh - 7.5rem)); }
 .sideboard { grid-area: side; display: grid; gap: 1rem; align-content: start; min-width: 0; }
-.verdict { margin: 0; font: italic 1.3rem var(--font-heading); }
+.outcome { display: flex; gap: 0.4rem; align-items: center; min-height: 2.5rem; }
+.verdict { flex: 1; margin: 0; font: italic 1.3rem var(--font-heading); }
 .verdict.passes { color: var(--brass); }
 
 @media (width < 56rem) {

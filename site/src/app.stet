@@ -1,4 +1,5 @@
 // A Round for the Table: draw one melody that harmonizes with delayed copies of itself.
+import widgets/toasts { ToastList }
 import widgets/tooltips { Tooltips }
 import ./sound/speakers { BrowserSpeakers, Speakers }
 import ./state/game
@@ -7,6 +8,7 @@ import ./views/controls { Controls }
 import ./views/cursor { NoteBar }
 import ./views/intervals { IntervalTable }
 import ./views/singers { GuestList }
+import ./views/table_picker { NextTable, TablePicker }
 import ./views/tangles { KnotList }
 import ./views/wording
 
@@ -14,14 +16,12 @@ with Speakers = BrowserSpeakers {}
 
 view Page() {
   <div class="room dark">
-    <header><h1>"A Round for the Table"</h1></header>
+    <header><h1>"A Round for the Table"</h1><TablePicker/></header>
     <main>
       <hgroup class="welcome"><h2>{game.table.name}</h2><p>{game.table.welcome}</p></hgroup>
       <div class="stage"><Board/><NoteBar/></div>
       <div class="sideboard">
-        <p class="verdict" class.passes={game.passes} role="status">
-          {wording.verdict(game.gaps, game.knots.size)}
-        </p>
+        <Verdict/>
         <Controls/>
         <GuestList/>
         <IntervalTable/>
@@ -29,5 +29,15 @@ view Page() {
       </div>
     </main>
     <Tooltips/>
+    <ToastList/>
+  </div>
+}
+
+view Verdict() {
+  <div class="outcome">
+    <p class="verdict" class.passes={game.passes} role="status">
+      {wording.verdict(game.gaps, game.knots.size)}
+    </p>
+    if game.passes { <NextTable/> }
   </div>
 }

@@ -1,5 +1,5 @@
-import test_tabs { css, open_tab }
-import ./player { melody, verdict }
+import test_tabs { css, open_tab, wait }
+import ./player { melody, solve_by_hints, verdict }
 
 with test_tabs
 
@@ -16,4 +16,59 @@ test "each hint draws one note, until there's nothing to hint at" {
   expect melody(tab) == "do re mi - - fa - -" and tab.is_visible("Beat 2: re")
   for _ in 0..4 { tab.click("Hint") }
   expect verdict(tab) == "It's a round!" and tab.is_disabled("Hint")
+}
+
+test "an evening goes through all ten tables, with more singers as it goes" {
+  set_time_limit(120s)
+  tab = open_tab("/")
+  tab.set_frame_rate(2)
+  var singers = List<Int>()
+  for number in 1..=10 {
+    singers.push(tab.count(css(".voice")))
+    solve_by_hints(tab)
+    if number < 10 { tab.click("Next table") }
+  }
+
+  expect singers == [2, 2, 3, 3, 4, 3, 4, 5, 3, 6]
+  expect tab.count(css(".solved")) == 10 and not tab.is_visible("Next table")
+}
+
+test "a table shows its own delays and its own intervals" {
+  tab = open_tab("/")
+  tab.click("A Winter Supper")
+  expect tab.texts(css(".guest-list button")) == ["You", "Frog +4", "Fox +8"]
+  expect tab.count(css(".voice[transform='rotate(120)'], .voice[transform='rotate(240)']")) == 2
+  rows = tab.texts(css(".intervals tbody tr"))
+  expect rows[0] == "Unison 0 clash fine" and rows[4] == "Fifth 4 sweet too far"
+
+  tab.click("Late for Lunch")
+  expect tab.attribute(css(".voice:not(.leader)"), "transform") == "rotate(90)"
+  expect tab.attribute(css("g:has(> .head > .frog)"), "transform") == "translate(448.0 -0.0)"
+}
+
+test "leaving a large table in mid-song stops the song, and takes nothing along" {
+  tab = open_tab("/")
+  for label in [
+    "The Midnight Feast", "Hint", "Previous beat", "Previous beat", "Frog +5", "Sing it",
+  ] {
+    tab.click(label)
+  }
+
+  wait(1s)
+  tab.click("Tea for Two")
+  wait(1s)
+  expect tab.is_visible("Sing it") and tab.is_disabled("Undo")
+  expect tab.count(css(".hand, .guide, .hushed")) == 0
+}
+
+test "new required notes can be solved too, and Undo brings back the old ones" {
+  tab = open_tab("/")
+  tab.click("Hint")
+  tab.click("New required notes")
+  expect tab.count(css(".bead")) == 3 and melody(tab) != "do - mi - - fa - -"
+  tab.click("Undo")
+  expect melody(tab) == "do re mi - - fa - -"
+  tab.click("Redo")
+  solve_by_hints(tab)
+  expect verdict(tab) == "It's a round!"
 }

@@ -34,3 +34,7 @@ pub fn melody(tab: BrowserTab) -> Text {
 }
 
 pub fn verdict(tab: BrowserTab) -> Text { tab.texts(css(".verdict")).join("") }
+
+pub fn solve_by_hints(tab: BrowserTab) {
+  while tab.is_enabled("Hint") { tab.click("Hint") }
+}

@@ -29,6 +29,11 @@ pub fn stop() {
   finish()
 }
 
+pub fn dismiss() {
+  stop()
+  @hushed = Set<Int>()
+}
+
 fn finish() {
   @is_singing = false
   @downbeat = none

@@ -1,18 +1,21 @@
 // The table that the player is at, and the melody on it.
 import extra/undo { History }
+import widgets/toasts
 import ../drawing/geometry { Spot }
 import ../drawing/stroke { Stroke }
+import ../rules/composer { compose }
 import ../rules/draft { Draft }
 import ../rules/knots { knots_of }
 import ../rules/scale { Pitch, top_pitch }
-import ../rules/tables
+import ../rules/tables { Table }
 import ./choir
+import ./saves
 
-pub var table = tables.all[0]
+pub var table = tables.all.first_where(table => table.name == saves.last_table) else tables.all[0]
 pub var history = History<Draft>.new()
 
 // A stroke is kept apart until it ends, so that it's one step to undo, and can be abandoned.
-var settled = Draft(tables.all[0].puzzle)
+var settled = draft_for(@table)
 var stroke: Stroke? = none
 
 // The place in the melody that the keyboard works on.
@@ -33,6 +36,39 @@ fn with_stroke(take drawn: Draft, latest: Stroke?) -> Draft {
   }
 
   drawn
+}
+
+fn draft_for(chosen: Table) -> Draft { saves.draft_at(chosen.name) else Draft(chosen.puzzle) }
+
+pub fn sit_at(chosen: Table) {
+  if chosen.name == @table.name { return }
+  stand_up()
+  @history.clear()
+  @table = chosen
+  @settled = draft_for(chosen)
+  saves.save(@table.name, @settled)
+}
+
+fn stand_up() {
+  abandon_stroke()
+  choir.dismiss()
+  @selected = none
+}
+
+// Takes new required notes from a newly composed round.
+pub fn deal_again() {
+  puzzle = compose(
+    @setting,
+    @settled.puzzle.required_places.size,
+    Random.below(1_000_000_000),
+  ) else {
+    toasts.show("No other round was found for this table. Trying again may find one.")
+    return
+  }
+
+  choir.stop()
+  @selected = none
+  change_to(Draft(puzzle))
 }
 
 pub fn begin_stroke(spot: Spot) {
@@ -84,16 +120,18 @@ pub fn clear() {
 
 fn change_to(take next: Draft) {
   abandon_stroke()
+  if next == @settled { return }
   if next.round.passes() and not @settled.round.passes() { choir.start() }
-  if next != @settled { @history.record(replace(edit @settled, next)) }
+  @history.record(replace(edit @settled, next))
+  saves.save(@table.name, @settled)
 }
 
 pub fn undo() {
   abandon_stroke()
-  @history.undo(edit @settled)
+  if @history.undo(edit @settled) { saves.save(@table.name, @settled) }
 }
 
 pub fn redo() {
   abandon_stroke()
-  @history.redo(edit @settled)
+  if @history.redo(edit @settled) { saves.save(@table.name, @settled) }
 }

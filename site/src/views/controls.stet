@@ -60,5 +60,13 @@ pub view Controls() {
     >
       <Icon name={icons.eraser}/>
     </button>
+    <button
+      class="ghost icon"
+      aria-label="New required notes"
+      data-tip="New required notes"
+      on.click={game.deal_again()}
+    >
+      <Icon name={icons.dices}/>
+    </button>
   </div>
 }

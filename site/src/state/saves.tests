@@ -1,0 +1,54 @@
+import test_tabs { css, open_blank_tab, open_tab }
+import ../player { melody, solve_by_hints }
+
+with test_tabs
+
+test "each table keeps its melody, even after a reload" {
+  tab = open_tab("/")
+  tab.click("Hint")
+  tab.click("Three's Company")
+  tab.click("Hint")
+  tab.reload()
+  expect tab.texts(css("h2")) == ["Three's Company"]
+  expect melody(tab) == "do re - fa - - do - - - mi -"
+  tab.click("Tea for Two")
+  expect melody(tab) == "do re mi - - fa - -"
+}
+
+test "a table stays solved after it's cleared" {
+  tab = open_tab("/")
+  solve_by_hints(tab)
+  tab.click("Clear the table")
+  tab.reload()
+  expect tab.texts(css(".solved")) == ["1"] and melody(tab) == "do - mi - - fa - -"
+}
+
+test "an undo is saved too" {
+  tab = open_tab("/")
+  tab.click("Hint")
+  tab.click("Undo")
+  tab.reload()
+  expect melody(tab) == "do - mi - - fa - -"
+}
+
+test "two tabs at different tables keep each other's work" {
+  (first, second) = (open_tab("/"), open_tab("/"))
+  second.click("Three's Company")
+  first.click("Hint")
+  second.click("Hint")
+  second.click("Tea for Two")
+  expect melody(second) == "do re mi - - fa - -"
+}
+
+test "a save that has been tampered with can't set an impossible puzzle, or move a pin" {
+  tab = open_blank_tab()
+  sitting = each(
+    `"puzzle":"major-0.4-168-4-a1c0bd44","notes":[0,1,2,0,1,3,4,4]`,
+    `"puzzle":"major-0.4-168-4-a1c02d44","notes":[7,null,null,null,null,null,null,null]`,
+    `"puzzle":"major-0.4-168-4-a1c02d44","notes":[0,1,2,0,2,3,4,4,4]`,
+    `"puzzle":7`,
+  )
+  tab.store(:local, "evening", `{"sittings":{"Tea for Two":{"is_solved":false,` + sitting + `}}}`)
+  tab.visit("/")
+  expect melody(tab) == "do - mi - - fa - -"
+}

@@ -1,0 +1,33 @@
+// A place card for each table.
+import icons { Icon }
+import ../rules/tables { Table }
+import ../state/game
+import ../state/saves
+
+pub view TablePicker() {
+  <nav aria-label="Tables">
+    for index, table in tables.all key index { <PlaceCard table={table}>"{index + 1}"</PlaceCard> }
+  </nav>
+}
+
+view PlaceCard(table: Table, children: view()) {
+  live is_solved = saves.is_solved(table.name)
+
+  <button
+    class="plain place-card"
+    class.solved={@is_solved}
+    aria-label={if @is_solved { "{table.name}, solved" } else { table.name }}
+    aria-current={game.table.name == table.name}
+    data-tip="{table.name}, for {table.puzzle.answer.setting.singers()} voices"
+    on.click={game.sit_at(table)}
+  >
+    children()
+  </button>
+}
+
+pub view NextTable() {
+  index = tables.all.find_where(table => table.name == game.table.name) else return
+  next = tables.all.get(index + 1) else return
+
+  <button on.click={game.sit_at(next)}>"Next table"<Icon name={icons.arrow_right}/></button>
+}
