@@ -9,11 +9,14 @@
   --knot: #cf2a3a;
   --sour: #ff9d97;
   --sweet: #a5d6a0;
+
+  /* The list of knots grows during a stroke, and a new scroll bar mustn't shift the table. */
+  scrollbar-gutter: stable;
 }
 
 body {
   min-height: 100dvh;
-  background: radial-gradient(circle at 36% 50%, #4a2b2c, #24161a 62%, #190f13);
+  background: radial-gradient(circle at 36% 50%, #4a2b2c, #24161a 62%, #190f13) fixed #190f13;
 }
 
 h1, h2 { margin: 0; font-family: var(--font-heading); font-weight: 500; letter-spacing: 0; }
@@ -34,9 +37,17 @@ main {
 .welcome p { color: #d9c7b8; }
 .stage { grid-area: stage; justify-self: center; width: min(100%, max(30rem, 100dvh - 7.5rem)); }
 .sideboard { grid-area: side; display: grid; gap: 1rem; align-content: start; min-width: 0; }
+.trays { display: flex; flex-wrap: wrap; gap: 0.5rem; justify-content: center; margin-top: 0.5rem; }
+.tray { display: flex; align-items: center; padding: 0.1rem 0.5rem; border-radius: 2rem; background: rgb(0 0 0 / 0.28); }
+.tray button:enabled { color: #fdf3dd; }
+
 .outcome { display: flex; gap: 0.4rem; align-items: center; min-height: 2.5rem; }
 .verdict { flex: 1; margin: 0; font: italic 1.3rem var(--font-heading); }
 .verdict.passes { color: var(--brass); }
+
+@media (width >= 56rem) {
+  .stage { position: sticky; top: 0.5rem; align-self: start; }
+}
 
 @media (width < 56rem) {
   .room { padding-inline: 0.75rem; }

@@ -4,7 +4,7 @@ import widgets/tooltips { Tooltips }
 import ./sound/speakers { BrowserSpeakers, Speakers }
 import ./state/game
 import ./views/board { Board }
-import ./views/controls { Controls }
+import ./views/controls { Controls, EditBar }
 import ./views/cursor { NoteBar }
 import ./views/intervals { IntervalTable }
 import ./views/singers { GuestList }
@@ -19,7 +19,7 @@ view Page() {
     <header><h1>"A Round for the Table"</h1><TablePicker/></header>
     <main>
       <hgroup class="welcome"><h2>{game.table.name}</h2><p>{game.table.welcome}</p></hgroup>
-      <div class="stage"><Board/><NoteBar/></div>
+      <div class="stage"><Board/><div class="trays"><NoteBar/><EditBar/></div></div>
       <div class="sideboard">
         <Verdict/>
         <Controls/>

@@ -43,7 +43,7 @@ test "a table shows its own delays and its own intervals" {
 
   tab.click("Late for Lunch")
   expect tab.attribute(css(".voice:not(.leader)"), "transform") == "rotate(90)"
-  expect tab.attribute(css("g:has(> .head > .frog)"), "transform") == "translate(448.0 -0.0)"
+  expect tab.attribute(css("g:has(> .head > .frog)"), "transform") == "translate(454.0 -0.0)"
 }
 
 test "leaving a large table in mid-song stops the song, and takes nothing along" {

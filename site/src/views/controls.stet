@@ -1,4 +1,4 @@
-// The buttons beside the table.
+// The buttons beside and below the table.
 import icons { Icon }
 import ../state/choir
 import ../state/game
@@ -33,6 +33,11 @@ pub view Controls() {
         on.input={choir.set_tempo(value)}
       />
     </label>
+  </div>
+}
+
+pub view EditBar() {
+  <div class="tray" role="group" aria-label="The whole melody">
     <button
       class="ghost icon"
       aria-label="Undo"

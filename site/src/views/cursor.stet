@@ -41,7 +41,7 @@ pub view NoteBar() {
   live is_fixed = game.selected is some(place) and game.draft.puzzle.is_required(place)
   live is_stuck = @is_fixed or game.selected is none
 
-  <div class="note-bar" role="group" aria-label="One note at a time">
+  <div class="tray note-bar" role="group" aria-label="One note at a time">
     <button class="ghost icon" aria-label="Previous beat" on.click={game.select_next(-1)}>
       <Icon name={icons.chevron_left}/>
     </button>

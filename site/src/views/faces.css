@@ -3,7 +3,7 @@
 .pale { fill: #fdf3dd; }
 .blush { fill: #f3a9a4; }
 .beak { fill: #f2b23c; }
-.dark, .pupil { fill: currentColor; }
+.soot, .pupil { fill: currentColor; }
 .line { fill: none; stroke: currentColor; stroke-width: 3; stroke-linecap: round; stroke-linejoin: round; }
 .whiskers { stroke: #fdf3dd; stroke-width: 1.5; stroke-linecap: round; }
 .cat .eyes { color: #ffd977; }

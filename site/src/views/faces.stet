@@ -39,9 +39,9 @@ view Head(guest: Guest) {
         class="fur"
         d="M-32 -10 L-33 -44 L-10 -26 H10 L33 -44 L32 -10 L41 6 Q22 32 0 34 Q-22 32 -41 6 Z"
       />
-      <path class="dark" d="M-28 -34 L-17 -25 L-27 -18 Z M28 -34 L17 -25 L27 -18 Z"/>
+      <path class="soot" d="M-28 -34 L-17 -25 L-27 -18 Z M28 -34 L17 -25 L27 -18 Z"/>
       <path class="pale" d="M-41 6 Q-14 -2 0 8 Q14 -2 41 6 Q22 32 0 34 Q-22 32 -41 6 Z"/>
-      <ellipse class="dark" cy="8" rx="5" ry="3.5"/>
+      <ellipse class="soot" cy="8" rx="5" ry="3.5"/>
     }
     :rabbit => {
       <path
@@ -68,7 +68,7 @@ view Head(guest: Guest) {
       }
       <ellipse class="fur" cy="1" rx="35" ry="32"/>
       <ellipse class="pale" cy="16" rx="17" ry="14"/>
-      <ellipse class="dark" cy="7" rx="6" ry="4"/>
+      <ellipse class="soot" cy="7" rx="6" ry="4"/>
     }
   }
 }
@@ -85,8 +85,8 @@ view Eyes(mood: Mood) {
 view Mouth(mood: Mood) {
   match mood {
     :waiting => <path class="line" d="M-6 18 q6 4 12 0"/>
-    :singing => <ellipse class="dark open" cy="21" rx="6.5" ry="7.5"/>
+    :singing => <ellipse class="soot open" cy="21" rx="6.5" ry="7.5"/>
     :wincing => <path class="line" d="M-10 21 l5 -4 l5 4 l5 -4 l5 4"/>
-    :pleased => <path class="dark" d="M-9 16 H9 C8 29 -8 29 -9 16 Z"/>
+    :pleased => <path class="soot" d="M-9 16 H9 C8 29 -8 29 -9 16 Z"/>
   }
 }

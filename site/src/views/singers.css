@@ -6,9 +6,14 @@
   .head { transition: rotate 0.45s ease-in-out, scale 0.2s; }
   .swaying { rotate: 8deg; scale: 1.08; }
   .swaying.back { rotate: -8deg; }
+  .swaying :global(.open) { transform-origin: 0 18px; animation: open-mouth 0.2s; }
+  .swaying.back :global(.open) { animation-name: open-mouth-again; }
   .syllable { animation: rise 0.5s ease-out; }
 }
 
+/* An animation only starts over when its name changes, so these two take turns. */
+@keyframes open-mouth { from { scale: 1 0.2; } }
+@keyframes open-mouth-again { from { scale: 1 0.2; } }
 @keyframes rise { from { translate: 0 12px; opacity: 0.3; } }
 
 .guest-list { display: flex; flex-wrap: wrap; gap: 0.35rem; }

@@ -7,7 +7,7 @@ import ../state/choir
 import ../state/game
 import ./faces { Face, Mood }
 
-const seat_radius = 448.0
+const seat_radius = 454.0
 
 pub view Seats() {
   for singer, delay in game.setting.delays key singer { <Seat singer={singer} delay={delay}/> }

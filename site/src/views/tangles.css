@@ -4,6 +4,7 @@
 path { fill: none; stroke: var(--knot); stroke-width: 3.4; stroke-linecap: round; stroke-linejoin: round; }
 .cord { stroke-width: 5; stroke-dasharray: 1 9; }
 .outline { stroke: #fffaec; stroke-width: 7; }
+.echo { opacity: 0.7; }
 .echo .tangle { scale: 0.5; }
 .echo .cord { stroke-width: 3; }
 
