@@ -7,6 +7,7 @@ import ./views/board { Board }
 import ./views/controls { Controls, EditBar }
 import ./views/cursor { NoteBar }
 import ./views/intervals { IntervalTable }
+import ./views/keepsake { ShareButton }
 import ./views/singers { GuestList }
 import ./views/table_picker { NextTable, TablePicker }
 import ./views/tangles { KnotList }
@@ -38,6 +39,6 @@ view Verdict() {
     <p class="verdict" class.passes={game.passes} role="status">
       {wording.verdict(game.gaps, game.knots.size)}
     </p>
-    if game.passes { <NextTable/> }
+    if game.passes { <ShareButton/><NextTable/> }
   </div>
 }
