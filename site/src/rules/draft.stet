@@ -12,6 +12,8 @@ pub type Draft { pub readonly puzzle: Puzzle, pub readonly round: Round }
 
 pub fn Draft.new(take puzzle: Puzzle) -> Draft { Draft { round: puzzle.opening(), puzzle } }
 
+pub fn Draft.solved(take puzzle: Puzzle) -> Draft { Draft { round: puzzle.answer, puzzle } }
+
 // Draws a note, or rubs it out, unless it's a required one.
 pub fn Draft.draw(edit self, place: Int, note: Pitch?) {
   require 0 <= place < @round.notes.size

@@ -86,6 +86,14 @@ pub const all: List<Table> = [
   },
 ]
 
+pub const friends_name = "A Friend's Round"
+
+pub fn from_a_friend(take puzzle: Puzzle) -> Table {
+  welcome =
+    "Someone drew this for you. Hear it sung, or clear the table and find your own way round."
+  Table { name: friends_name, welcome, puzzle }
+}
+
 // In `melody`, a required note is marked with "!". This runs as the page is built, so a table whose
 // melody doesn't pass stops the build.
 fn lay(take delays: List<Int>, take harmony: Harmony, melody: Str) -> Puzzle {

@@ -11,7 +11,7 @@ import ../rules/tables { Table }
 import ./choir
 import ./saves
 
-pub var table = tables.all.first_where(table => table.name == saves.last_table) else tables.all[0]
+pub var table = saves.last_table()
 pub var history = History<Draft>.new()
 
 // A stroke is kept apart until it ends, so that it's one step to undo, and can be abandoned.
@@ -46,7 +46,17 @@ pub fn sit_at(chosen: Table) {
   @history.clear()
   @table = chosen
   @settled = draft_for(chosen)
-  saves.save(@table.name, @settled)
+  save()
+}
+
+// Puts a draft from elsewhere on a table. Undo brings back whatever was there.
+pub fn lay(chosen: Table, take laid: Draft) {
+  stand_up()
+  @history.clear()
+  if saves.draft_at(chosen.name) is some(earlier) { @history.record(earlier) }
+  @table = chosen
+  @settled = laid
+  save()
 }
 
 fn stand_up() {
@@ -123,15 +133,24 @@ fn change_to(take next: Draft) {
   if next == @settled { return }
   if next.round.passes() and not @settled.round.passes() { choir.start() }
   @history.record(replace(edit @settled, next))
-  saves.save(@table.name, @settled)
+  save()
 }
 
 pub fn undo() {
-  abandon_stroke()
-  if @history.undo(edit @settled) { saves.save(@table.name, @settled) }
+  var earlier = @settled
+  if @history.undo(edit earlier) { restore(earlier) }
 }
 
 pub fn redo() {
-  abandon_stroke()
-  if @history.redo(edit @settled) { saves.save(@table.name, @settled) }
+  var later = @settled
+  if @history.redo(edit later) { restore(later) }
 }
+
+fn restore(take other: Draft) {
+  abandon_stroke()
+  if other.round.setting != @setting { stand_up() }
+  @settled = other
+  save()
+}
+
+fn save() { saves.save(@table.name, @settled) }

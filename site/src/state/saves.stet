@@ -4,6 +4,7 @@ import storage
 import ../rules/draft { Draft }
 import ../rules/puzzle_code
 import ../rules/scale { Pitch }
+import ../rules/tables { Table }
 
 // The puzzle is kept as its code, so that it goes before the judge again when it's read.
 data Sitting is Json { puzzle: Text, notes: List<Pitch?>, is_solved: Bool }
@@ -13,7 +14,15 @@ data Evening is Json { last_table: Text = "", sittings: Map<Text, Sitting> = Map
 
 live evening = storage.slot("evening", Evening {})
 
-pub live last_table = @evening.value.last_table
+// The tables that have been added to the usual ones.
+pub live friends_table =
+  draft_at(tables.friends_name).map(draft => tables.from_a_friend(draft.puzzle))
+
+pub fn last_table() -> Table {
+  name = @evening.value.last_table
+  if @friends_table is some(table) and table.name == name { return table }
+  tables.all.first_where(table => table.name == name) else tables.all[0]
+}
 
 // Whether a round has ever passed at this table.
 pub fn is_solved(table: Str) -> Bool { @evening.value.sittings.get(table)?.is_solved else false }

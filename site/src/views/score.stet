@@ -13,7 +13,11 @@ pub view Score(round: Round) {
   live staves = round.notes.size.ceil_div(most_on_a_staff)
   live per_staff = round.notes.size.ceil_div(@staves)
 
-  <svg viewBox="0 0 {width} {staff_height * F64(@staves) + 8.0}" role="img" aria-label="The round as sheet music">
+  <svg
+    viewBox="0 0 {width} {staff_height * F64(@staves) + 8.0}"
+    role="img"
+    aria-label="The round as sheet music"
+  >
     for staff in 0..@staves {
       <g transform="translate(0 {42.0 + staff_height * F64(staff)})">
         <Staff is_last={staff == @staves - 1}/>

@@ -7,6 +7,9 @@ import ../state/saves
 pub view TablePicker() {
   <nav aria-label="Tables">
     for index, table in tables.all key index { <PlaceCard table={table}>"{index + 1}"</PlaceCard> }
+    if saves.friends_table is some(table) {
+      <PlaceCard table={table}><Icon name={icons.mail}/></PlaceCard>
+    }
   </nav>
 }
 

@@ -1,0 +1,30 @@
+// Links that carry a whole round in their fragment.
+import browser
+import router
+import widgets/toasts
+import ../rules/draft { Draft }
+import ../rules/puzzle { Puzzle }
+import ../rules/puzzle_code
+import ../rules/tables
+import ./game
+
+// The player's own round becomes the answer to their friend's puzzle, so it has to pass.
+pub fn link_to(draft: Draft) -> Text? {
+  puzzle = try Puzzle.from_round(draft.round, draft.puzzle.required_places)
+  "{window.origin}{window.location.pathname}#{puzzle_code.write(puzzle)}"
+}
+
+task open_link {
+  restart on router.fragment()
+
+  code = router.fragment()
+  if code.is_empty() { return }
+  if puzzle_code.read(code) is some(puzzle) {
+    game.lay(tables.from_a_friend(puzzle), Draft.solved(puzzle))
+  } else {
+    toasts.show("That link doesn't hold a round. It may have been cut short.", kind: :warning)
+  }
+
+  // Otherwise a reload would open it again, over whatever had been drawn since.
+  router.replace("/")
+}

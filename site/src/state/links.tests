@@ -1,0 +1,39 @@
+import test_tabs { css, open_tab }
+import ../player { melody, solve_by_hints, verdict }
+
+with test_tabs
+
+test "a friend gets the player's own round, and can clear it to try the same pins" {
+  tab = open_tab("/")
+  solve_by_hints(tab)
+  tab.click("Lower")
+  tab.click("Share")
+  tab.click("Copy link")
+  expect tab.is_visible("Copied.") and tab.copied() == tab.value("Link")
+
+  (_, code) = tab.value("Link").cut('#')
+  friend = open_tab("/#{code else ""}", browser: "friend")
+  expect friend.texts(css("h2")) == ["A Friend's Round"]
+  expect melody(friend) == "do re mi do mi fa sol fa" and verdict(friend) == "It's a round!"
+  expect friend.is_visible("Sing it") and friend.is_disabled("Undo")
+  friend.click("Clear the table")
+  friend.reload()
+  expect friend.texts(css("h2")) == ["A Friend's Round"] and melody(friend) == "do - mi - - fa - -"
+}
+
+test "a second link replaces the first, and Undo brings that back, even in mid-song" {
+  tab = open_tab("/#major-0.2-168-4-a020")
+  tab.visit("/#minor-0.2.4-168-4-a02244")
+  for label in ["Previous beat", "Sing it", "Undo"] { tab.click(label) }
+  expect melody(tab) == "do do mi do" and tab.is_visible("Sing it")
+
+  tab.click("Tea for Two")
+  tab.click("A Friend's Round, solved")
+  expect melody(tab) == "do do mi do"
+}
+
+test "a link that's cut short, or whose round clashes, is refused" {
+  tab = open_tab(each("/#major-0.4-16", "/#major-0.2-168-4-a010"))
+  expect tab.is_visible("That link doesn't hold a round. It may have been cut short.")
+  expect tab.texts(css("h2")) == ["Tea for Two"]
+}
