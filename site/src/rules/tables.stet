@@ -94,6 +94,14 @@ pub fn from_a_friend(take puzzle: Puzzle) -> Table {
   Table { name: friends_name, welcome, puzzle }
 }
 
+pub const own_name = "Your Own Table"
+
+pub fn of_ones_own(take puzzle: Puzzle) -> Table {
+  welcome =
+    "You chose the guests and the rules. At least one round passes here, and there may be many."
+  Table { name: own_name, welcome, puzzle }
+}
+
 // In `melody`, a required note is marked with "!". This runs as the page is built, so a table whose
 // melody doesn't pass stops the build.
 fn lay(take delays: List<Int>, take harmony: Harmony, melody: Str) -> Puzzle {

@@ -67,11 +67,7 @@ fn stand_up() {
 
 // Takes new required notes from a newly composed round.
 pub fn deal_again() {
-  puzzle = compose(
-    @setting,
-    @settled.puzzle.required_places.size,
-    Random.below(1_000_000_000),
-  ) else {
+  puzzle = compose(@setting, @settled.puzzle.required_places.size, new_seed()) else {
     toasts.show("No other round was found for this table. Trying again may find one.")
     return
   }
@@ -80,6 +76,8 @@ pub fn deal_again() {
   @selected = none
   change_to(Draft(puzzle))
 }
+
+pub fn new_seed() -> Int { Random.below(1_000_000_000) }
 
 pub fn begin_stroke(spot: Spot) {
   @stroke = Stroke(@beats, spot)

@@ -15,11 +15,14 @@ data Evening is Json { last_table: Text = "", sittings: Map<Text, Sitting> = Map
 live evening = storage.slot("evening", Evening {})
 
 // The tables that have been added to the usual ones.
+pub live own_table = draft_at(tables.own_name).map(draft => tables.of_ones_own(draft.puzzle))
+
 pub live friends_table =
   draft_at(tables.friends_name).map(draft => tables.from_a_friend(draft.puzzle))
 
 pub fn last_table() -> Table {
   name = @evening.value.last_table
+  if @own_table is some(table) and table.name == name { return table }
   if @friends_table is some(table) and table.name == name { return table }
   tables.all.first_where(table => table.name == name) else tables.all[0]
 }

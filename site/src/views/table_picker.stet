@@ -3,14 +3,24 @@ import icons { Icon }
 import ../rules/tables { Table }
 import ../state/game
 import ../state/saves
+import ./planner { Planner }
 
 pub view TablePicker() {
+  var is_planning = false
+
   <nav aria-label="Tables">
     for index, table in tables.all key index { <PlaceCard table={table}>"{index + 1}"</PlaceCard> }
     if saves.friends_table is some(table) {
       <PlaceCard table={table}><Icon name={icons.mail}/></PlaceCard>
     }
+    if saves.own_table is some(table) {
+      <PlaceCard table={table}><Icon name={icons.house}/></PlaceCard>
+    }
+    <button class="ghost small" on.click={@is_planning = true}>
+      <Icon name={icons.plus}/>"Lay your own"
+    </button>
   </nav>
+  if @is_planning { <Planner on.close={@is_planning = false}/> }
 }
 
 view PlaceCard(table: Table, children: view()) {
