@@ -1,11 +1,14 @@
 // A Round for the Table: draw one melody that harmonizes with delayed copies of itself.
+import site
 import widgets/toasts { ToastList }
 import widgets/tooltips { Tooltips }
 import ./sound/speakers { BrowserSpeakers, Speakers }
+import ./state/commands
 import ./state/game
 import ./views/board { Board }
 import ./views/controls { Controls, EditBar }
 import ./views/cursor { NoteBar }
+import ./views/help { HelpButton }
 import ./views/intervals { IntervalTable }
 import ./views/keepsake { ShareButton }
 import ./views/singers { GuestList }
@@ -13,11 +16,13 @@ import ./views/table_picker { NextTable, TablePicker }
 import ./views/tangles { KnotList }
 import ./views/wording
 
+const config = site.Config { base: "./" }
+
 with Speakers = BrowserSpeakers {}
 
 view Page() {
-  <div class="room dark">
-    <header><h1>"A Round for the Table"</h1><TablePicker/></header>
+  <div class="room dark" on.keydown={commands.press(event)}>
+    <header><h1>"A Round for the Table"</h1><HelpButton/><TablePicker/></header>
     <main>
       <hgroup class="welcome"><h2>{game.table.name}</h2><p>{game.table.welcome}</p></hgroup>
       <div class="stage"><Board/><div class="trays"><NoteBar/><EditBar/></div></div>

@@ -72,3 +72,20 @@ test "new required notes can be solved too, and Undo brings back the old ones" {
   solve_by_hints(tab)
   expect verdict(tab) == "It's a round!"
 }
+
+test "a newcomer is shown how to begin, until they have" {
+  tab = open_tab("/")
+  expect tab.count(css(".invitation")) == 1
+  tab.click("Hint")
+  expect tab.count(css(".invitation")) == 0
+}
+
+test "the shortcuts work, but not from behind a dialog" {
+  tab = open_tab("/")
+  for key in ["h", "h", "ctrl+z", "ctrl+z", "ctrl+shift+z", "s"] { tab.press(key) }
+  expect melody(tab) == "do re mi - - fa - -" and tab.is_visible("Stop")
+  tab.click("How to play")
+  tab.press("h")
+  tab.click("Close")
+  expect melody(tab) == "do re mi - - fa - -"
+}

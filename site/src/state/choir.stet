@@ -29,6 +29,10 @@ pub fn stop() {
   finish()
 }
 
+pub fn start_or_stop() {
+  if @is_singing { stop() } else { start() }
+}
+
 pub fn dismiss() {
   stop()
   @hushed = Set<Int>()

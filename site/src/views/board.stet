@@ -1,11 +1,13 @@
 // The picture of the table, with everything on it and everyone round it.
 import ../drawing/geometry { Point, Spot, picture_size }
 import ../drawing/stroke { can_start_at }
+import ../rules/tables
 import ../state/choir
 import ../state/game
 import ./candle { Candle }
 import ./cloth { Cloth }
 import ./cursor { Guide, press_key }
+import ./help { Invitation }
 import ./melody { Beads, Threads }
 import ./singers { Hand, Seats }
 import ./tangles { Tangles }
@@ -68,6 +70,7 @@ pub view Board() {
     if (@hovered else game.selected) is some(place) and place < game.beats {
       <Guide place={place}/>
     }
+    if game.is_blank and game.draft.puzzle == tables.all[0].puzzle { <Invitation/> }
     <Threads/>
     <Tangles/>
     <Beads/>

@@ -5,10 +5,7 @@ import ../state/game
 
 pub view Controls() {
   <div class="controls">
-    <button
-      class="primary sing"
-      on.click={if choir.is_singing { choir.stop() } else { choir.start() }}
-    >
+    <button class="primary sing" on.click={choir.start_or_stop()}>
       if choir.is_singing {
         <Icon name={icons.square}/>"Stop"
       } else {

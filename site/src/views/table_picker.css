@@ -1,4 +1,4 @@
-nav { display: flex; flex-wrap: wrap; gap: 0.3rem; align-items: center; }
+nav { display: flex; flex-wrap: wrap; gap: 0.25rem; align-items: center; }
 
 .place-card {
   display: grid;
@@ -14,3 +14,7 @@ nav { display: flex; flex-wrap: wrap; gap: 0.3rem; align-items: center; }
 .place-card:hover { background: rgb(255 255 255 / 0.1); }
 .place-card.solved { border-color: var(--brass); background: var(--brass); color: #3d2905; font-weight: 700; }
 .place-card[aria-current="true"] { box-shadow: 0 0 0 2px #24161a, 0 0 0 4px #fdf3dd; }
+
+@media (width >= 56rem) {
+  nav { margin-inline-start: auto; }
+}

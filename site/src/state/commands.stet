@@ -1,0 +1,24 @@
+// The shortcuts that work anywhere on the page.
+import widgets/shortcuts { Command, Listener }
+import ./choir
+import ./game
+
+pub type Deed = sing | hint | undo | redo
+
+pub const all: List<Command<Deed>> = [
+  Command { id: Deed.sing, label: "Sing it, or stop", keys: "s" },
+  Command { id: Deed.hint, label: "Hint", keys: "h" },
+  Command { id: Deed.undo, label: "Undo", keys: "mod+z" },
+  Command { id: Deed.redo, label: "Redo", keys: "mod+shift+z" },
+]
+
+var listener = Listener()
+
+pub fn press(event: KeyEvent) {
+  match @listener.press(event, all) else return {
+    :sing => choir.start_or_stop()
+    :hint => game.take_hint()
+    :undo => game.undo()
+    :redo => game.redo()
+  }
+}
