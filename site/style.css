@@ -14,7 +14,9 @@
   scrollbar-gutter: stable;
 }
 
-body {
+body { background: none; }
+
+html {
   min-height: 100dvh;
   background: radial-gradient(circle at 36% 50%, #4a2b2c, #24161a 62%, #190f13) fixed #190f13;
 }
@@ -23,7 +25,7 @@ h1, h2 { margin: 0; font-family: var(--font-heading); font-weight: 500; letter-s
 h1 { font-size: 1.5rem; font-style: italic; color: var(--brass); }
 h2 { font-size: 1.9rem; }
 
-.room { max-width: 92rem; margin-inline: auto; padding: 0.75rem 1.5rem; background: none; }
+.room { --secondary: #47312f; max-width: 92rem; margin-inline: auto; padding: 0.75rem 1.5rem; background: none; }
 .room > header { display: flex; flex-wrap: wrap; gap: 0.5rem 1rem; align-items: center; justify-content: space-between; }
 
 main {
@@ -46,7 +48,7 @@ main {
 .verdict.passes { color: var(--brass); }
 
 dialog.roomy { width: min(42rem, 100vw - 1rem); max-width: none; background: #2c1c20; }
-dialog.roomy h2 { font-size: 1.6rem; }
+dialog.roomy h2 { margin-bottom: 1rem; font-size: 1.6rem; }
 
 @media (width >= 56rem) {
   .stage { position: sticky; top: 0.5rem; align-self: start; }
@@ -54,7 +56,9 @@ dialog.roomy h2 { font-size: 1.6rem; }
 
 @media (width < 56rem) {
   .room { padding-inline: 0.75rem; }
-  main { grid-template: "welcome" "stage" "side" / minmax(0, 1fr); }
+  main { grid-template: "welcome" "stage" "side" / minmax(0, 1fr); gap: 0.5rem; }
+  .stage { width: min(100% + 1.5rem, max(22rem, 100dvh - 7.5rem)); overflow-x: clip; }
+  .welcome { margin-top: 0; }
   h1 { font-size: 1.25rem; }
   h2 { font-size: 1.5rem; }
 }

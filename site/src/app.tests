@@ -89,3 +89,17 @@ test "the shortcuts work, but not from behind a dialog" {
   tab.click("Close")
   expect melody(tab) == "do re mi - - fa - -"
 }
+
+test "the largest table fits a phone" {
+  tab = open_tab("/")
+  tab.resize(360, 740)
+  tab.click("The Midnight Feast")
+  expect not tab.overflows_horizontally(css("html"))
+}
+
+test "nothing breaks when it's used at random" {
+  set_time_limit(120s)
+  tab = open_tab("/")
+  tab.set_frame_rate(4)
+  tab.run_random_steps(80)
+}

@@ -67,12 +67,12 @@ pub view Board() {
   >
     <Cloth beats={game.beats} scale={game.setting.harmony.scale}/>
     <Candle is_lit={game.passes}/>
-    if (@hovered else game.selected) is some(place) and place < game.beats {
-      <Guide place={place}/>
-    }
     if game.is_blank and game.draft.puzzle == tables.all[0].puzzle { <Invitation/> }
     <Threads/>
     <Tangles/>
+    if (@hovered else game.selected) is some(place) and place < game.beats {
+      <Guide place={place}/>
+    }
     <Beads/>
     if choir.progress is some(progress) { <Hand progress={progress}/> }
     <Seats/>

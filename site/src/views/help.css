@@ -11,7 +11,7 @@ text {
 }
 
 @media (prefers-reduced-motion: no-preference) {
-  .trail { animation: march 0.6s linear infinite; }
+  .trail { animation: march 0.6s linear 12; }
 }
 
 @keyframes march { to { stroke-dashoffset: -18; } }

@@ -11,7 +11,7 @@ const first_stroke: Text = thread.path([0, 3, 2, 5, none, none, none, none])
 pub view Invitation() {
   <g class="invitation">
     <path class="trail" d={first_stroke}/>
-    <text x="0" y="235">"Press, and draw round the table"</text>
+    <text x="0" y="262">"Press, and draw round the table"</text>
   </g>
 }
 

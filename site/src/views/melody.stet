@@ -29,6 +29,9 @@ pub view Threads() {
 }
 
 pub view Beads() {
+  // On a long loop, full-sized beads would overlap on the inner ring.
+  live size = if game.beats > 16 { 1.0 } else { 1.25 }
+
   for place, note in game.round.notes key place {
     pitch = note else continue
     is_required = game.draft.puzzle.is_required(place)
@@ -36,7 +39,7 @@ pub view Beads() {
       class="bead"
       class.required={is_required}
       data-beat={place + 1}
-      transform="translate({on_spoke(place, game.beats, ring_radius(pitch)).svg()})"
+      transform="translate({on_spoke(place, game.beats, ring_radius(pitch)).svg()}) scale({@size})"
     >
       if is_required { <circle class="collar" r="18"/> }
       <circle r="14"/>

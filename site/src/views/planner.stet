@@ -129,8 +129,6 @@ view HarmonyFields(edit harmony: Harmony) {
   </div>
 }
 
-fn toggle<T: Equal + Copy>(edit items: List<T>, item: T) {
-  from item
-
+fn toggle<T: Equal + Owned>(edit items: List<T>, take item: T) {
   if items.has(item) { items.retain(other => other != item) } else { items.push(item) }
 }

@@ -3,7 +3,7 @@ import ../rules/guests { Guest }
 import ../rules/round { Round }
 
 const width = 600.0
-const staff_height = 122.0
+const staff_height = 136.0
 const most_on_a_staff = 12
 
 // A treble clef, for a staff whose lines are at 0, 10, 20, 30 and 40.
@@ -14,7 +14,7 @@ pub view Score(round: Round) {
   live per_staff = round.notes.size.ceil_div(@staves)
 
   <svg
-    viewBox="0 0 {width} {staff_height * F64(@staves) + 8.0}"
+    viewBox="0 0 {width} {staff_height * F64(@staves) + 4.0}"
     role="img"
     aria-label="The round as sheet music"
   >

@@ -18,3 +18,9 @@ nav { display: flex; flex-wrap: wrap; gap: 0.25rem; align-items: center; }
 @media (width >= 56rem) {
   nav { margin-inline-start: auto; }
 }
+
+@media (width < 30rem) {
+  nav { flex-wrap: nowrap; margin-inline: -0.3rem; padding: 0.3rem; overflow-x: auto; }
+  nav > button { flex: none; }
+  .place-card { width: 1.75rem; height: 1.75rem; }
+}

@@ -16,8 +16,8 @@ pub view TablePicker() {
     if saves.own_table is some(table) {
       <PlaceCard table={table}><Icon name={icons.house}/></PlaceCard>
     }
-    <button class="ghost small" on.click={@is_planning = true}>
-      <Icon name={icons.plus}/>"Lay your own"
+    <button class="ghost small" aria-label="Lay your own" on.click={@is_planning = true}>
+      <Icon name={icons.plus}/><span class="wide-only">"Lay your own"</span>
     </button>
   </nav>
   if @is_planning { <Planner on.close={@is_planning = false}/> }

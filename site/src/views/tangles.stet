@@ -15,7 +15,7 @@ pub view Tangles() {
     <g class="knot" class.faded={@has_single and knot.cause != @singled_out}>
       for place in [knot.cause.first, knot.cause.second] {
         at = on_spoke(place, game.beats, ring_radius(game.round.notes[place] else continue))
-        <circle class="culprit" data-beat={place + 1} cx={at.x} cy={at.y} r="24"/>
+        <circle class="culprit" data-beat={place + 1} cx={at.x} cy={at.y} r="29"/>
       }
       for index, fault in knot.faults key index {
         mark = tangle.mark_of(game.round, fault) else continue
@@ -33,9 +33,9 @@ view Tangle() {
 }
 
 pub view KnotList() {
-  <ul class="knot-list" aria-label="Knots">
+  <ul class="knot-list" aria-label="Knots" on.pointerleave={@singled_out = none}>
     for knot in game.knots key knot.cause {
-      <li on.pointerenter={@singled_out = knot.cause} on.pointerleave={@singled_out = none}>
+      <li on.pointerenter={@singled_out = knot.cause}>
         <svg viewBox="-32 -32 64 64" aria-hidden="true"><path d={tangle.path}/></svg>
         <span>
           <strong>"{wording.knot_title(knot)}: "</strong>{wording.knot_notes(game.round, knot)}

@@ -41,3 +41,13 @@ test "the table of intervals gives the first table's rules" {
     "Tritone fa and ti clash too far",
   ]
 }
+
+test "pointing at a knot in the list singles it out on the table" {
+  tab = open_tab("/")
+  draw(tab, 4, [7, 6])
+  tab.hover(css(".knot-list li", showing: "Seventh"))
+  expect tab.count(css(".knot")) == 3 and tab.count(css(".knot.faded")) == 2
+  expect tab.count(css(".knot:not(.faded) .culprit[data-beat='1']")) == 1
+  tab.hover("Hint")
+  expect tab.count(css(".knot.faded")) == 0
+}
