@@ -7,6 +7,9 @@ import ./voice { Tone }
 pub data Cue { tone: Tone, pan: F64 = 0.0 }
 
 pub port Speakers {
+  // This takes a moment the first time, so call it before counting the singers in.
+  warm_up()
+
   // Sings the cues together, on a beat that's `wait` from now.
   play(cues: List<Cue>, length: Duration, wait: Duration)
 
@@ -20,6 +23,8 @@ var room: Room? = none
 pub data BrowserSpeakers {}
 
 pub BrowserSpeakers is Speakers {
+  fn warm_up(self) { open_room() }
+
   fn play(self, cues: List<Cue>, length: Duration, wait: Duration) {
     play_in_room(cues, length, wait)
   }
@@ -27,12 +32,16 @@ pub BrowserSpeakers is Speakers {
   fn hush(self) { hush_room() }
 }
 
-fn play_in_room(cues: [Cue], length: Duration, wait: Duration) {
+fn open_room() {
   // A first touch doesn't allow sound until it lifts, and its notes would then all come at once.
   if window.supports("UserActivation") and not navigator.user_activation.has_been_active { return }
   if @room is none and window.supports("AudioContext") { @room = Room() }
-  if edit @room is some(room) { room.play(cues, in_seconds(length), in_seconds(wait)) }
   wake()
+}
+
+fn play_in_room(cues: [Cue], length: Duration, wait: Duration) {
+  open_room()
+  if edit @room is some(room) { room.play(cues, in_seconds(length), in_seconds(wait)) }
 }
 
 fn hush_room() {

@@ -71,6 +71,7 @@ fn heard_at(singer: Int, at_step: Int) -> Pitch? {
 task conduct {
   run while @is_singing
 
+  Speakers.warm_up()
   var due = Clock.monotonic() + head_start
   for next in 0..count_steps(game.setting) {
     length = 1m / @beats_a_minute

@@ -4,6 +4,7 @@ import ../player { draw, verdict }
 type Ears {}
 
 Ears is Speakers {
+  fn warm_up(self) {}
   fn play(self, _cues: List<Cue>, _length: Duration, _wait: Duration) {}
   fn hush(self) {}
 }

@@ -26,5 +26,5 @@ task open_link {
   }
 
   // Otherwise a reload would open it again, over whatever had been drawn since.
-  router.replace("/")
+  router.replace("#")
 }
