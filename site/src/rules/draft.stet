@@ -17,6 +17,7 @@ pub fn Draft.solved(take puzzle: Puzzle) -> Draft { Draft { round: puzzle.answer
 // Draws a note, or rubs it out, unless it's a required one.
 pub fn Draft.draw(edit self, place: Int, note: Pitch?) {
   require 0 <= place < @round.notes.size
+  claim @puzzle == old @puzzle
   claim @round.notes[place] == note or @puzzle.is_required(place)
   claim every other in 0..@round.notes.size {
     other == place or @round.notes[other] == old @round.notes[other]
@@ -25,7 +26,11 @@ pub fn Draft.draw(edit self, place: Int, note: Pitch?) {
   if not @puzzle.is_required(place) { @round.notes[place] = note }
 }
 
-pub fn Draft.clear(edit self) { @round = @puzzle.opening() }
+pub fn Draft.clear(edit self) {
+  claim @puzzle == old @puzzle
+
+  @round = @puzzle.opening()
+}
 
 // Moves one note to where it is in the nearest passing round that can be found, and returns its
 // place. A note that has to change comes before one that hasn't been drawn.
