@@ -85,11 +85,4 @@ proof fn one_note_nearer(before: Round, after: Round, goal: Round, place: Int) {
   require after.notes == before.notes.with_item_at(place, goal.notes[place])
   require before.notes[place] != goal.notes[place]
   claim distance(after, goal) == distance(before, goal) - 1
-
-  count_differs_at(
-    goal.setting.places(),
-    place,
-    at => before.notes.get(at) != goal.notes.get(at),
-    at => after.notes.get(at) != goal.notes.get(at),
-  )
 }

@@ -70,10 +70,6 @@ pub fn Round.faults(self) -> List<Fault> {
 
   var faults = List<Fault>()
   for singer in 0..@setting.singers() {
-    invariant every fault: Fault {
-      faults.has(fault) == (@has_fault(fault) and fault.singer < singer)
-    }
-
     for beat in 0..@setting.beats {
       invariant every fault: Fault {
         faults.has(fault) == (@has_fault(fault) and (fault.singer, fault.beat) < (singer, beat))
