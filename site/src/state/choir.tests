@@ -88,3 +88,22 @@ test "each note is tried out as it's drawn, and nothing sounds before that" {
   for key in ["left", "5", "up"] { tab.press_in(css("#board"), key) }
   expect heard(:cat) == "79"
 }
+
+test "a low scale is sung below middle C, by a guest who's heard from their own side" {
+  tab = open_tab("/#minor-0.1-168-4-a242")
+  tab.click("Sing it")
+  wait(700ms)
+  [leader, guest] = Speakers.play.calls[1].args.cues else panic("two should be singing")
+  expect leader.tone == Tone { guest: :cat, syllable: :do, semitones: 0 } and leader.pan == 0.0
+  expect guest.tone == Tone { guest: :frog, syllable: :la, semitones: -3 } and guest.pan > 0.5
+}
+
+test "each voice's light rides on its own thread" {
+  tab = open_tab("/#major-0.2-168-4-a0224422")
+  tab.click("Sing it")
+  wait(1450ms)
+
+  // The leader is between two notes of mi, and the guest is between two of do.
+  expect tab.attribute(css(".hand circle:first-of-type"), "cy") == "-187"
+  expect tab.attribute(css(".hand circle:last-of-type"), "cy") == "-119"
+}

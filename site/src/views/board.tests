@@ -50,3 +50,10 @@ test "a second finger is ignored, and an interrupted touch leaves no mark" {
   tab.cancel_touch()
   expect melody(tab) == "do - mi - - fa - -"
 }
+
+test "a bead sits on its ring, on the spoke that has its beat's number" {
+  tab = open_tab("/")
+  expect tab.attribute(css(".bead", text: "fa"), "transform")
+    == "translate(-156.3 156.3) scale(1.25)"
+  expect tab.attribute(css(".beat-number", text: "3"), "x") == "394"
+}

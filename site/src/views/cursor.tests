@@ -37,7 +37,7 @@ test "the guide circles just the notes that would tie no knot" {
 
   // Beat 2 is sung against fa, and comes between do and mi.
   point_at(tab, 2, 0)
-  expect circled(tab) == [0, 1, 3]
+  expect circled(tab) == [0, 1, 3] and tab.attribute(css(".guide"), "transform") == "rotate(45)"
 
   // The keyboard takes over from the pointer. Beat 8 only has to be near enough to do.
   tab.press_in(css("#board"), "left")

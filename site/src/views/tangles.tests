@@ -21,6 +21,7 @@ test "a leap across the join keeps the candle from lighting, until it's mended" 
   expect verdict(tab) == "1 knot to untie" and tab.count(css(".flame")) == 0
   expect tab.texts(css(".knot-list li")) == ["Sixth is too far: beat 8 (la) to beat 1 (do)"]
   expect tab.attribute(css(":not(.echo) > .mark"), "transform") == "translate(-78.1 -188.5)"
+  expect tab.attribute(css(".echo > .mark"), "transform") == "translate(78.1 188.5)"
   expect tab.texts(css(".broken")) == ["too far"]
 
   draw(tab, 8, [4])
