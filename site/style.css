@@ -18,7 +18,7 @@ body { background: none; }
 
 html {
   min-height: 100dvh;
-  background: radial-gradient(circle at 36% 50%, #4a2b2c, #24161a 62%, #190f13) fixed #190f13;
+  background: radial-gradient(circle at 36% 50%, #4a2b2c, #24161a 62%, #190f13) fixed no-repeat #190f13;
 }
 
 h1, h2 { margin: 0; font-family: var(--font-heading); font-weight: 500; letter-spacing: 0; }
