@@ -116,11 +116,15 @@ spec fn Round.has_fault(self, fault: Fault) -> Bool {
 }
 
 fn Round.clashes(self, beat: Int, singer: Int, other: Int) -> Bool {
+  require 0 <= singer < other < @setting.singers() and 0 <= beat < @setting.beats
+
   interval = @interval(@setting.place(singer, beat), @setting.place(other, beat)) else return false
   @setting.harmony.is_clash(interval)
 }
 
 fn Round.leaps(self, beat: Int, singer: Int) -> Bool {
+  require 0 <= singer < @setting.singers() and 0 <= beat < @setting.beats
+
   next = @setting.place(singer, @setting.after(beat))
   interval = @interval(@setting.place(singer, beat), next) else return false
   @setting.harmony.is_too_far(interval)
@@ -144,6 +148,7 @@ pub proof fn nothing_sour_is_heard(round: Round, beat: Int, singer: Int, other: 
     and round.sung(singer, (beat + 1) % round.setting.beats) is some(next)
     and not harmony.is_clash(harmony.interval(note, against))
     and not harmony.is_too_far(harmony.interval(note, next))
+  claim round.sounds_sweet(beat, singer, other)
 
   prove round.is_clean(beat, singer) and round.is_clean(beat, other)
   prove (beat + 1) % round.setting.beats == round.setting.after(beat)
@@ -151,4 +156,32 @@ pub proof fn nothing_sour_is_heard(round: Round, beat: Int, singer: Int, other: 
   prove every a: Pitch {
     every b: Pitch { harmony.interval(a, b) == harmony.interval(b, a) }
   }
+}
+
+// Whether two singers both have a note on this beat, and the first does nothing that the table
+// forbids. It reads the table's own fields, so that a slip in the judge's helpers can't hide.
+spec fn Round.sounds_sweet(self, beat: Int, singer: Int, other: Int) -> Bool {
+  require 0 <= beat < @setting.beats
+  require 0 <= singer < @setting.singers() and 0 <= other < @setting.singers()
+
+  harmony = @setting.harmony
+  @sung(singer, beat) is some(note)
+    and @sung(other, beat) is some(against)
+    and @sung(singer, (beat + 1) % @setting.beats) is some(next)
+    and not harmony.clashes.has(harmony.interval(note, against))
+    and (note - next).abs() <= harmony.widest_leap
+    and harmony.interval(note, next) != :tritone
+}
+
+// The judge asks for nothing more, either. A whole melody in which nothing sour is heard passes.
+pub proof fn whatever_sounds_sweet_passes(round: Round) {
+  require every beat in 0..round.setting.beats {
+    every singer in 0..round.setting.singers() {
+      every other in 0..round.setting.singers() {
+        singer == other or round.sounds_sweet(beat, singer, other)
+      }
+    }
+  }
+
+  claim round.is_harmonious()
 }

@@ -1,3 +1,7 @@
+import ./harmony { Harmony }
+import ./model { sounds_right }
+import ./scale { Scale }
+
 fn round_of(delays: List<Int>, notes: List<Pitch?>) -> Round {
   Round { setting: Setting { beats: notes.size, delays }, notes }
 }
@@ -29,4 +33,18 @@ test "a leap is found across the join, in every voice" {
 test "two guests can clash with each other while neither clashes with the leader" {
   round = round_of([0, 3, 4], [0, 1, none, none, none, none, none, none, none, none])
   expect round.faults() == [Fault { beat: 4, singer: 1, kind: :clash(2) }]
+}
+
+test "on four beats, the judge agrees with a listener about every melody" {
+  harmony = Harmony { scale: Scale.all[each(0..4)] }
+  setting = Setting { beats: 4, delays: each([0, 2], [0, 3], [0, 1, 2, 3]), harmony }
+
+  var passing = 0
+  for number in 0..4096 {
+    round = Round { setting, notes: [1, 8, 64, 512].map(digit => Pitch.of(number / digit % 8)) }
+    expect round.passes() == sounds_right(round)
+    if round.passes() { passing += 1 }
+  }
+
+  expect 100 < passing < 4000
 }
