@@ -4,6 +4,7 @@ import ./round { Round }
 import ./scale { Pitch }
 import ./setting { Setting }
 
+// The claims spell this number out, so that they notice if it changes.
 const laps = 3
 
 pub fn count_steps(setting: Setting) -> Int {
@@ -16,13 +17,29 @@ pub fn note_at(round: Round, singer: Int, step: Int) -> Pitch? {
   // What's performed is what was judged.
   claim result is none or result == round.sung(singer, step % round.setting.beats)
 
+  // A singer is silent before their entry, and after their third lap.
+  spec entry = round.setting.delays[singer]
+  claim if step < entry or step >= entry + 3 * round.setting.beats { result is none }
+
   (beats, delay) = (round.setting.beats, round.setting.delays[singer])
   if delay <= step < delay + laps * beats { round.sung(singer, step % beats) } else { none }
 }
 
 // Every singer sings exactly the melody's notes, in order, starting at their own delay.
 pub proof fn everyone_sings_the_melody(round: Round, singer: Int, count: u8) {
-  require 0 <= singer < round.setting.singers() and count < laps * round.setting.beats
+  require 0 <= singer < round.setting.singers() and count < 3 * round.setting.beats
   claim note_at(round, singer, round.setting.delays[singer] + count)
     == round.notes[count % round.setting.beats]
+}
+
+// The performance lasts until every singer has finished.
+pub proof fn nobody_is_cut_off(round: Round, singer: Int, step: Size) {
+  require 0 <= singer < round.setting.singers() and step >= count_steps(round.setting)
+  claim note_at(round, singer, step) is none
+}
+
+// And it ends there, on the last singer's last note.
+pub proof fn it_ends_on_the_last_note(round: Round) {
+  claim note_at(round, round.setting.singers() - 1, count_steps(round.setting) - 1)
+    == round.notes[round.setting.beats - 1]
 }
