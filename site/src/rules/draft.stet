@@ -10,9 +10,26 @@ pub type Draft { pub readonly puzzle: Puzzle, pub readonly round: Round }
   // However it's drawn over, it has all the required notes.
   claim @puzzle.admits(@round)
 
-pub fn Draft.new(take puzzle: Puzzle) -> Draft { Draft { round: puzzle.opening(), puzzle } }
+// This spells out what `admits` has to mean, since the code and the claim above both rely on it.
+pub proof fn required_notes_come_from_a_passing_round(draft: Draft, place: Int) {
+  require 0 <= place < draft.round.notes.size and draft.puzzle.required_places.has(place)
 
-pub fn Draft.solved(take puzzle: Puzzle) -> Draft { Draft { round: puzzle.answer, puzzle } }
+  spec answer = draft.puzzle.answer
+  claim answer.is_harmonious() and answer.setting == draft.round.setting
+  claim draft.round.notes[place] is not none and draft.round.notes[place] == answer.notes[place]
+}
+
+pub fn Draft.new(take puzzle: Puzzle) -> Draft {
+  claim result.puzzle == puzzle and result.round == puzzle.opening()
+
+  Draft { round: puzzle.opening(), puzzle }
+}
+
+pub fn Draft.solved(take puzzle: Puzzle) -> Draft {
+  claim result.puzzle == puzzle and result.round == puzzle.answer
+
+  Draft { round: puzzle.answer, puzzle }
+}
 
 // Draws a note, or rubs it out, unless it's a required one.
 pub fn Draft.draw(edit self, place: Int, note: Pitch?) {
@@ -27,7 +44,7 @@ pub fn Draft.draw(edit self, place: Int, note: Pitch?) {
 }
 
 pub fn Draft.clear(edit self) {
-  claim @puzzle == old @puzzle
+  claim @puzzle == old @puzzle and @round == @puzzle.opening()
 
   @round = @puzzle.opening()
 }
@@ -44,6 +61,13 @@ pub fn Draft.take_hint(edit self) -> Int? {
   }
 
   claim if result is some(place) { not old @puzzle.is_required(place) }
+  claim if result is some(place) {
+    0 <= place < @round.notes.size and @round.notes[place] != old @round.notes[place]
+  }
+
+  // The hidden answer may change, but the player is still at the same table, with the same pins.
+  claim @round.setting == old @round.setting
+  claim @puzzle.answer.setting == old @puzzle.answer.setting
   claim @puzzle.required_places == old @puzzle.required_places
 
   if @round.passes() { return none }
@@ -77,6 +101,9 @@ fn Draft.wishes(self) -> List<Wish> {
 
 // How many notes two melodies disagree about.
 fn distance(a: Round, b: Round) -> Int {
+  claim 0 <= result <= a.setting.beats
+  claim if a.setting == b.setting { (result == 0) == (a.notes == b.notes) }
+
   a.setting.places().count(place => a.notes.get(place) != b.notes.get(place))
 }
 
