@@ -1,4 +1,4 @@
-import ./model { AnySetting, count_sour_moments }
+import ./model { AnySetting, SourMoment, crowded_scribble, sour_moments }
 import ./scale { Pitch }
 import ./setting { Setting }
 
@@ -10,10 +10,52 @@ test "a clash that's heard twice in a lap is one knot" {
   expect knot.faults.map(fault => fault.beat) == [1, 3]
 }
 
-test "the knots hold as many faults as a listener would count" (
+fn fault_at(moment: SourMoment) -> Fault {
+  Fault {
+    beat: moment.beat,
+    singer: moment.from.singer,
+    kind: if moment.is_leap { :leap } else { :clash(moment.to.singer) },
+  }
+}
+
+fn check_knots(round: Round) {
+  (knots, moments) = (knots_of(round), sour_moments(round))
+  expect knots.sum(knot => knot.faults.size) == moments.size
+  expect knots.size == Set.of(moments.map(moment => (moment.is_leap, moment.places()))).size
+
+  for moment in moments {
+    knot = knots.first_where(knot => knot.faults.has(fault_at(moment))) else panic("no knot has it")
+    expect [knot.cause.first, knot.cause.second] == moment.places()
+    expect (knot.cause.kind == :leap) == moment.is_leap and knot.interval.name == moment.interval
+  }
+
+  order = knots.map(knot => (knot.cause.first, knot.cause.second))
+  expect order == order.sorted()
+}
+
+test "each pair of notes that a listener finds sour is one knot, which names them" (
   table: AnySetting,
   notes: List<Pitch?>,
 ) {
-  round = table.round(notes)
-  expect knots_of(round).sum(knot => knot.faults.size) == count_sour_moments(round)
+  check_knots(table.round(notes))
+}
+
+test "the knots are right where every two of six singers clash" {
+  clashes = sour_moments(crowded_scribble()).filter(moment => not moment.is_leap)
+  expect Set.of(clashes.map(moment => (moment.from.singer, moment.to.singer))).size == 15
+  check_knots(crowded_scribble())
+}
+
+test "a pitch fits just where a listener would find nothing sour about it" (
+  table: AnySetting,
+  notes: List<Pitch?>,
+  at: u8,
+) {
+  (round, place) = (table.round(notes), at % table.beats)
+  fitting = fitting_pitches(round, place)
+  for pitch in pitches {
+    var trial = copy round
+    trial.notes[place] = pitch
+    expect fitting.has(pitch) == not sour_moments(trial).any(moment => moment.places().has(place))
+  }
 }

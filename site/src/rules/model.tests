@@ -24,40 +24,68 @@ pub fn AnySetting.round(self, notes: [Pitch?]) -> Round {
   Round { setting: @setting(), notes: melody }
 }
 
+// Six singers at uneven seats, with a melody in which every two of them clash somewhere.
+pub fn crowded_scribble() -> Round {
+  setting = Setting { beats: 13, delays: [0, 1, 3, 7, 8, 11], harmony: Harmony { scale: :minor } }
+  Round { setting, notes: [0, 1, 5, 2, none, 3, 7, 6, 4, 2, 1, 3, 6] }
+}
+
 const names_by_semitones: List<Text> = [
   "unison", "second", "second", "third", "third", "fourth", "tritone", "fifth", "sixth", "sixth",
   "seventh", "seventh", "octave",
 ]
 
-// Writes out each singer's part, with silence before it, and counts what's wrong in the second lap.
-pub fn count_sour_moments(round: Round) -> Int {
-  (beats, harmony) = (round.setting.beats, round.setting.harmony)
-  silence: Pitch? = none
-  parts = round.setting.delays.map(
-    delay => List.filled(delay, silence) + round.notes + round.notes + round.notes
-  )
+// A note as one singer sings it, with the place in the melody that it was read from.
+pub data SungNote { singer: Int, place: Int, pitch: Pitch }
 
-  var count = 0
-  for time in beats..2 * beats {
+// Two notes that clash on a beat, or that one singer leaps between after it.
+pub data SourMoment { beat: Int, is_leap: Bool, interval: Text, from: SungNote, to: SungNote }
+
+// Writes out each singer's part, with silence before it, and lists what's wrong in the second lap.
+pub fn sour_moments(round: Round) -> List<SourMoment> {
+  (beats, harmony) = (round.setting.beats, round.setting.harmony)
+  parts = List.filled_by(round.setting.delays.size, singer => part_of(round, singer))
+
+  var moments = List<SourMoment>()
+  for beat in 0..beats {
     for singer, part in parts {
-      note = part[time] else continue
-      for other in parts[..singer] {
-        name = name_of(harmony, note, other[time] else continue)
-        if harmony.clashes.any(clash => clash.name == name) { count += 1 }
+      from = part[beats + beat] else continue
+      for other in parts[singer + 1..] {
+        to = other[beats + beat] else continue
+        interval = name_of(harmony, from.pitch, to.pitch)
+        if harmony.clashes.any(clash => clash.name == interval) {
+          moments.push(SourMoment { beat, is_leap: false, interval, from, to })
+        }
       }
 
-      next = part[time + 1] else continue
-      if (note - next).abs() > harmony.widest_leap or name_of(harmony, note, next) == "tritone" {
-        count += 1
+      to = part[beats + beat + 1] else continue
+      interval = name_of(harmony, from.pitch, to.pitch)
+      if (from.pitch - to.pitch).abs() > harmony.widest_leap or interval == "tritone" {
+        moments.push(SourMoment { beat, is_leap: true, interval, from, to })
       }
     }
   }
 
-  count
+  moments
+}
+
+fn part_of(round: Round, singer: Int) -> List<SungNote?> {
+  silence: SungNote? = none
+  lap = List.filled_by(round.notes.size, place => {
+    round.notes[place].map(pitch => SungNote { singer, place, pitch })
+  })
+
+  List.filled(round.setting.delays[singer], silence) + lap + lap + lap
+}
+
+// The two places at fault. A leap has a direction, but a clash is the same whoever sings which.
+pub fn SourMoment.places(self) -> List<Int> {
+  places: List<Int> = [@from.place, @to.place]
+  if @is_leap { places } else { places.sorted() }
 }
 
 pub fn sounds_right(round: Round) -> Bool {
-  not round.notes.has(none) and count_sour_moments(round) == 0
+  not round.notes.has(none) and sour_moments(round).is_empty()
 }
 
 fn name_of(harmony: Harmony, a: Pitch, b: Pitch) -> Text {
