@@ -107,7 +107,7 @@ fn Round.faults_at(self, beat: Int, singer: Int) -> List<Fault> {
   faults
 }
 
-spec fn Round.has_fault(self, fault: Fault) -> Bool {
+pub spec fn Round.has_fault(self, fault: Fault) -> Bool {
   (beat, singer) = (fault.beat, fault.singer)
   0 <= beat < @setting.beats and 0 <= singer < @setting.singers() and match fault.kind {
     :clash(other) => singer < other < @setting.singers() and @clashes(beat, singer, other)
@@ -132,6 +132,8 @@ fn Round.leaps(self, beat: Int, singer: Int) -> Bool {
 
 // The interval between two places in the melody, if both have been drawn.
 pub fn Round.interval(self, first: Int, second: Int) -> Interval? {
+  require 0 <= first < @notes.size and 0 <= second < @notes.size
+
   @setting.harmony.interval(try @notes[first], try @notes[second])
 }
 
