@@ -1,10 +1,8 @@
 // The conductor. It reads the melody afresh for each beat, so it can be redrawn while it's sung.
-import ../drawing/geometry { on_spoke }
-import ../rules/guests { Guest }
-import ../rules/performance { count_steps, note_at }
+import ../rules/performance { count_steps }
 import ../rules/scale { Pitch }
+import ../sound/cues { cues_at, heard_at, tone_of }
 import ../sound/speakers { Cue, Speakers }
-import ../sound/voice { Tone }
 import ./game
 
 // Each beat is sent to the speakers this long before it's due, so that a busy page keeps time.
@@ -51,7 +49,7 @@ pub fn toggle_hushed(singer: Int) {
 }
 
 // The note that a singer can be heard singing now.
-pub fn note_of(singer: Int) -> Pitch? { heard_at(singer, try @step) }
+pub fn note_of(singer: Int) -> Pitch? { heard_at(game.round, @hushed, singer, try @step) }
 
 // Whether a singer can be heard clashing with another now.
 pub fn is_clashing(singer: Int) -> Bool {
@@ -64,10 +62,6 @@ pub fn is_clashing(singer: Int) -> Bool {
   })
 }
 
-fn heard_at(singer: Int, at_step: Int) -> Pitch? {
-  if @hushed.has(singer) { none } else { note_at(game.round, singer, at_step) }
-}
-
 task conduct {
   run while @is_singing
 
@@ -78,7 +72,7 @@ task conduct {
 
     // After a stall, carry on from now, and don't sing all the missed beats at once.
     due = max(due, Clock.monotonic())
-    Speakers.play(cues_at(next), length, due - Clock.monotonic())
+    Speakers.play(cues_at(game.round, @hushed, next), length, due - Clock.monotonic())
     @downbeat = Downbeat { step: next, due, length }
     due += length
     await sleep(due - head_start - Clock.monotonic())
@@ -107,24 +101,5 @@ task try_out_note {
 
   (_, some(pitch)) = @selected_note else return
   if @is_singing or @hushed.has(0) { return }
-  Speakers.play([Cue { tone: tone_of(0, pitch) }], 280ms, 70ms)
-}
-
-fn cues_at(at_step: Int) -> List<Cue> {
-  var cues = List<Cue>()
-  for singer, delay in game.setting.delays {
-    pitch = heard_at(singer, at_step) else continue
-    cues.push(Cue { tone: tone_of(singer, pitch), pan: on_spoke(delay, game.beats, 0.7).x })
-  }
-
-  cues
-}
-
-fn tone_of(singer: Int, pitch: Pitch) -> Tone {
-  scale = game.setting.harmony.scale
-  Tone {
-    guest: Guest.all[singer],
-    syllable: scale.syllable(pitch),
-    semitones: scale.semitones(pitch),
-  }
+  Speakers.play([Cue { tone: tone_of(game.setting.harmony.scale, 0, pitch) }], 280ms, 70ms)
 }

@@ -1,5 +1,7 @@
 import test_tabs { css, open_tab, wait }
 import ../player { draw, verdict }
+import ../rules/guests { Guest }
+import ../sound/voice { Tone }
 
 type Ears {}
 
@@ -29,6 +31,61 @@ test "the guest sings just what the leader sang, four beats later, and then it's
   expect heard(:cat) == "0-4--5--0-4--5--0-4--5------"
   expect heard(:frog) == "----0-4--5--0-4--5--0-4--5--"
   expect tab.is_visible("Sing it")
+}
+
+// Six voices at uneven seats, on a tune in which no two notes are alike. Nothing clashes here.
+const six_voices = "/#major-0.1.3.4.6.7--7-a2451376"
+const six_delays = [0, 1, 3, 4, 6, 7]
+
+test "each of six voices sings the whole melody three times, from their own entry" {
+  tab = open_tab(six_voices)
+  tab.set_frame_rate(2)
+  tab.click("Sing it")
+  wait(17s)
+  lap = ["0", "4", "7", "9", "2", "5", "12", "11"].join("")
+  for singer, delay in six_delays {
+    expect heard(Guest.all[singer]) == "-".repeat(delay) + lap.repeat(3) + "-".repeat(7 - delay)
+  }
+
+  expect tab.is_visible("Sing it")
+}
+
+test "hushing a later guest silences just them, and they come back where they'd have been" {
+  tab = open_tab(six_voices)
+  tab.set_frame_rate(2)
+  tab.click("Rabbit +4")
+  tab.click("Sing it")
+  wait(3200ms)
+  tab.click("Rabbit +4")
+  wait(1s)
+  expect Guest.all.map(heard)
+    == ["04792512110", "-0479251211", "---047925", "-------92", "------047", "-------04"]
+}
+
+test "each of six singers shows their own syllable, and has a light on their own thread" {
+  tab = open_tab(six_voices)
+  tab.set_frame_rate(10)
+  tab.click("Sing it")
+
+  // A frame falls right on the eighth beat, when each light is on its note's ring.
+  wait(3700ms)
+  expect tab.texts(css(".syllable")) == ["ti", "do", "re", "la", "mi", "do"]
+  for singer, ring in [6, 7, 1, 5, 2, 0] {
+    light = css(".hand circle:nth-of-type({singer + 1})")
+    expect tab.attribute(light, "cy") == "{-119 - 34 * ring}"
+    expect tab.attribute(light, "fill") == "{Guest.all[singer].color}"
+  }
+}
+
+test "among six singers, just those who clash wince" {
+  tab = open_tab("/#major-0.1.3.4.6.7-1-7-a0000000")
+
+  // On the eighth beat the rabbit reaches this mi, and the owl this fa.
+  for key in ["right", "right", "4", "right", "right", "3"] { tab.press_in(css("#board"), key) }
+  tab.click("Sing it")
+  wait(3900ms)
+  wincing = Guest.all.filter(guest => tab.count(css(".{guest.name}[data-mood=wincing]")) == 1)
+  expect wincing == [:rabbit, :owl]
 }
 
 test "Stop silences the singers, and they start again from the top" {

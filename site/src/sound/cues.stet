@@ -1,0 +1,48 @@
+// Who sings what on each step of a performance.
+import ../drawing/geometry { on_spoke }
+import ../rules/guests { Guest }
+import ../rules/performance { note_at }
+import ../rules/round { Round }
+import ../rules/scale { Pitch, Scale }
+import ./speakers { Cue }
+import ./voice { Tone }
+
+pub fn cues_at(round: Round, hushed: Set<Int>, step: Int) -> List<Cue> {
+  require step >= 0
+
+  // Each cue is for a singer at this table, and has the note from that singer's own part.
+  spec scale = round.setting.harmony.scale
+  claim every cue in result {
+    Int(cue.tone.guest) < round.setting.singers()
+      and note_at(round, Int(cue.tone.guest), step) is some(pitch)
+      and cue.tone.semitones == scale.semitones(pitch)
+      and cue.tone.syllable == scale.syllable(pitch)
+  }
+
+  // Everyone who has a note sings it once, unless they're hushed.
+  claim every singer in 0..round.setting.singers() {
+    is_due = note_at(round, singer, step) is not none and not hushed.has(singer)
+    result.count(cue => Int(cue.tone.guest) == singer) == if is_due { 1 } else { 0 }
+  }
+
+  var cues = List<Cue>()
+  for singer, delay in round.setting.delays {
+    pitch = heard_at(round, hushed, singer, step) else continue
+    tone = tone_of(round.setting.harmony.scale, singer, pitch)
+    cues.push(Cue { tone, pan: on_spoke(delay, round.setting.beats, 0.7).x })
+  }
+
+  cues
+}
+
+pub fn heard_at(round: Round, hushed: Set<Int>, singer: Int, step: Int) -> Pitch? {
+  if hushed.has(singer) { none } else { note_at(round, singer, step) }
+}
+
+pub fn tone_of(scale: Scale, singer: Int, pitch: Pitch) -> Tone {
+  Tone {
+    guest: Guest.all[singer],
+    syllable: scale.syllable(pitch),
+    semitones: scale.semitones(pitch),
+  }
+}
