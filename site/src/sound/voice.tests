@@ -19,6 +19,42 @@ test "every guest sings the A above middle C at 440 hertz" {
   }
 }
 
+// A piano's white keys in hertz, from the G below middle C. They're all that the four scales use.
+const piano: List<F64> = [
+  196.0, 220.0, 246.94, 261.63, 293.66, 329.63, 349.23, 392.0, 440.0, 493.88, 523.25, 587.33,
+]
+
+test "every guest sings every note of every scale at a piano's pitch" {
+  (scale, first_key) =
+    each((Scale.mixolydian, 0), (Scale.minor, 1), (Scale.major, 3), (Scale.dorian, 4))
+  guest = Guest.all[each(0..6)]
+  for pitch in pitches {
+    tone = Tone { guest, syllable: scale.syllable(pitch), semitones: scale.semitones(pitch) }
+    (samples, hertz) = (sing(tone, 0.5), piano[first_key + pitch])
+    strength = strength_at(samples, hertz)
+
+    // It isn't a harmonic of some lower note, or even a third of a semitone flat or sharp.
+    for wrong in [1.0 / 3.0, 0.5, 0.984, 1.016] {
+      expect strength > 2.0 * strength_at(samples, wrong * hertz)
+    }
+  }
+}
+
+fn level_between(samples: [F32], from: F64, to: F64) -> F64 {
+  part = samples[(from * sample_rate).to_int_clamped()..(to * sample_rate).to_int_clamped()]
+  (part.sum(sample => F64(sample) * F64(sample)) / F64(part.size)).sqrt()
+}
+
+test "at any tempo, every guest's vowel opens on the beat and is held until the next" {
+  seconds = each(1.0 / 3.0, 1.0)
+  samples = sing(Tone { guest: Guest.all[each(0..6)], syllable: :do, semitones: 0 }, seconds)
+  expect (F64(samples.size) / sample_rate).is_near(lead_in + seconds, 0.001)
+
+  held = level_between(samples, lead_in + seconds - 0.16, lead_in + seconds - 0.12)
+  expect level_between(samples, lead_in - 0.04, lead_in - 0.02) < 0.25 * held
+  expect level_between(samples, lead_in + 0.02, lead_in + 0.04) > 0.75 * held
+}
+
 test "fa has the open sound of ah, and ti has the bright one of ee" {
   fa = sing(Tone { guest: :cat, syllable: :fa, semitones: 0 }, 0.2)
   ti = sing(Tone { guest: :cat, syllable: :ti, semitones: 0 }, 0.2)
