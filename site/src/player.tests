@@ -1,12 +1,42 @@
 // What a player does and sees, for the page tests. The geometry here is worked out afresh.
+import json
 import math { tau }
-import test_tabs { BrowserTab, css }
+import test_tabs { BrowserTab, css, open_blank_tab }
+import ./rules/composer { compose }
+import ./rules/puzzle_code
+import ./rules/round { Round }
+
+// Opens the page on a saved melody with no pins. It's none if no round is found for its setting.
+pub fn open_round(round: Round) -> BrowserTab? {
+  code = puzzle_code.write(try compose(round.setting, 0, 0))
+  sitting = `"puzzle":"` + code + `","notes":` + json.encode(round.notes)
+  tab = open_blank_tab()
+  tab.store(:local, "evening", `{"sittings":{"Tea for Two":{"is_solved":false,` + sitting + `}}}`)
+  tab.visit("/")
+  tab
+}
 
 // Beats are counted from 1, as they are on the table's rim.
 pub fn position(tab: BrowserTab, beat: Int, pitch: Int) -> (F64, F64) {
-  angle = tau * F64(beat - 1) / F64(tab.count(css(".spoke")))
-  radius = 119.0 + 34.0 * F64(pitch)
-  (radius * angle.sin(), -radius * angle.cos())
+  on_table(F64(beat - 1) / F64(tab.count(css(".spoke"))), F64(pitch))
+}
+
+// The point that's some part of a lap round the table, on a ring or between two.
+pub fn on_table(laps: F64, ring: F64) -> (F64, F64) {
+  radius = 119.0 + 34.0 * ring
+  (radius * (tau * laps).sin(), -radius * (tau * laps).cos())
+}
+
+// The points of an SVG path or translation.
+pub fn points_in(svg: Str) -> List<(F64, F64)> {
+  spaced = svg.replace("(", " ").replace(")", " ").replace("M", " ")
+  numbers = spaced.words().list().filter_map(word => word.to_float())
+  List.filled_by(numbers.size / 2, index => (numbers[2 * index], numbers[2 * index + 1]))
+}
+
+// The page rounds each coordinate to a tenth.
+pub fn is_at(point: (F64, F64), expected: (F64, F64)) -> Bool {
+  (point.0 - expected.0).hypot(point.1 - expected.1) < 0.1
 }
 
 pub fn point_at(tab: BrowserTab, beat: Int, pitch: Int) {

@@ -1,0 +1,70 @@
+import codec
+import test_tabs { BrowserTab, css }
+import ../player { is_at, on_table, open_round, points_in }
+import ../rules/model { AnySetting, crowded_scribble }
+import ../rules/round { Round }
+import ../rules/scale { Pitch }
+
+with test_tabs
+
+// The seats are this many rings out from the innermost.
+const seat_ring = (454.0 - 119.0) / 34.0
+
+fn attribute_of(tab: BrowserTab, selector: Str, name: Str) -> Text {
+  tab.attribute(css(selector), name) else panic("it has no such attribute")
+}
+
+fn number_in(text: Str) -> F64 {
+  text.replace("rotate(", "").replace(")", "").to_float() else panic("that isn't a number")
+}
+
+fn as_rgb(color: Str) -> Text {
+  levels = codec.from_hex(color[1..]) else panic("that isn't a color")
+  "rgb({levels.map(level => "{level}").join(", ")})"
+}
+
+fn check_threads(tab: BrowserTab, round: Round) {
+  (beats, delays) = (F64(round.setting.beats), round.setting.delays)
+  line = attribute_of(tab, ".leader .thread", "d")
+  expect tab.count(css(".voice")) == delays.size
+
+  for singer, delay in delays {
+    // The leader is drawn last, on top, so a singer's number is how many threads follow theirs.
+    followers = " + .voice".repeat(singer)
+    voice = if singer == 0 { ".leader" } else { ".voice:has({followers}.leader)" }
+    (guest, laps) = (Guest.all[singer], F64(delay) / beats)
+    expect number_in(attribute_of(tab, voice, "transform")).is_near(360.0 * laps, 1e-9)
+    expect attribute_of(tab, "{voice} > .thread", "d") == line
+    expect attribute_of(tab, voice, "style") == "color: {as_rgb(guest.color)};"
+
+    seat = points_in(attribute_of(tab, "g:has(> .head > .{guest.name})", "transform"))
+    expect is_at(seat[0], on_table(laps, seat_ring))
+  }
+
+  for place, note in round.notes {
+    expected = on_table(F64(place) / beats, F64(note else continue))
+    bead = points_in(attribute_of(tab, ".bead[data-beat='{place + 1}']", "transform"))
+    expect is_at(bead[0], expected)
+
+    dot = ".leader > circle:nth-of-type({round.notes[..place + 1].count(it => it is not none)})"
+    (x, y) = (number_in(attribute_of(tab, dot, "cx")), number_in(attribute_of(tab, dot, "cy")))
+    expect is_at((x, y), expected)
+
+    has_neighbor =
+      [-1, 1].any(side => round.notes[(place + side).floor_mod(round.notes.size)] is not none)
+    expect points_in(line).any(point => is_at(point, expected)) == has_neighbor
+  }
+}
+
+test "each of six threads is the leader's line, turned to start at its singer's seat" {
+  tab = open_round(crowded_scribble()) else panic("it has no table")
+  check_threads(tab, crowded_scribble())
+}
+
+test "the threads, seats and beads are in their places at any table" (
+  table: AnySetting,
+  notes: List<Pitch?>,
+) {
+  round = table.round(notes)
+  check_threads(open_round(round) else return, round)
+}
