@@ -23,19 +23,20 @@ fn as_rgb(color: Str) -> Text {
   "rgb({levels.map(level => "{level}").join(", ")})"
 }
 
+// The leader is drawn last, on top, so a singer's number is how many threads follow theirs.
+fn voice_of(singer: Int) -> Text {
+  if singer == 0 { ".leader" } else { ".voice:has({" + .voice".repeat(singer)}.leader)" }
+}
+
 fn check_threads(tab: BrowserTab, round: Round) {
   (beats, delays) = (F64(round.setting.beats), round.setting.delays)
   line = attribute_of(tab, ".leader .thread", "d")
   expect tab.count(css(".voice")) == delays.size
 
   for singer, delay in delays {
-    // The leader is drawn last, on top, so a singer's number is how many threads follow theirs.
-    followers = " + .voice".repeat(singer)
-    voice = if singer == 0 { ".leader" } else { ".voice:has({followers}.leader)" }
-    (guest, laps) = (Guest.all[singer], F64(delay) / beats)
+    (voice, guest, laps) = (voice_of(singer), Guest.all[singer], F64(delay) / beats)
     expect number_in(attribute_of(tab, voice, "transform")).is_near(360.0 * laps, 1e-9)
     expect attribute_of(tab, "{voice} > .thread", "d") == line
-    expect attribute_of(tab, voice, "style") == "color: {as_rgb(guest.color)};"
 
     seat = points_in(attribute_of(tab, "g:has(> .head > .{guest.name})", "transform"))
     expect is_at(seat[0], on_table(laps, seat_ring))
@@ -59,6 +60,11 @@ fn check_threads(tab: BrowserTab, round: Round) {
 test "each of six threads is the leader's line, turned to start at its singer's seat" {
   tab = open_round(crowded_scribble()) else panic("it has no table")
   check_threads(tab, crowded_scribble())
+
+  // Reading a style takes Chromium, which would be too slow for the generated tables below.
+  for singer, guest in Guest.all {
+    expect attribute_of(tab, voice_of(singer), "style") == "color: {as_rgb(guest.color)};"
+  }
 }
 
 test "the threads, seats and beads are in their places at any table" (
