@@ -1,4 +1,4 @@
-import ./model { AnySetting, SourMoment, crowded_scribble, sour_moments }
+import ./model { AnySetting, crowded_scribble, sour_moments }
 import ./scale { Pitch }
 import ./setting { Setting }
 
@@ -10,21 +10,13 @@ test "a clash that's heard twice in a lap is one knot" {
   expect knot.faults.map(fault => fault.beat) == [1, 3]
 }
 
-fn fault_at(moment: SourMoment) -> Fault {
-  Fault {
-    beat: moment.beat,
-    singer: moment.from.singer,
-    kind: if moment.is_leap { :leap } else { :clash(moment.to.singer) },
-  }
-}
-
 fn check_knots(round: Round) {
   (knots, moments) = (knots_of(round), sour_moments(round))
   expect knots.sum(knot => knot.faults.size) == moments.size
   expect knots.size == Set.of(moments.map(moment => (moment.is_leap, moment.places()))).size
 
   for moment in moments {
-    knot = knots.first_where(knot => knot.faults.has(fault_at(moment))) else panic("no knot has it")
+    knot = knots.first_where(knot => knot.faults.has(moment.fault())) else panic("no knot has it")
     expect [knot.cause.first, knot.cause.second] == moment.places()
     expect (knot.cause.kind == :leap) == moment.is_leap and knot.interval.name == moment.interval
   }

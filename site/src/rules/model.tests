@@ -1,6 +1,6 @@
 // A plain model of a round, which shares no code with the judge, and a way to generate rounds.
 import ./harmony { Harmony }
-import ./round { Round }
+import ./round { Fault, Round }
 import ./scale { Pitch }
 import ./setting { Beats, Setting }
 
@@ -82,6 +82,11 @@ fn part_of(round: Round, singer: Int) -> List<SungNote?> {
 pub fn SourMoment.places(self) -> List<Int> {
   places: List<Int> = [@from.place, @to.place]
   if @is_leap { places } else { places.sorted() }
+}
+
+// The same moment, in the judge's words.
+pub fn SourMoment.fault(self) -> Fault {
+  Fault { beat: @beat, singer: @from.singer, kind: if @is_leap { :leap } else { :clash(@to.singer) } }
 }
 
 pub fn sounds_right(round: Round) -> Bool {

@@ -1,5 +1,6 @@
-import test_tabs { css, open_tab }
-import ../player { draw, verdict }
+import test_tabs { BrowserTab, css, open_tab }
+import ../player { draw, is_at, on_table, open_round, points_in, verdict }
+import ../rules/model { crowded_scribble, sour_moments }
 
 with test_tabs
 
@@ -51,4 +52,42 @@ test "pointing at a knot in the list singles it out on the table" {
   expect tab.count(css(".knot:not(.faded) .culprit[data-beat='1']")) == 1
   tab.hover("Hint")
   expect tab.count(css(".knot.faded")) == 0
+}
+
+// Where each knot is tied, followed by its echoes.
+fn marks_of(tab: BrowserTab, knot: Str) -> List<(F64, F64)> {
+  List.filled_by(tab.count(css("{knot} .mark")), index => {
+    mark = css("{knot} > g:nth-of-type({index + 1}) > .mark")
+    points_in(tab.attribute(mark, "transform") else "")[0]
+  })
+}
+
+test "at a table of six, each knot lights its two notes, and is tied wherever they clash" {
+  (round, moments) = (crowded_scribble(), sour_moments(crowded_scribble()))
+  tab = open_round(round) else panic("it has no table")
+  causes = Set.of(moments.map(moment => (moment.is_leap, moment.places())))
+  expect verdict(tab) == "1 note to draw, {causes.size} knots to untie"
+  expect tab.count(css(":not(.echo) > .mark")) == causes.size
+  expect tab.count(css(".mark")) == moments.size
+
+  names = ["la", "ti", "fa", "do", "-", "re", "high la", "sol", "mi", "do", "ti", "re", "sol"]
+  lines = tab.texts(css(".knot-list li")).map(line => line.lower_ascii())
+  for moment in moments {
+    [first, second] =
+      moment.places().map(place => "beat {place + 1} ({names[place]})") else panic("there are two")
+    if moment.is_leap {
+      expect lines.has("{moment.interval} is too far: {first} to {second}")
+      continue
+    }
+
+    // The table has the knots in the same order as the list.
+    line = "{moment.interval} clashes: {first} against {second}"
+    knot = ".leader" + " + .knot".repeat(1 + (lines.find(line) else panic("it isn't listed")))
+    for place in moment.places() {
+      expect tab.count(css("{knot} > .culprit[data-beat='{place + 1}']")) == 1
+    }
+
+    between = on_table(F64(moment.beat) / 13.0, F64(moment.from.pitch + moment.to.pitch) / 2.0)
+    expect marks_of(tab, knot).any(mark => is_at(mark, between))
+  }
 }
