@@ -37,3 +37,15 @@ test "a link that's cut short, or whose round clashes, is refused" {
   expect tab.is_visible("That link doesn't hold a round. It may have been cut short.")
   expect tab.texts(css("h2")) == ["Tea for Two"]
 }
+
+test "opening a link, good or bad, takes its code off the address and leaves the rest" {
+  tab = open_tab("/index.html?from=mail#{each("major-0.2-168-4-a020", "major-0.4-16")}")
+  expect tab.address() == "/index.html?from=mail"
+}
+
+test "a link that's passed on leads to the same page, with the same round" {
+  address = "/index.html#dorian-0.1.3.4.6.7-0-7-a24f1376"
+  tab = open_tab(address)
+  tab.click("Share")
+  expect tab.value("Link").starts_with("http") and tab.value("Link").ends_with(address)
+}
