@@ -1,0 +1,83 @@
+#!/usr/bin/env python3
+"""The page tests stop at the Speakers port. This listens to what the built site plays beyond it."""
+
+import math
+import os
+import pathlib
+import sys
+import time
+
+sys.dont_write_bytecode = True
+import chromium
+
+CODE = "mixolydian-0.1.3.4.6.7--7-a2451376"
+DELAYS = [0, 1, 3, 4, 6, 7]
+MELODY = [-5, -1, 2, 4, -3, 0, 7, 5]  # In semitones above middle C.
+SECONDS_A_BEAT = 0.5
+
+EARS = pathlib.Path(__file__).with_name("ears.js").read_text()
+
+
+def written_chords():
+    """Each beat's notes, as the side that each comes from and its pitch."""
+    chords = [[] for _ in range(DELAYS[-1] + 3 * len(MELODY))]
+    for delay in DELAYS:
+        pan = round(0.7 * math.sin(math.tau * delay / len(MELODY)), 2)
+        for count, semitones in enumerate(3 * MELODY):
+            chords[delay + count].append((pan, semitones))
+    return [sorted(chord) for chord in chords]
+
+
+def hear_performance(tab):
+    """Checks that the notes which start together are those written, and returns when they start."""
+    tab.click("Sing it")
+    tab.wait(18)
+    chords = {}
+    for note in tab.evaluate("ears.notes"):
+        chords.setdefault(note["start"], []).append((round(note["pan"], 2), note["semitones"]))
+    starts = sorted(chords)
+    for start, written in zip(starts, written_chords(), strict=True):
+        assert sorted(chords[start]) == written, f"at {start} s, {chords[start]} isn't {written}"
+    return starts
+
+
+def hear_peaks(tab):
+    """The loudest sample that reached the speakers, in each quarter of a second."""
+    tab.evaluate("void ears.findPeaks()")
+    while not (peaks := tab.evaluate("ears.peaks")):
+        tab.wait(0.001)  # The page only gets its recording while its clock runs.
+        time.sleep(0.1)
+    return peaks
+
+
+def six_voices_sing_in_tune_and_whole_beats_apart(tab):
+    starts = hear_performance(tab)
+    for beat, start in enumerate(starts):
+        assert abs(start - starts[0] - beat * SECONDS_A_BEAT) < 1e-6, f"beat {beat} is at {start} s"
+
+    # The hand sets off 0.2 s after the click, and the consonant comes 0.06 s before that.
+    assert abs(starts[0] - 0.14) < 0.005, starts[0]
+    peaks = hear_peaks(tab)
+    assert all(0.05 < peak < 1 for peak in peaks[1:62]), peaks
+
+
+def stop_silences_the_room_until_they_sing_again(tab):
+    tab.click("Sing it")
+    tab.wait(4.05)  # The ninth beat has been sent to the speakers, and hasn't begun.
+    tab.click("Stop")
+    tab.wait(1.95)
+    tab.click("Sing it")
+    tab.wait(2)
+
+    # The echo lasts for 1.3 s.
+    peaks = hear_peaks(tab)
+    assert peaks[17] < peaks[15] / 4 and max(peaks[22:24]) < 0.001, peaks
+    assert min(peaks[25:32]) > 0.05, peaks
+
+
+with chromium.serve(os.environ["SITE"]) as site, chromium.start() as browser:
+    for check in [
+        six_voices_sing_in_tune_and_whole_beats_apart,
+        stop_silences_the_room_until_they_sing_again,
+    ]:
+        check(chromium.Tab(browser, f"{site}#{CODE}", EARS))
