@@ -86,7 +86,11 @@ pub fn SourMoment.places(self) -> List<Int> {
 
 // The same moment, in the judge's words.
 pub fn SourMoment.fault(self) -> Fault {
-  Fault { beat: @beat, singer: @from.singer, kind: if @is_leap { :leap } else { :clash(@to.singer) } }
+  Fault {
+    beat: @beat,
+    singer: @from.singer,
+    kind: if @is_leap { :leap } else { :clash(@to.singer) },
+  }
 }
 
 pub fn sounds_right(round: Round) -> Bool {
