@@ -61,6 +61,11 @@ def six_voices_sing_in_tune_and_whole_beats_apart(tab):
     assert all(0.05 < peak < 1 for peak in peaks[1:62]), peaks
 
 
+def voices_stay_together_on_a_device_too_slow_to_be_on_time(tab):
+    tab.evaluate("ears.secondsToSynthesize = 0.05")
+    hear_performance(tab)
+
+
 def stop_silences_the_room_until_they_sing_again(tab):
     tab.click("Sing it")
     tab.wait(4.05)  # The ninth beat has been sent to the speakers, and hasn't begun.
@@ -78,6 +83,7 @@ def stop_silences_the_room_until_they_sing_again(tab):
 with chromium.serve(os.environ["SITE"]) as site, chromium.start() as browser:
     for check in [
         six_voices_sing_in_tune_and_whole_beats_apart,
+        voices_stay_together_on_a_device_too_slow_to_be_on_time,
         stop_silences_the_room_until_they_sing_again,
     ]:
         check(chromium.Tab(browser, f"{site}#{CODE}", EARS))

@@ -80,14 +80,19 @@ fn Room.play(edit self, cues: [Cue], length: F64, wait: F64) {
   beat = if (asked - @next_beat).abs() < 0.03 { @next_beat } else { asked }
   @next_beat = beat + length
 
+  // A note that's late starts at once. So they're all made before any is started, or on a slow
+  // device each voice would trail the one before it.
+  var sources = List<AudioBufferSourceNode>()
   for cue in cues {
     samples = voice.sing(cue.tone, length)
     buffer = AudioBuffer(length: samples.size, sample_rate: voice.sample_rate)
     buffer.copy_to_channel(samples, 0)
     source = AudioBufferSourceNode(@context, buffer: buffer)
     source.connect(StereoPannerNode(@context, pan: cue.pan)).connect(@voices)
-    source.start(max(beat - voice.lead_in, 0.0))
+    sources.push(source)
   }
+
+  for source in sources { source.start(max(beat - voice.lead_in, 0.0)) }
 }
 
 fn Room.hush(edit self) {
