@@ -105,6 +105,9 @@ test "the tempo can change while they sing" {
   tab.type("Tempo", "60")
   wait(2s)
   expect Speakers.play.calls.map(call => call.args.length) == [500ms, 1s, 1s]
+
+  // Each beat is still sent as far ahead, so it starts just as the one before it ends.
+  expect Speakers.play.calls.map(call => call.args.wait) == [200ms, 200ms, 200ms]
 }
 
 test "a note that's drawn ahead of the singers is sung when they reach it" {

@@ -40,6 +40,15 @@ test "two tabs at different tables keep each other's work" {
   expect melody(second) == "do re mi - - fa - -"
 }
 
+test "when two tabs are at the same table, the last change wins, pins and all" {
+  (first, second) = (open_tab("/"), open_tab("/"))
+  first.click("New required notes")
+  second.click("Hint")
+  first.reload()
+  expect melody(first) == "do re mi - - fa - -"
+  expect first.texts(css(".bead.required")) == ["do", "mi", "fa"]
+}
+
 test "a save that has been tampered with can't set an impossible puzzle, or move a pin" {
   tab = open_blank_tab()
   sitting = each(

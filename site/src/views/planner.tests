@@ -15,13 +15,15 @@ test "a table is laid just as it was planned, lasts through a reload, and can be
   tab.type("Required notes", "2")
   tab.type("Widest leap", "2")
   tab.type("Scale", "D Dorian")
-  for label in ["3", "Fourth"] { tab.click(css("dialog button", text: label)) }
+  for label in ["3", "Fourth", "Seventh"] { tab.click(css("dialog button", text: label)) }
   tab.click("Lay the table")
   tab.reload()
 
   expect tab.texts(css("h2")) == ["Your Own Table"] and verdict(tab) == "9 notes to draw"
   expect tab.texts(css(".guest-list button")) == ["You", "Frog +2", "Fox +4"]
   expect tab.texts(css(".intervals tbody tr"))[3] == "Fourth 3 clash too far"
+  expect tab.texts(css(".intervals tr:has([data-ruling=clash]) > :first-child"))
+    == ["Second", "Fourth", "Tritone"]
   expect tab.texts(css(".ring-name"))[0] == "re"
   solve_by_hints(tab)
   expect verdict(tab) == "It's a round!" and not tab.is_visible("Next table")
