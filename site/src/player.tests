@@ -27,6 +27,18 @@ pub fn on_table(laps: F64, ring: F64) -> (F64, F64) {
   (radius * (tau * laps).sin(), -radius * (tau * laps).cos())
 }
 
+pub fn attribute_of(tab: BrowserTab, selector: Str, name: Str) -> Text {
+  tab.attribute(css(selector), name) else panic("it has no such attribute")
+}
+
+pub fn number_in(text: Str) -> F64 {
+  text.replace("rotate(", "").replace(")", "").to_float() else panic("that isn't a number")
+}
+
+pub fn center_of(tab: BrowserTab, circle: Str) -> (F64, F64) {
+  (number_in(attribute_of(tab, circle, "cx")), number_in(attribute_of(tab, circle, "cy")))
+}
+
 // The points of an SVG path or translation.
 pub fn points_in(svg: Str) -> List<(F64, F64)> {
   spaced = svg.replace("(", " ").replace(")", " ").replace("M", " ")

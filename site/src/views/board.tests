@@ -1,5 +1,5 @@
 import test_tabs { css, open_tab }
-import ../player { draw, melody, point_at, position }
+import ../player { attribute_of, draw, is_at, melody, number_in, on_table, point_at, position }
 
 with test_tabs
 
@@ -56,4 +56,23 @@ test "a bead sits on its ring, on the spoke that has its beat's number" {
   expect tab.attribute(css(".bead", text: "fa"), "transform")
     == "translate(-156.3 156.3) scale(1.25)"
   expect tab.attribute(css(".beat-number", text: "3"), "x") == "394"
+}
+
+test "a stroke across the join of thirteen beats lands on the spokes that it passes" {
+  tab = open_tab("/")
+  tab.click("A Baker's Dozen")
+  draw(tab, 11, [2, 3, 4, 4, 5])
+  expect melody(tab) == "re ti - la - - do - - mi fa sol la"
+}
+
+test "each ring is where its notes are drawn, and has its own name on it" {
+  tab = open_tab("/")
+  for ring in 0..8 {
+    expect tab.count(css(".ring[r='{119 + 34 * ring}']")) == 1
+
+    // The names are the last texts on the cloth, from the lowest note up.
+    name = ".ring-name:nth-last-of-type({8 - ring})"
+    (x, y) = (number_in(attribute_of(tab, name, "x")), number_in(attribute_of(tab, name, "y")))
+    expect is_at((x, y), on_table(-0.5 / 8.0, F64(ring)))
+  }
 }

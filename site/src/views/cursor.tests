@@ -4,7 +4,13 @@ import ../player { melody, point_at, verdict }
 with test_tabs
 
 fn circled(tab: BrowserTab) -> List<Int> {
-  [0, 1, 2, 3, 4, 5, 6, 7].filter(pitch => tab.count(css(".guide [data-pitch='{pitch}']")) == 1)
+  rings =
+    [0, 1, 2, 3, 4, 5, 6, 7].filter(pitch => tab.count(css(".guide [data-pitch='{pitch}']")) == 1)
+  for ring in rings {
+    expect tab.attribute(css(".guide [data-pitch='{ring}']"), "cy") == "{-119 - 34 * ring}"
+  }
+
+  rings
 }
 
 test "a round can be made with the keyboard alone, and is sung once it passes" {

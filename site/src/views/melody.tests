@@ -1,6 +1,6 @@
 import codec
 import test_tabs { BrowserTab, css }
-import ../player { is_at, on_table, open_round, points_in }
+import ../player { attribute_of, center_of, is_at, number_in, on_table, open_round, points_in }
 import ../rules/model { AnySetting, crowded_scribble }
 import ../rules/round { Round }
 import ../rules/scale { Pitch }
@@ -9,14 +9,6 @@ with test_tabs
 
 // The seats are this many rings out from the innermost.
 const seat_ring = (454.0 - 119.0) / 34.0
-
-fn attribute_of(tab: BrowserTab, selector: Str, name: Str) -> Text {
-  tab.attribute(css(selector), name) else panic("it has no such attribute")
-}
-
-fn number_in(text: Str) -> F64 {
-  text.replace("rotate(", "").replace(")", "").to_float() else panic("that isn't a number")
-}
 
 fn as_rgb(color: Str) -> Text {
   levels = codec.from_hex(color[1..]) else panic("that isn't a color")
@@ -48,8 +40,7 @@ fn check_threads(tab: BrowserTab, round: Round) {
     expect is_at(bead[0], expected)
 
     dot = ".leader > circle:nth-of-type({round.notes[..place + 1].count(it => it is not none)})"
-    (x, y) = (number_in(attribute_of(tab, dot, "cx")), number_in(attribute_of(tab, dot, "cy")))
-    expect is_at((x, y), expected)
+    expect is_at(center_of(tab, dot), expected)
 
     has_neighbor =
       [-1, 1].any(side => round.notes[(place + side).floor_mod(round.notes.size)] is not none)

@@ -1,5 +1,5 @@
 import test_tabs { BrowserTab, css, open_tab }
-import ../player { draw, is_at, on_table, open_round, points_in, verdict }
+import ../player { attribute_of, center_of, draw, is_at, on_table, open_round, points_in, verdict }
 import ../rules/model { crowded_scribble, sour_moments }
 
 with test_tabs
@@ -57,8 +57,7 @@ test "pointing at a knot in the list singles it out on the table" {
 // Where each knot is tied, followed by its echoes.
 fn marks_of(tab: BrowserTab, knot: Str) -> List<(F64, F64)> {
   List.filled_by(tab.count(css("{knot} .mark")), index => {
-    mark = css("{knot} > g:nth-of-type({index + 1}) > .mark")
-    points_in(tab.attribute(mark, "transform") else "")[0]
+    points_in(attribute_of(tab, "{knot} > g:nth-of-type({index + 1}) > .mark", "transform"))[0]
   })
 }
 
@@ -84,7 +83,9 @@ test "at a table of six, each knot lights its two notes, and is tied wherever th
     line = "{moment.interval} clashes: {first} against {second}"
     knot = ".leader" + " + .knot".repeat(1 + (lines.find(line) else panic("it isn't listed")))
     for place in moment.places() {
-      expect tab.count(css("{knot} > .culprit[data-beat='{place + 1}']")) == 1
+      glow = center_of(tab, "{knot} > .culprit[data-beat='{place + 1}']")
+      bead = points_in(attribute_of(tab, ".bead[data-beat='{place + 1}']", "transform"))
+      expect is_at(glow, bead[0])
     }
 
     between = on_table(F64(moment.beat) / 13.0, F64(moment.from.pitch + moment.to.pitch) / 2.0)
