@@ -44,6 +44,10 @@ test "a table shows its own delays and its own intervals" {
   tab.click("Late for Lunch")
   expect tab.attribute(css(".voice:not(.leader)"), "transform") == "rotate(90)"
   expect tab.attribute(css("g:has(> .head > .frog)"), "transform") == "translate(454.0 -0.0)"
+
+  tab.click("The Midnight Feast")
+  expect tab.texts(css(".guest-list button"))
+    == ["You", "Frog +5", "Fox +8", "Rabbit +13", "Owl +16", "Bear +21"]
 }
 
 test "leaving a large table in mid-song stops the song, and takes nothing along" {
