@@ -6,24 +6,41 @@ Each spoke is a beat, and each ring is a note. Draw a loop through the brass pin
 
 There are ten tables, from two singers to six, and you can lay your own. You can ask for a hint or for new required notes, work by keyboard, see a finished round as sheet music, and send it as a link. "How to play" has the details.
 
-    stet run --watch    # serves the page
-    stet test           # some tests need Chromium
+    stet run --watch     # serves the page
+    stet test            # some tests need Chromium
+    stet test --scripts  # also tries the built site, which takes Python 3.10
     stet prove
-    stet release        # writes the site to site/dist, which works in any folder
+    stet release         # writes the site to site/dist, which works in any folder
 
 It's written in Stet, whose pages are experimental. It has only been tried in Chromium.
 
 ## The rules that it keeps
 
-**Every voice sings exactly the same notes, shifted by a whole number of beats.** It's proved that each singer's part in a performance is the melody, in order, starting at that singer's delay, and that those are the notes that are judged. Turning them into sound, and drawing the threads, are only tested.
+The proofs are about the rules' own functions, when they return. None covers what's drawn or what the browser plays, and none rules out a panic.
 
-**Clashes are judged by the displayed table of intervals, including across the loop's join.** It's proved that in a round that passes, every beat has a note, no two singers ever sing an interval that the rules call a clash, and nobody leaps too far, even from the last beat to the first. It's also proved that each interval is named rightly, given the scale's semitones. These are only tested: that the table on the screen shows those same rules, and that the knots are just the faults that a listener would count, which is checked against a separate plain model.
+**Every voice sings exactly the same notes, shifted by a whole number of beats.**
 
-**The required notes always come from a round that passes.** It's proved that every puzzle holds a whole passing round, whether it was built in, composed, saved or read from a link, and that the player's melody always has that round's notes at the required places. That the composer finds a round is only tested. At a table of your own it may not, and then it says so and lays nothing.
+- *Proved:* Each singer's part is the melody three times over, starting at their delay, with silence before and after. Those are the notes that are judged. A performance's length takes in everyone's part, and ends on the last singer's last note. The cues for a beat have one tone for each singer who has a note and isn't hushed, with that singer's own pitch and syllable, and no others.
+- *Only tested:* That the conductor sends those cues for every beat, on time. That each guest's sound has a piano's pitch, on every note of every scale. That in the built site six voices start together, a beat after the last. That each thread is the leader's line, turned to its singer's seat.
 
-**Hints lead to a round.** It's proved that there's a hint for every melody that doesn't pass, and that each changes one note, never a required one, and brings the melody nearer to one that does. That hints keep much of your tune is only tested.
+**Clashes are judged by the displayed table of intervals, including across the loop's join.**
 
-Strokes, undo, saving, links and the sheet music are only tested. So are the voices' pitch and loudness. They've been measured, but nobody has listened to them yet.
+- *Proved:* A round passes if, and only if, every beat has a note, no two singers ever sing an interval that the table's rules call a clash, and nobody leaps too far, even from the last beat to the first. Each interval is named rightly, given the scale's semitones. Every clash and every leap that's too far is in a knot, and nothing else is. A knot names its two notes and their interval, and the same clash or leap never makes two knots.
+- *Only tested:* The scales' semitones. That each ruling in the table on the screen is the one that the knots and the candle go by. Where the knots are drawn, and which pitches the guide offers, which are both checked against a separate plain model.
+
+**The required notes always come from a round that passes.**
+
+- *Proved:* Every puzzle holds a whole passing round, whether it was built in, composed, saved or read from a link. The player's melody is for that round's table, and always has its notes at the required places.
+- *Checked on every call:* That holds because each round goes before the judge as it's made into a puzzle, and is refused just when it doesn't pass. The composer and the reading of codes aren't proved themselves.
+- *Only tested:* That the composer finds a round, for the table that was asked for. At a table of your own it may find none, and then it says so and lays nothing.
+
+**Hints lead to a round.**
+
+- *Proved:* There's a hint for every melody that doesn't pass. Each changes one note, never a required one, and brings the melody nearer to one that does. It leaves the beats, the seats, the intervals and the pins as they were.
+- *Checked on every call:* Whatever the search proposes goes before the judge too.
+- *Only tested:* That the search returns, and that hints keep much of your tune.
+
+Strokes, undo, saving, links and the sheet music are only tested, and so is that a link stays in the site's folder. The voices' loudness has been measured, but nobody has listened to them yet.
 
 ## What was decided where the brief was silent
 
@@ -32,18 +49,21 @@ Strokes, undo, saving, links and the sheet music are only tested. So are the voi
 - Two notes that clash at several places round the table count as one knot. The other places get smaller echoes.
 - A hushed guest's knots still count.
 - Each voice sings the melody three times, and the singing starts by itself when you complete a round.
+- On a device that's too slow to synthesize a beat in time, that beat comes late, with its voices still together.
 - Every table is open from the start, and stays marked once it's solved.
 - The browser keeps each table's melody. If two tabs are at the same table, the last change wins.
-- There's one place for your own table, and one for a friend's. A new one replaces the old, which Undo brings back until you leave the table or reload.
+- There's one place for your own table, and one for a friend's. A new one replaces the old, which Undo brings back until you leave the table or reload. The place keeps its solved mark.
 
 ## The code
 
 | In site/src | |
 |-|-|
-| rules/ | Scales, intervals, the judge, puzzles, the composer and hints. All the claims are here. |
+| rules/ | Scales, intervals, the judge, puzzles, the composer and hints. Nearly all the claims are here. |
 | drawing/ | The table's geometry, and how a stroke becomes notes |
-| sound/ | The voices, and the port that plays them |
+| sound/ | The cues for each beat, with their claims, the voices, and the port that plays them |
 | state/ | The game, the conductor, saves and links |
 | views/ | What's on the screen |
+
+The scripts in test/ drive the built site in Chromium, for what a page test can't reach: the sound beyond that port, and a site that's served from a folder.
 
 It uses Stet's look, icons, data_table, undo, dialog, toasts, tooltips and shortcuts. The place cards aren't widgets/tabs, whose arrow keys select each tab that they pass, because changing tables stops the song and clears Undo. The choice of scale is a plain select and not widgets/menus, since its options need no markup.
