@@ -1,6 +1,7 @@
 #!/usr/bin/env python3
 """The page tests stop at the Speakers port. This listens to what the built site plays beyond it."""
 
+import itertools
 import math
 import os
 import pathlib
@@ -41,6 +42,18 @@ def hear_performance(tab):
     return starts
 
 
+def set_tempo(tab, beats_a_minute):
+    slider = "document.querySelector('.tempo input')"
+    tab.evaluate(f"{slider}.value = {beats_a_minute}")
+    tab.evaluate(f"{slider}.dispatchEvent(new Event('input', {{ bubbles: true }}))")
+
+
+def check_steady(starts, seconds_a_beat):
+    for beat, (start, following) in enumerate(itertools.pairwise(starts)):
+        length = following - start
+        assert abs(length - seconds_a_beat) < 1e-6, f"beat {beat} is {length} s, not {seconds_a_beat}"
+
+
 def hear_peaks(tab):
     """The loudest sample that reached the speakers, in each quarter of a second."""
     tab.evaluate("void ears.findPeaks()")
@@ -59,6 +72,11 @@ def six_voices_sing_in_tune_and_whole_beats_apart(tab):
     assert abs(starts[0] - 0.14) < 0.005, starts[0]
     peaks = hear_peaks(tab)
     assert all(0.05 < peak < 1 for peak in peaks[1:62]), peaks
+
+
+def the_beat_is_steady_at_a_tempo_that_divides_a_minute_unevenly(tab):
+    set_tempo(tab, 175)
+    check_steady(hear_performance(tab), 60 / 175)
 
 
 def voices_stay_together_on_a_device_too_slow_to_be_on_time(tab):
@@ -83,6 +101,7 @@ def stop_silences_the_room_until_they_sing_again(tab):
 with chromium.serve(os.environ["SITE"]) as site, chromium.start() as browser:
     for check in [
         six_voices_sing_in_tune_and_whole_beats_apart,
+        the_beat_is_steady_at_a_tempo_that_divides_a_minute_unevenly,
         voices_stay_together_on_a_device_too_slow_to_be_on_time,
         stop_silences_the_room_until_they_sing_again,
     ]:
