@@ -41,7 +41,9 @@ fn open_room() {
 
 fn play_in_room(cues: [Cue], length: Duration, wait: Duration) {
   open_room()
-  if edit @room is some(room) { room.play(cues, in_seconds(length), in_seconds(wait)) }
+  if edit @room is some(room) {
+    room.play(cues, length.float_seconds(), wait.float_seconds())
+  }
 }
 
 fn hush_room() {
@@ -57,8 +59,6 @@ action wake() {
     await context.resume() catch _ { return }
   }
 }
-
-fn in_seconds(time: Duration) -> F64 { F64(time.ms()) / 1000.0 }
 
 // Sound goes from `voices` to `mix`, and from there both straight out and by way of an echo.
 type Room { context: AudioContext, voices: GainNode, mix: GainNode, next_beat: F64 = 0.0 }
