@@ -79,6 +79,11 @@ def the_beat_is_steady_at_a_tempo_that_divides_a_minute_unevenly(tab):
     check_steady(hear_performance(tab), 60 / 175)
 
 
+def a_slow_device_keeps_time(tab):
+    tab.evaluate("ears.secondsToSynthesize = 0.05")
+    check_steady(hear_performance(tab), SECONDS_A_BEAT)
+
+
 def voices_stay_together_on_a_device_too_slow_to_be_on_time(tab):
     tab.evaluate("ears.secondsToSynthesize = 0.05")
     hear_performance(tab)
@@ -102,6 +107,7 @@ with chromium.serve(os.environ["SITE"]) as site, chromium.start() as browser:
     for check in [
         six_voices_sing_in_tune_and_whole_beats_apart,
         the_beat_is_steady_at_a_tempo_that_divides_a_minute_unevenly,
+        a_slow_device_keeps_time,
         voices_stay_together_on_a_device_too_slow_to_be_on_time,
         stop_silences_the_room_until_they_sing_again,
     ]:
