@@ -6,7 +6,11 @@ window.ears = { notes: [], secondsToSynthesize: 0 };
   const sampleRate = 48000;
   const tick = 1024 / sampleRate; // A real audio clock moves in steps too.
   let context;
+
+  // The time that a slow device would spend on synthesis passes on the page's clock too.
   let secondsBusy = 0;
+  const idleTime = performance.now.bind(performance);
+  performance.now = () => idleTime() + 1000 * secondsBusy;
 
   window.AudioContext = class extends OfflineAudioContext {
     #madeAt = performance.now();
@@ -21,7 +25,7 @@ window.ears = { notes: [], secondsToSynthesize: 0 };
     }
 
     get currentTime() {
-      const seconds = (performance.now() - this.#madeAt) / 1000 + secondsBusy;
+      const seconds = (performance.now() - this.#madeAt) / 1000;
       return Math.floor(seconds / tick) * tick;
     }
   };
@@ -37,7 +41,6 @@ window.ears = { notes: [], secondsToSynthesize: 0 };
   overhear(AudioBuffer, "copyToChannel", (buffer) => {
     if (buffer.numberOfChannels > 1) return; // That's the room's echo, and not a voice.
     secondsBusy += ears.secondsToSynthesize;
-    queueMicrotask(() => (secondsBusy = 0));
   });
 
   overhear(AudioNode, "connect", (node, next) => (node.next = next));

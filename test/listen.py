@@ -29,12 +29,12 @@ def written_chords():
     return [sorted(chord) for chord in chords]
 
 
-def hear_performance(tab):
+def hear_performance(tab, seconds_a_beat=SECONDS_A_BEAT):
     """Checks that the notes which start together are those written, and returns when they start."""
     tab.click("Sing it")
-    tab.wait(18)
+    tab.wait(36 * seconds_a_beat)
     chords = {}
-    for note in tab.evaluate("ears.notes"):
+    for note in tab.evaluate("ears.notes.splice(0)"):
         chords.setdefault(note["start"], []).append((round(note["pan"], 2), note["semitones"]))
     starts = sorted(chords)
     for start, written in zip(starts, written_chords(), strict=True):
@@ -79,9 +79,12 @@ def the_beat_is_steady_at_a_tempo_that_divides_a_minute_unevenly(tab):
     check_steady(hear_performance(tab), 60 / 175)
 
 
-def a_slow_device_keeps_time(tab):
-    tab.evaluate("ears.secondsToSynthesize = 0.05")
-    check_steady(hear_performance(tab), SECONDS_A_BEAT)
+def any_device_that_can_make_a_beat_within_a_beat_keeps_time(tab):
+    for tempo in [60, 95, 120, 180]:
+        seconds_a_beat = 60 / tempo
+        set_tempo(tab, tempo)
+        tab.evaluate(f"ears.secondsToSynthesize = {0.9 * seconds_a_beat / len(DELAYS)}")
+        check_steady(hear_performance(tab, seconds_a_beat), seconds_a_beat)
 
 
 def voices_stay_together_on_a_device_too_slow_to_be_on_time(tab):
@@ -107,7 +110,7 @@ with chromium.serve(os.environ["SITE"]) as site, chromium.start() as browser:
     for check in [
         six_voices_sing_in_tune_and_whole_beats_apart,
         the_beat_is_steady_at_a_tempo_that_divides_a_minute_unevenly,
-        a_slow_device_keeps_time,
+        any_device_that_can_make_a_beat_within_a_beat_keeps_time,
         voices_stay_together_on_a_device_too_slow_to_be_on_time,
         stop_silences_the_room_until_they_sing_again,
     ]:
