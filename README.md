@@ -21,7 +21,7 @@ The proofs are about the rules' own functions, when they return. None covers wha
 **Every voice sings exactly the same notes, shifted by a whole number of beats.**
 
 - *Proved:* Each singer's part is the melody three times over, starting at their delay, with silence before and after. Those are the notes that are judged. A performance's length takes in everyone's part, and ends on the last singer's last note. The cues for a beat have one tone for each singer who has a note and isn't hushed, with that singer's own pitch and syllable, and no others.
-- *Only tested:* That the conductor sends those cues for every beat, on time. That each guest's sound has a piano's pitch, on every note of every scale. That in the built site six voices start together, a beat after the last. That each thread is the leader's line, turned to its singer's seat.
+- *Only tested:* That the conductor sends those cues for every beat, on time. That each guest's sound has a piano's pitch, on every note of every scale. That in the built site six voices start together, a beat after the last, at several tempos and on a slow device. That each thread is the leader's line, turned to its singer's seat.
 
 **Clashes are judged by the displayed table of intervals, including across the loop's join.**
 
@@ -49,7 +49,7 @@ Strokes, undo, saving, links and the sheet music are only tested, and so is that
 - Two notes that clash at several places round the table count as one knot. The other places get smaller echoes.
 - A hushed guest's knots still count.
 - Each voice sings the melody three times, and the singing starts by itself when you complete a round.
-- On a device that's too slow to synthesize a beat in time, that beat comes late, with its voices still together.
+- Notes are synthesized a beat ahead, and kept. On a slow device, a beat can still come late while the tempo or the melody is being changed, with its voices together.
 - Every table is open from the start, and stays marked once it's solved.
 - The browser keeps each table's melody. If two tabs are at the same table, the last change wins.
 - There's one place for your own table, and one for a friend's. A new one replaces the old, which Undo brings back until you leave the table or reload. The place keeps its solved mark.

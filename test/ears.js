@@ -49,6 +49,7 @@ window.ears = { notes: [], secondsToSynthesize: 0 };
   overhear(AudioBufferSourceNode, "start", (source, when = 0) =>
     ears.notes.push({
       start: Math.max(when, context.currentTime),
+      length: source.buffer.duration,
       semitones: pitchOf(source),
       pan: source.next.pan.value,
     })

@@ -30,9 +30,15 @@ def written_chords():
 
 
 def hear_performance(tab, seconds_a_beat=SECONDS_A_BEAT):
-    """Checks that the notes which start together are those written, and returns when they start."""
     tab.click("Sing it")
     tab.wait(36 * seconds_a_beat)
+    for length in tab.evaluate("ears.notes.map(note => note.length)"):
+        assert abs(length - seconds_a_beat - 0.06) < 0.001, f"a note and its consonant last {length} s"
+    return check_chords(tab)
+
+
+def check_chords(tab):
+    """Checks that the notes which start together are those written, and returns when they start."""
     chords = {}
     for note in tab.evaluate("ears.notes.splice(0)"):
         chords.setdefault(note["start"], []).append((round(note["pan"], 2), note["semitones"]))
@@ -76,7 +82,7 @@ def six_voices_sing_in_tune_and_whole_beats_apart(tab):
 
 def the_beat_is_steady_at_a_tempo_that_divides_a_minute_unevenly(tab):
     set_tempo(tab, 175)
-    check_steady(hear_performance(tab), 60 / 175)
+    check_steady(hear_performance(tab, 60 / 175), 60 / 175)
 
 
 def any_device_that_can_make_a_beat_within_a_beat_keeps_time(tab):
@@ -89,7 +95,13 @@ def any_device_that_can_make_a_beat_within_a_beat_keeps_time(tab):
 
 def voices_stay_together_on_a_device_too_slow_to_be_on_time(tab):
     tab.evaluate("ears.secondsToSynthesize = 0.05")
-    hear_performance(tab)
+    tab.click("Sing it")
+
+    # While the tempo keeps changing, no note can be made ahead of time.
+    for turn in range(180):
+        set_tempo(tab, 120 + 5 * (turn % 13))
+        tab.wait(0.1)
+    check_chords(tab)
 
 
 def stop_silences_the_room_until_they_sing_again(tab):

@@ -7,8 +7,8 @@ import ./voice { Tone }
 pub data Cue { tone: Tone, pan: F64 = 0.0 }
 
 pub port Speakers {
-  // This takes a moment the first time, so call it before counting the singers in.
-  warm_up()
+  // Gets the cues ready to play. That can take most of a beat, so call it as early as possible.
+  rehearse(cues: List<Cue>, length: Duration)
 
   // Sings the cues together, on a beat that's `wait` from now.
   play(cues: List<Cue>, length: Duration, wait: Duration)
@@ -23,7 +23,7 @@ var room: Room? = none
 pub data BrowserSpeakers {}
 
 pub BrowserSpeakers is Speakers {
-  fn warm_up(self) { open_room() }
+  fn rehearse(self, cues: List<Cue>, length: Duration) { rehearse_in_room(cues, length) }
 
   fn play(self, cues: List<Cue>, length: Duration, wait: Duration) {
     play_in_room(cues, length, wait)
@@ -37,6 +37,13 @@ fn open_room() {
   if window.supports("UserActivation") and not navigator.user_activation.has_been_active { return }
   if @room is none and window.supports("AudioContext") { @room = Room() }
   wake()
+}
+
+fn rehearse_in_room(cues: [Cue], length: Duration) {
+  open_room()
+  if edit @room is some(room) {
+    for cue in cues { _ = room.sound_of(cue.tone, length.float_seconds()) }
+  }
 }
 
 fn play_in_room(cues: [Cue], length: Duration, wait: Duration) {
@@ -61,7 +68,16 @@ action wake() {
 }
 
 // Sound goes from `voices` to `mix`, and from there both straight out and by way of an echo.
-type Room { context: AudioContext, voices: GainNode, mix: GainNode, next_beat: F64 = 0.0 }
+type Room {
+  context: AudioContext,
+  voices: GainNode,
+  mix: GainNode,
+  next_beat: F64 = 0.0,
+  // Each tone is kept at the length that it was last sung for.
+  sounds: Map<Tone, Sound> = Map(),
+}
+
+type Sound { length: F64, buffer: AudioBuffer }
 
 fn Room.new() -> Room {
   context = AudioContext()
@@ -84,15 +100,23 @@ fn Room.play(edit self, cues: [Cue], length: F64, wait: F64) {
   // device each voice would trail the one before it.
   var sources = List<AudioBufferSourceNode>()
   for cue in cues {
-    samples = voice.sing(cue.tone, length)
-    buffer = AudioBuffer(length: samples.size, sample_rate: voice.sample_rate)
-    buffer.copy_to_channel(samples, 0)
+    buffer = @sound_of(cue.tone, length)
     source = AudioBufferSourceNode(@context, buffer: buffer)
     source.connect(StereoPannerNode(@context, pan: cue.pan)).connect(@voices)
     sources.push(source)
   }
 
   for source in sources { source.start(max(beat - voice.lead_in, 0.0)) }
+}
+
+fn Room.sound_of(edit self, tone: Tone, length: F64) -> AudioBuffer {
+  if @sounds.get(tone) is some(sound) and sound.length == length { return sound.buffer }
+
+  samples = voice.sing(tone, length)
+  buffer = AudioBuffer(length: samples.size, sample_rate: voice.sample_rate)
+  buffer.copy_to_channel(samples, 0)
+  @sounds[tone] = Sound { length, buffer }
+  buffer
 }
 
 fn Room.hush(edit self) {

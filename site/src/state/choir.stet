@@ -11,6 +11,7 @@ const head_start = 200ms
 pub var is_singing = false
 pub var beats_a_minute = 120
 pub var hushed = Set<Int>()
+live beat_length = 1m / @beats_a_minute
 
 // How many beats of the performance have gone by. It's none until the first has begun.
 pub var progress: F64? = none
@@ -65,21 +66,26 @@ pub fn is_clashing(singer: Int) -> Bool {
 task conduct {
   run while @is_singing
 
-  Speakers.warm_up()
+  rehearse(0)
   var due = Clock.monotonic() + head_start
   for next in 0..count_steps(game.setting) {
-    length = 1m / @beats_a_minute
+    length = @beat_length
 
     // After a stall, carry on from now, and don't sing all the missed beats at once.
     due = max(due, Clock.monotonic())
     Speakers.play(cues_at(game.round, @hushed, next), length, due - Clock.monotonic())
     @downbeat = Downbeat { step: next, due, length }
     due += length
+    rehearse(next + 1)
     await sleep(due - head_start - Clock.monotonic())
   }
 
   await sleep(head_start)
   finish()
+}
+
+fn rehearse(step: Int) {
+  Speakers.rehearse(cues_at(game.round, @hushed, step), @beat_length)
 }
 
 task follow_the_beat {

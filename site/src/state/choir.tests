@@ -6,7 +6,7 @@ import ../sound/voice { Tone }
 type Ears {}
 
 Ears is Speakers {
-  fn warm_up(self) {}
+  fn rehearse(self, _cues: List<Cue>, _length: Duration) {}
   fn play(self, _cues: List<Cue>, _length: Duration, _wait: Duration) {}
   fn hush(self) {}
 }
