@@ -38,6 +38,11 @@ test "a link that's cut short, or whose round clashes, is refused" {
   expect tab.texts(css("h2")) == ["Tea for Two"]
 }
 
+test "a link that's padded with a thousand copies of one interval isn't kept" {
+  tab = open_tab("/#major-0.2-{"1".repeat(1000)}-4-a020")
+  expect tab.texts(css("h2")) == ["Tea for Two"] and tab.stored(:local, "evening") is none
+}
+
 test "opening a link, good or bad, takes its code off the address and leaves the rest" {
   tab = open_tab("/index.html?from=mail#{each("major-0.2-168-4-a020", "major-0.4-16")}")
   expect tab.address() == "/index.html?from=mail"
