@@ -36,3 +36,13 @@ test "a code with a slip in it is refused, or is still a good round" (at: u8, sy
   puzzle = read("{first_table[..cut]}{symbol}{first_table[cut + 1..]}") else return
   expect sounds_right(puzzle.answer)
 }
+
+test "no padding makes a puzzle larger than the largest that a player can lay" {
+  largest = "mixolydian-0.19.20.21.22.23-012345678-7-" + "a".repeat(24)
+  for from in 0..first_table.size {
+    for to in from + 1..=first_table.size {
+      padded = first_table[..from] + first_table[from..to].repeat(100) + first_table[to..]
+      if read(padded) is some(puzzle) { expect write(puzzle).size <= largest.size }
+    }
+  }
+}
