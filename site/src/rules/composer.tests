@@ -17,7 +17,7 @@ test "a composed puzzle is for the setting that was asked for, and can be solved
 }
 
 test "an impossible setting gives no puzzle" {
-  setting = Setting { beats: 8, delays: [0, 3], harmony: Harmony { clashes: Interval.all } }
+  setting = Setting { beats: 8, delays: [0, 3], harmony: Harmony { clashes: Set.of(Interval.all) } }
   expect compose(setting, 3, 1) is none
 }
 

@@ -20,7 +20,7 @@ pub type Leap = Int where 1 <= it <= 7
 
 pub data Harmony {
   scale: Scale = :major,
-  clashes: List<Interval> = [:second, :seventh, :tritone],
+  clashes: Set<Interval> = Set.of([:second, :seventh, :tritone]),
   widest_leap: Leap = 4,
 }
 

@@ -48,8 +48,8 @@ fn read_delays(text: Str) -> List<Int>? {
 }
 
 fn read_harmony(scale: Str, rows: Str, leap: Str) -> Harmony? {
-  var clashes = List<Interval>()
-  for row in rows.bytes { clashes.push(try Interval.all.get(try row.to_digit(10))) }
+  var clashes = Set<Interval>()
+  for row in rows.bytes { clashes.add(try Interval.all.get(try row.to_digit(10))) }
   Harmony {
     scale: try Scale.from_name(scale),
     clashes,

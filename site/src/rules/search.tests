@@ -1,4 +1,4 @@
-import ./harmony { Harmony }
+import ./harmony { Harmony, Interval }
 import ./model { AnySetting, sounds_right }
 
 test "one wrong note is mended by changing one note" {
@@ -11,9 +11,7 @@ test "one wrong note is mended by changing one note" {
 }
 
 test "nothing is found where every interval clashes" {
-  harmony = Harmony {
-    clashes: [:unison, :second, :third, :fourth, :fifth, :sixth, :seventh, :octave, :tritone],
-  }
+  harmony = Harmony { clashes: Set.of(Interval.all) }
 
   setting = Setting { beats: 4, delays: [0, 1], harmony }
   expect nearest_round(setting, List.filled(4, Wish.near(0)), 4, 1000) is none

@@ -7,7 +7,7 @@ import ./setting { Setting }
 
 pub data Table { name: Text, welcome: Text, puzzle: Puzzle }
 
-const no_doubling: List<Interval> = [:unison, :second, :seventh, :tritone]
+const no_doubling: Set<Interval> = Set.of([:unison, :second, :seventh, :tritone])
 
 pub const all: List<Table> = [
   Table {

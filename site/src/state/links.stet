@@ -9,10 +9,11 @@ import ../rules/tables
 import ./game
 
 // The player's own round becomes the answer to their friend's puzzle, so it has to pass.
-pub fn link_to(draft: Draft) -> Text? {
-  puzzle = try Puzzle.from_round(draft.round, draft.puzzle.required_places)
-  "{window.origin}{window.location.pathname}#{puzzle_code.write(puzzle)}"
+pub fn code_of(draft: Draft) -> Text? {
+  puzzle_code.write(try Puzzle.from_round(draft.round, draft.puzzle.required_places))
 }
+
+pub fn link_to(code: Str) -> Text { "{window.origin}{window.location.pathname}#{code}" }
 
 task open_link {
   restart on router.fragment()

@@ -38,9 +38,9 @@ test "a link that's cut short, or whose round clashes, is refused" {
   expect tab.texts(css("h2")) == ["Tea for Two"]
 }
 
-test "a link that's padded with a thousand copies of one interval isn't kept" {
+test "if a link names one interval a thousand times, the padding isn't kept" {
   tab = open_tab("/#major-0.2-{"1".repeat(1000)}-4-a020")
-  expect tab.texts(css("h2")) == ["Tea for Two"] and tab.stored(:local, "evening") is none
+  expect tab.stored(:local, "evening") is some(saved) and saved.contains(`"major-0.2-1-4-a020"`)
 }
 
 test "opening a link, good or bad, takes its code off the address and leaves the rest" {

@@ -25,7 +25,7 @@ test "two voices are knotted on just the interval that the table shows as a clas
   setting = Setting {
     beats: 4,
     delays: [0, 2],
-    harmony: Harmony { clashes: [Interval.all[forbidden]] },
+    harmony: Harmony { clashes: Set.of([Interval.all[forbidden]]) },
   }
 
   for row, (heading, first, second) in examples {
@@ -42,7 +42,7 @@ test "two voices are knotted on just the interval that the table shows as a clas
 
 test "the candle lights just when the table shows the melody's leap as fine" {
   widest_leap: Leap = each(1, 2, 3, 4, 5, 6, 7)
-  setting = Setting { beats: 4, delays: [0, 2], harmony: Harmony { clashes: [], widest_leap } }
+  setting = Setting { beats: 4, delays: [0, 2], harmony: Harmony { clashes: Set(), widest_leap } }
   for row, (heading, first, second) in examples {
     tab = open_round(Round { setting, notes: [first, first, second, second] })
       else panic("it has no table")

@@ -9,11 +9,13 @@ pub view ShareButton() {
   var is_open = false
 
   <button on.click={@is_open = true}><Icon name={icons.music}/>"Share"</button>
-  if @is_open { <Keepsake key={game.round} on.close={@is_open = false}/> }
+  if @is_open and links.code_of(game.draft) is some(code) {
+    <Keepsake key={code} code={code} on.close={@is_open = false}/>
+  }
 }
 
-view Keepsake(on.close) {
-  var link = links.link_to(game.draft) else panic("only a passing round can be shared")
+view Keepsake(code: Str, on.close) {
+  var link = links.link_to(code)
   var notice = ""
 
   action copy_link() {

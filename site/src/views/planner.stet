@@ -11,13 +11,13 @@ import ../state/game
 // It starts as a copy of the table that the player is at.
 pub view Planner(on.close) {
   var beats: Beats = game.beats
-  var seats = game.setting.delays
+  var seats = Set.of(game.setting.delays)
   var harmony = game.setting.harmony
   var pins: Int = game.draft.puzzle.required_places.size
   var hopeless: Setting? = none
 
   // A seat past the end of a shortened loop is kept, in case the loop grows again.
-  live delays = @seats.filter(seat => seat < @beats).sorted()
+  live delays = @seats.keys().filter(seat => seat < @beats).sorted()
   live setting = if is_seating(@beats, @delays) {
     some(Setting { beats: @beats, delays: @delays, harmony: @harmony })
   } else {
@@ -74,7 +74,7 @@ pub view Planner(on.close) {
   </Dialog>
 }
 
-view SeatFields(beats: Int, edit seats: List<Int>) {
+view SeatFields(beats: Int, edit seats: Set<Int>) {
   <fieldset>
     <legend>"Guests come in on these beats"</legend>
     <div class="toggles">
@@ -129,6 +129,6 @@ view HarmonyFields(edit harmony: Harmony) {
   </div>
 }
 
-fn toggle<T: Equal + Owned>(edit items: List<T>, take item: T) {
-  if items.has(item) { items.retain(other => other != item) } else { items.push(item) }
+fn toggle<T: Key + Owned>(edit items: Set<T>, take item: T) {
+  if not items.swap_remove(item) { items.put(item) }
 }
