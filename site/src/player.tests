@@ -58,12 +58,15 @@ pub fn point_at(tab: BrowserTab, beat: Int, pitch: Int) {
 
 // Draws these pitches in one stroke, clockwise from a beat.
 pub fn draw(tab: BrowserTab, first_beat: Int, pitches: [Int]) {
+  draw_and_hold(tab, first_beat, pitches)
+  tab.pointer_up()
+}
+
+pub fn draw_and_hold(tab: BrowserTab, first_beat: Int, pitches: [Int]) {
   for index, pitch in pitches {
     point_at(tab, first_beat + index, pitch)
     if index == 0 { tab.pointer_down() }
   }
-
-  tab.pointer_up()
 }
 
 // The names on the beads, with a dash for each beat that has none.

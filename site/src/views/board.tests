@@ -1,5 +1,7 @@
 import test_tabs { css, open_tab }
-import ../player { attribute_of, draw, is_at, melody, number_in, on_table, point_at, position }
+import ../player {
+  attribute_of, draw, draw_and_hold, is_at, melody, number_in, on_table, point_at, position,
+}
 
 with test_tabs
 
@@ -28,6 +30,14 @@ test "a whole stroke is one step to undo, and so is clearing the table" {
   expect melody(tab) == "do - mi - - fa - -" and tab.is_disabled("Clear the table")
   tab.click("Undo")
   expect melody(tab) == "do - mi re mi fa - -"
+}
+
+test "raising a note by its key, before letting go, keeps the rest of the stroke" {
+  tab = open_tab("/")
+  draw_and_hold(tab, 4, [2, 2, 2, 2])
+  tab.press("up")
+  tab.pointer_up()
+  expect melody(tab) == "do - mi mi mi fa fa -"
 }
 
 test "a press in the middle, off the table or on a required note draws nothing" {
