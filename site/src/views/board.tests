@@ -40,6 +40,29 @@ test "raising a note by its key, before letting go, keeps the rest of the stroke
   expect melody(tab) == "do - mi mi mi fa fa -"
 }
 
+test "whatever is done in mid-stroke ends as it would if the stroke had been finished first" {
+  set_time_limit(120s)
+  (hasty, patient) = (open_tab("/"), open_tab("/", browser: "another"))
+  keys = ["up", "down", "3", "delete", "h", "ctrl+z", "ctrl+shift+z"]
+  buttons = ["Higher", "Clear the table", "New required notes", "Late for Lunch", "Tea for Two"]
+  presses = keys.map(key => (css("#board"), key)) + buttons.map(label => ("{label}", "enter"))
+
+  for index, (target, key) in presses {
+    pitches = List.filled(2, index % 8)
+    draw(patient, 4, pitches)
+    patient.press_in(target, key)
+    draw_and_hold(hasty, 4, pitches)
+    hasty.press_in(target, key)
+    hasty.pointer_up()
+
+    // New notes are dealt at random, so they can only be compared once they've been undone.
+    expect target == "New required notes" or melody(hasty) == melody(patient)
+    for tab in [hasty, patient] { tab.press("ctrl+z") }
+    expect melody(hasty) == melody(patient)
+    expect hasty.stored(:local, "evening") == patient.stored(:local, "evening")
+  }
+}
+
 test "a press in the middle, off the table or on a required note draws nothing" {
   tab = open_tab("/")
   (x, y) = each((10.0, 10.0), (400.0, -400.0), (0.0, -300.0))
