@@ -15,6 +15,7 @@ pub var table = saves.last_table()
 pub var history = History<Draft>.new()
 
 // A stroke is kept apart until it ends, so that it's one step to undo, and can be abandoned.
+// Any other change finishes it first.
 var settled = draft_for(@table)
 var stroke: Stroke? = none
 
@@ -60,7 +61,7 @@ pub fn lay(chosen: Table, take laid: Draft) {
 }
 
 fn stand_up() {
-  abandon_stroke()
+  finish_stroke()
   choir.dismiss()
   @selected = none
 }
@@ -72,6 +73,7 @@ pub fn deal_again() {
     return
   }
 
+  finish_stroke()
   choir.stop()
   @selected = none
   change_to(Draft(puzzle))
@@ -101,6 +103,7 @@ pub fn select_next(direction: Int) {
 }
 
 pub fn set_selected(note: Pitch?) {
+  finish_stroke()
   var next = @settled
   next.draw(@selected else return, note)
   change_to(next)
@@ -115,12 +118,14 @@ pub fn nudge(rings: Int) {
 }
 
 pub fn take_hint() {
+  finish_stroke()
   var next = @settled
   @selected = some(next.take_hint() else return)
   change_to(next)
 }
 
 pub fn clear() {
+  finish_stroke()
   var next = @settled
   next.clear()
   change_to(next)
@@ -135,17 +140,18 @@ fn change_to(take next: Draft) {
 }
 
 pub fn undo() {
+  finish_stroke()
   var earlier = @settled
   if @history.undo(edit earlier) { restore(earlier) }
 }
 
 pub fn redo() {
+  finish_stroke()
   var later = @settled
   if @history.redo(edit later) { restore(later) }
 }
 
 fn restore(take other: Draft) {
-  abandon_stroke()
   if other.round.setting != @setting { stand_up() }
   @settled = other
   save()
