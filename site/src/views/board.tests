@@ -1,4 +1,4 @@
-import test_tabs { css, open_tab }
+import test_tabs { css, open_tab, wait }
 import ../player {
   attribute_of, draw, draw_and_hold, is_at, melody, number_in, on_table, point_at, position,
 }
@@ -61,6 +61,17 @@ test "whatever is done in mid-stroke ends as it would if the stroke had been fin
     expect melody(hasty) == melody(patient)
     expect hasty.stored(:local, "evening") == patient.stored(:local, "evening")
   }
+}
+
+test "the table stays under the pointer when a stroke unties the knots that were scrolled to" {
+  tab = open_tab("/#major-0.5.8.13.16.21-168-3-a12457652124324541243210")
+  tab.resize(1280, 680)
+  draw(tab, 3, [6])
+  tab.scroll_by(css(".verdict"), 0.0, 500.0)
+  wait(1s)
+  before = tab.bounding_box(css("#board"))
+  draw_and_hold(tab, 3, [2])
+  expect tab.count(css(".knot")) == 0 and tab.bounding_box(css("#board")) == before
 }
 
 test "a press in the middle, off the table or on a required note draws nothing" {
