@@ -1,4 +1,4 @@
-import test_tabs { css, open_tab, wait }
+import test_tabs { css, open_tab }
 import ../player {
   attribute_of, draw, draw_and_hold, is_at, melody, number_in, on_table, point_at, position,
 }
@@ -63,15 +63,23 @@ test "whatever is done in mid-stroke ends as it would if the stroke had been fin
   }
 }
 
-test "the table stays under the pointer when a stroke unties the knots that were scrolled to" {
+test "in any window, the table stays under the pointer while a stroke ties or unties knots" {
+  set_time_limit(120s)
   tab = open_tab("/#major-0.5.8.13.16.21-168-3-a12457652124324541243210")
-  tab.resize(1280, 680)
-  draw(tab, 3, [6])
-  tab.scroll_by(css(".verdict"), 0.0, 500.0)
-  wait(1s)
-  before = tab.bounding_box(css("#board"))
-  draw_and_hold(tab, 3, [2])
-  expect tab.count(css(".knot")) == 0 and tab.bounding_box(css("#board")) == before
+  for (width, height) in [(1280, 680), (1000, 520), (700, 1200), (390, 1000)] {
+    tab.resize(width, height)
+    for (from, to) in [(2, 6), (6, 2)] {
+      tab.scroll_by(css(".verdict"), 0.0, 1000.0)
+      draw_and_hold(tab, 3, [from])
+      before = tab.bounding_box(css("#board"))
+      intervals = tab.bounding_box(css(".intervals"))
+      point_at(tab, 3, to)
+      expect (tab.count(css(".knot-list li")) == 0) == (to == 2)
+      expect tab.bounding_box(css("#board")) == before
+      expect tab.bounding_box(css(".intervals")).height == intervals.height
+      tab.pointer_up()
+    }
+  }
 }
 
 test "a press in the middle, off the table or on a required note draws nothing" {
