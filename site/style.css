@@ -38,7 +38,7 @@ main {
 .welcome { grid-area: welcome; margin-top: 0.75rem; }
 .welcome p { color: #d9c7b8; }
 .stage { grid-area: stage; justify-self: center; width: min(100%, max(30rem, 100dvh - 7.5rem)); }
-.sideboard { grid-area: side; display: grid; gap: 1rem; align-content: start; min-width: 0; }
+.sideboard { grid-area: side; display: grid; grid-auto-rows: max-content; gap: 1rem; min-width: 0; }
 .trays { display: flex; flex-wrap: wrap; gap: 0.5rem; justify-content: center; margin-top: 0.5rem; }
 .tray { display: flex; align-items: center; padding: 0.1rem 0.5rem; border-radius: 2rem; background: rgb(0 0 0 / 0.28); }
 .tray button:enabled { color: #fdf3dd; }

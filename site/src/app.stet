@@ -26,7 +26,10 @@ view Page() {
     <main>
       <hgroup class="welcome"><h2>{game.table.name}</h2><p>{game.table.welcome}</p></hgroup>
       <div class="stage"><Board/><div class="trays"><NoteBar/><EditBar/></div></div>
-      <div class="sideboard">
+      <div
+        class="sideboard"
+        style.height={if board.held_height is some(height) { "{height}px" } else { "auto" }}
+      >
         <Verdict/>
         <Controls/>
         <GuestList/>

@@ -1,4 +1,5 @@
 // The picture of the table, with everything on it and everyone round it.
+import page
 import ../drawing/geometry { Point, Spot, picture_size }
 import ../drawing/stroke { can_start_at }
 import ../rules/tables
@@ -16,6 +17,11 @@ import ./tangles { Tangles }
 var drawing_pointer: Int? = none
 var hovered: Int? = none
 
+// The sideboard keeps its height during a stroke. If it followed the list of knots, the page might
+// scroll, and move the table from under the pointer.
+var height_at_press: F64? = none
+pub live held_height = if @drawing_pointer is none { none } else { @height_at_press }
+
 fn spot_of(event: PointerEvent) -> Spot {
   x = (event.x / event.width - 0.5) * picture_size
   y = (event.y / event.height - 0.5) * picture_size
@@ -26,6 +32,7 @@ fn press(event: PointerEvent) {
   is_second_pointer = @drawing_pointer is some(id) and id != event.id
   if is_second_pointer or event.button != 0 or not can_start_at(spot_of(event)) { return }
   @drawing_pointer = event.id
+  @height_at_press = page.rect(".sideboard")?.height
   game.begin_stroke(spot_of(event))
 }
 
