@@ -54,6 +54,16 @@ test "pointing at a knot in the list singles it out on the table" {
   expect tab.count(css(".knot.faded")) == 0
 }
 
+test "Tab reaches the list of knots, and singles one out on the table" {
+  tab = open_tab("/")
+  draw(tab, 4, [7, 6])
+  tab.focus("This table's intervals")
+  tab.press("tab")
+  expect tab.count(css(".knot.faded")) == 2
+  tab.focus("Hint")
+  expect tab.count(css(".knot.faded")) == 0
+}
+
 // Where each knot is tied, followed by its echoes.
 fn marks_of(tab: BrowserTab, knot: Str) -> List<(F64, F64)> {
   List.filled_by(tab.count(css("{knot} .mark")), index => {
