@@ -102,3 +102,19 @@ test "at a table of six, each knot lights its two notes, and is tied wherever th
     expect marks_of(tab, knot).any(mark => is_at(mark, between))
   }
 }
+
+test "Tab singles out each knot in turn, just as pointing at its line does" {
+  set_time_limit(120s)
+  tab = open_round(crowded_scribble()) else panic("it has no table")
+  tab.focus("This table's intervals")
+  tabbed = List.filled_by(tab.count(css(".knot")), _ => {
+    tab.press("tab")
+    expect tab.count(css(".knot:not(.faded)")) == 1
+    marks_of(tab, ".knot:not(.faded)")
+  })
+
+  for index, marks in tabbed {
+    tab.hover(css(".knot-list li:nth-child({index + 1})"))
+    expect marks_of(tab, ".knot:not(.faded)") == marks
+  }
+}
