@@ -5,7 +5,7 @@ import ../rules/knots { Cause }
 import ../state/game
 import ./wording
 
-// The knot whose line in the list is under the pointer.
+// The knot whose line in the list is under the pointer, or has the focus.
 var singled_out: Cause? = none
 
 pub view Tangles() {
@@ -33,9 +33,21 @@ view Tangle() {
 }
 
 pub view KnotList() {
-  <ul class="knot-list" aria-label="Knots" on.pointerleave={@singled_out = none}>
+  // The list itself gets the focus when the knot that had it is untied.
+  <ul
+    class="knot-list"
+    aria-label="Knots"
+    tabindex="-1"
+    on.pointerleave={@singled_out = none}
+    on.focus={@singled_out = none}
+  >
     for knot in game.knots key knot.cause {
-      <li on.pointerenter={@singled_out = knot.cause}>
+      <li
+        tabindex="0"
+        on.pointerenter={@singled_out = knot.cause}
+        on.focus={@singled_out = knot.cause}
+        on.blur={@singled_out = none}
+      >
         <svg viewBox="-32 -32 64 64" aria-hidden="true"><path d={tangle.path}/></svg>
         <span>
           <strong>"{wording.knot_title(knot)}: "</strong>{wording.knot_notes(game.round, knot)}
