@@ -48,3 +48,12 @@ test "a second table of one's own replaces the first, and Undo brings that back"
   tab.reload()
   expect setting_shown(tab) == shown and melody(tab) == drawn
 }
+
+test "a new table of one's own isn't marked as solved because the last one was" {
+  tab = open_tab("/")
+  lay_own_table(tab, 6)
+  solve_by_hints(tab)
+  expect tab.count(css(".solved[aria-current=true]")) == 1
+  lay_own_table(tab, 11)
+  expect tab.count(css(".solved[aria-current=true]")) == 0
+}

@@ -54,3 +54,14 @@ test "a link that's passed on leads to the same page, with the same round" {
   tab.click("Share")
   expect tab.value("Link").starts_with("http") and tab.value("Link").ends_with(address)
 }
+
+test "opening a link again doesn't lose what was drawn since the first time" {
+  link = "/#major-0.4-168-4-a1c02d44"
+  tab = open_tab(link)
+  for label in ["Clear the table", "Previous beat", "Higher"] { tab.click(label) }
+  tab.visit(link)
+  tab.reload()
+  expect melody(tab) == "do re mi do mi fa sol sol"
+  tab.click("A Friend's Round, solved")
+  expect melody(tab) == "do - mi - - fa - fa"
+}
