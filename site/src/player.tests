@@ -5,6 +5,15 @@ import test_tabs { BrowserTab, css, open_blank_tab }
 import ./rules/composer { compose }
 import ./rules/puzzle_code
 import ./rules/round { Round }
+import ./sound/speakers { Cue, Speakers }
+
+pub data Ears {}
+
+pub Ears is Speakers {
+  fn rehearse(self, _cues: List<Cue>, _length: Duration) {}
+  fn play(self, _cues: List<Cue>, _length: Duration, _wait: Duration) {}
+  fn hush(self) {}
+}
 
 // Opens the page on a saved melody with no pins. It's none if no round is found for its setting.
 pub fn open_round(round: Round) -> BrowserTab? {

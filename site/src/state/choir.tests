@@ -1,15 +1,7 @@
 import test_tabs { css, open_tab, wait }
-import ../player { draw, verdict }
+import ../player { Ears, draw, verdict }
 import ../rules/guests { Guest }
 import ../sound/voice { Tone }
-
-type Ears {}
-
-Ears is Speakers {
-  fn rehearse(self, _cues: List<Cue>, _length: Duration) {}
-  fn play(self, _cues: List<Cue>, _length: Duration, _wait: Duration) {}
-  fn hush(self) {}
-}
 
 with test_tabs, Speakers = Ears {}
 
