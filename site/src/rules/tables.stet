@@ -86,20 +86,28 @@ pub const all: List<Table> = [
   },
 ]
 
-pub const friends_name = "A Friend's Round"
-
-pub fn from_a_friend(take puzzle: Puzzle) -> Table {
-  welcome =
-    "Someone drew this for you. Hear it sung, or clear the table and find your own way round."
-  Table { name: friends_name, welcome, puzzle }
+// Where a table came from, if it isn't one of those ten.
+pub table Origin | title: Str {
+  friend         | "A Friend's Round"
+  own            | "Your Own Table"
 }
 
-pub const own_name = "Your Own Table"
+// Each has a place of its own, so the second and later ones are numbered.
+pub fn Origin.table_name(self, number: Int) -> Text {
+  if number == 1 { @title } else { "{@title} {number}" }
+}
 
-pub fn of_ones_own(take puzzle: Puzzle) -> Table {
-  welcome =
-    "You chose the guests and the rules. At least one round passes here, and there may be many."
-  Table { name: own_name, welcome, puzzle }
+pub fn origin_of(name: Str) -> Origin? {
+  Origin.all.first_where(origin => name.starts_with(origin.title))
+}
+
+pub fn added(origin: Origin, name: Str, take puzzle: Puzzle) -> Table {
+  welcome = match origin {
+    :friend => "Someone drew this for you. Hear it sung, or clear the table and find your own way round."
+    :own => "You chose the guests and the rules. At least one round passes here, and there may be many."
+  }
+
+  Table { name, welcome, puzzle }
 }
 
 // In `melody`, a required note is marked with "!". This runs as the page is built, so a table whose

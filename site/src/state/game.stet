@@ -7,7 +7,7 @@ import ../rules/composer { compose }
 import ../rules/draft { Draft }
 import ../rules/knots { knots_of }
 import ../rules/scale { Pitch, top_pitch }
-import ../rules/tables { Table }
+import ../rules/tables { Origin, Table }
 import ./choir
 import ./saves
 
@@ -44,26 +44,25 @@ fn draft_for(chosen: Table) -> Draft { saves.draft_at(chosen.name) else Draft(ch
 pub fn sit_at(chosen: Table) {
   if chosen.name == @table.name { return }
   stand_up()
-  @history.clear()
-  @table = chosen
-  @settled = draft_for(chosen)
-  save()
+  sit_down(chosen, draft_for(chosen))
 }
 
-// Puts a draft from elsewhere on a table. Undo brings back whatever was there.
-pub fn lay(chosen: Table, take laid: Draft) {
+// Adds a table for a draft from elsewhere.
+pub fn lay(origin: Origin, laid: Draft) {
   stand_up()
-  @history.clear()
-  if saves.draft_at(chosen.name) is some(earlier) { @history.record(earlier) }
-  @table = chosen
-  @settled = laid
-  save()
+  sit_down(saves.find_place(origin, laid), laid)
 }
 
 fn stand_up() {
   finish_stroke()
   choir.dismiss()
   @selected = none
+}
+
+fn sit_down(chosen: Table, take found: Draft) {
+  @history.clear()
+  @table = chosen
+  settle(found)
 }
 
 // Takes new required notes from a newly composed round.
@@ -142,17 +141,16 @@ fn change_to(take next: Draft) {
 pub fn undo() {
   finish_stroke()
   var earlier = @settled
-  if @history.undo(edit earlier) { restore(earlier) }
+  if @history.undo(edit earlier) { settle(earlier) }
 }
 
 pub fn redo() {
   finish_stroke()
   var later = @settled
-  if @history.redo(edit later) { restore(later) }
+  if @history.redo(edit later) { settle(later) }
 }
 
-fn restore(take other: Draft) {
-  if other.round.setting != @setting { stand_up() }
+fn settle(take other: Draft) {
   @settled = other
   save()
 }

@@ -37,14 +37,14 @@ test "Undo can't bring another table's melody to one that has just been laid" {
   expect melody(tab) == "do re mi - - fa - -"
 }
 
-test "a second table of one's own replaces the first, and Undo brings that back" {
+test "a second table of one's own leaves the first as it was" {
   tab = open_tab("/")
   lay_own_table(tab, 6)
   tab.click("Hint")
   (shown, drawn) = (setting_shown(tab), melody(tab))
   lay_own_table(tab, 11)
   expect tab.count(css(".spoke")) == 11
-  tab.click("Undo")
+  tab.click("Your Own Table")
   tab.reload()
   expect setting_shown(tab) == shown and melody(tab) == drawn
 }

@@ -5,7 +5,6 @@ import widgets/toasts
 import ../rules/draft { Draft }
 import ../rules/puzzle { Puzzle }
 import ../rules/puzzle_code
-import ../rules/tables
 import ./game
 
 // The player's own round becomes the answer to their friend's puzzle, so it has to pass.
@@ -21,7 +20,7 @@ task open_link {
   code = router.fragment()
   if code.is_empty() { return }
   if puzzle_code.read(code) is some(puzzle) {
-    game.lay(tables.from_a_friend(puzzle), Draft.solved(puzzle))
+    game.lay(:friend, Draft.solved(puzzle))
   } else {
     toasts.show("That link doesn't hold a round. It may have been cut short.", kind: :warning)
   }

@@ -21,15 +21,22 @@ test "a friend gets the player's own round, and can clear it to try the same pin
   expect friend.texts(css("h2")) == ["A Friend's Round"] and melody(friend) == "do - mi - - fa - -"
 }
 
-test "a second link replaces the first, and Undo brings that back, even in mid-song" {
+test "a second link gets a table of its own, which can be left in mid-song" {
   tab = open_tab("/#major-0.2-168-4-a020")
   tab.visit("/#minor-0.2.4-168-4-a02244")
-  for label in ["Previous beat", "Sing it", "Undo"] { tab.click(label) }
+  for label in ["Previous beat", "Sing it", "A Friend's Round, solved"] { tab.click(label) }
   expect melody(tab) == "do do mi do" and tab.is_visible("Sing it")
 
   tab.click("Tea for Two")
-  tab.click("A Friend's Round, solved")
-  expect melody(tab) == "do do mi do"
+  tab.click("A Friend's Round 2, solved")
+  expect melody(tab) == "la la do do mi mi"
+}
+
+test "a link that's opened again goes back to its table, if that hasn't been drawn on" {
+  tab = open_tab("/#major-0.2-168-4-a020")
+  tab.visit("/#minor-0.2.4-168-4-a02244")
+  tab.visit("/#major-0.2-168-4-a020")
+  expect tab.texts(css("h2")) == ["A Friend's Round"] and tab.count(css(".place-card")) == 12
 }
 
 test "a link that's cut short, or whose round clashes, is refused" {

@@ -4,7 +4,7 @@ import storage
 import ../rules/draft { Draft }
 import ../rules/puzzle_code
 import ../rules/scale { Pitch }
-import ../rules/tables { Table }
+import ../rules/tables { Origin, Table }
 
 // The puzzle is kept as its code, so that it goes before the judge again when it's read.
 data Sitting is Json { puzzle: Text, notes: List<Pitch?>, is_solved: Bool }
@@ -15,16 +15,13 @@ data Evening is Json { last_table: Text = "", sittings: Map<Text, Sitting> = Map
 live evening = storage.slot("evening", Evening {})
 
 // The tables that have been added to the usual ones.
-pub live own_table = draft_at(tables.own_name).map(draft => tables.of_ones_own(draft.puzzle))
-
-pub live friends_table =
-  draft_at(tables.friends_name).map(draft => tables.from_a_friend(draft.puzzle))
+pub live added_tables = @evening.value.sittings.keys().filter_map(name => {
+  tables.added(try tables.origin_of(name), name, (try draft_at(name)).puzzle)
+})
 
 pub fn last_table() -> Table {
   name = @evening.value.last_table
-  if @own_table is some(table) and table.name == name { return table }
-  if @friends_table is some(table) and table.name == name { return table }
-  tables.all.first_where(table => table.name == name) else tables.all[0]
+  (tables.all + @added_tables).first_where(table => table.name == name) else tables.all[0]
 }
 
 // Whether a round has ever passed at this table.
@@ -36,6 +33,20 @@ pub fn draft_at(table: Str) -> Draft? {
   if sitting.notes.size != draft.round.notes.size { return none }
   for place, note in sitting.notes { draft.draw(place, note) }
   draft
+}
+
+// Finds a place where a draft won't be saved over anything else. A link that's opened twice gets
+// the same place, unless that has been drawn on.
+pub fn find_place(origin: Origin, draft: Draft) -> Table {
+  var number = 1
+  loop {
+    name = origin.table_name(number)
+    if not @evening.value.sittings.has(name) or draft_at(name) == draft {
+      return tables.added(origin, name, draft.puzzle)
+    }
+
+    number += 1
+  }
 }
 
 pub fn save(table: Str, draft: Draft) {

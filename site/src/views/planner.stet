@@ -5,7 +5,6 @@ import ../rules/draft { Draft }
 import ../rules/harmony { Harmony, Interval }
 import ../rules/scale { Scale }
 import ../rules/setting { Beats, Setting, is_seating, max_singers }
-import ../rules/tables
 import ../state/game
 
 // It starts as a copy of the table that the player is at.
@@ -33,7 +32,7 @@ pub view Planner(on.close) {
       return
     }
 
-    game.lay(tables.of_ones_own(puzzle), Draft(puzzle))
+    game.lay(:own, Draft(puzzle))
     on.close()
   }
 

@@ -10,11 +10,10 @@ pub view TablePicker() {
 
   <nav aria-label="Tables">
     for index, table in tables.all key index { <PlaceCard table={table}>"{index + 1}"</PlaceCard> }
-    if saves.friends_table is some(table) {
-      <PlaceCard table={table}><Icon name={icons.mail}/></PlaceCard>
-    }
-    if saves.own_table is some(table) {
-      <PlaceCard table={table}><Icon name={icons.house}/></PlaceCard>
+    for table in saves.added_tables key table.name {
+      <PlaceCard table={table}>
+        <Icon name={if tables.origin_of(table.name) == :friend { icons.mail } else { icons.house }}/>
+      </PlaceCard>
     }
     <button class="ghost small" aria-label="Lay your own" on.click={@is_planning = true}>
       <Icon name={icons.plus}/><span class="wide-only">"Lay your own"</span>
