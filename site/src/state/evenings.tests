@@ -1,4 +1,4 @@
-// Generated evenings, in which nothing that a player draws may be lost.
+// Long evenings, in which nothing that a player draws may be lost.
 import test_tabs { BrowserTab, css, open_tab }
 import ../player { Ears, melody }
 import ../sound/speakers { Speakers }
@@ -17,18 +17,17 @@ fn arrive(tab: BrowserTab, arrival: Arrival) {
 
 fn card(tab: BrowserTab) -> Text { tab.name_of(css(".place-card[aria-current=true]")) }
 
-data Visit { arrival: Arrival, reloads: Bool }
-
-test "each table keeps its melody and its mark, whatever is opened or laid later" (
-  visits: [Visit; 4],
-) {
+test "each table keeps its melody and its mark, whatever is opened or laid later" {
+  set_time_limit(120s)
+  pairs = Arrival.all.flat_map(first => Arrival.all.flat_map(second => [first, second]))
+  reloads = each(true, false)
   tab = open_tab("/")
   var left = List<(Text, Text)>()
-  for index, visit in visits {
-    arrive(tab, visit.arrival)
-    for key in ["left", "delete", "left", "{index + 1}"] { tab.press_in(css("#board"), key) }
+  for index, arrival in pairs {
+    arrive(tab, arrival)
+    for key in ["left", "delete", "left", "{index % 8 + 1}"] { tab.press_in(css("#board"), key) }
     left.push((card(tab), melody(tab)))
-    if visit.reloads { tab.reload() }
+    if reloads { tab.reload() }
   }
 
   for (label, drawn) in left {
