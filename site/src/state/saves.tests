@@ -49,6 +49,14 @@ test "when two tabs are at the same table, the last change wins, pins and all" {
   expect first.texts(css(".bead.required")) == ["do", "mi", "fa"]
 }
 
+test "one note in a tab that was left open doesn't wipe out a round made in another" {
+  (forgotten, busy) = (open_tab("/"), open_tab("/"))
+  solve_by_hints(busy)
+  for key in ["left", "4"] { forgotten.press_in(css("#board"), key) }
+  busy.reload()
+  expect melody(busy) == "do re mi do mi fa sol fa"
+}
+
 test "a save that has been tampered with can't set an impossible puzzle, or move a pin" {
   tab = open_blank_tab()
   sitting = each(
