@@ -1,6 +1,6 @@
 // Long evenings, in which nothing that a player draws may be lost.
 import test_tabs { BrowserTab, css, open_tab }
-import ../player { Ears, melody }
+import ../player { Ears, draw_and_hold, melody }
 import ../sound/speakers { Speakers }
 
 with test_tabs, Speakers = Ears {}
@@ -34,4 +34,50 @@ test "each table keeps its melody and its mark, whatever is opened or laid later
     tab.click(label)
     expect melody(tab) == drawn
   }
+}
+
+type Move = hint | draw | clear
+
+fn make(tab: BrowserTab, move: Move) {
+  match move {
+    :hint => tab.press("h")
+    :draw => {
+      while not tab.has_text(css(".note-bar"), "Beat 8") { tab.click("Previous beat") }
+      tab.click("Higher")
+    }
+    :clear => if tab.is_enabled("Clear the table") { tab.click("Clear the table") }
+  }
+}
+
+test "two tabs that take turns at a table show what one tab would, even through Undo" {
+  set_time_limit(120s)
+  (tabs, alone) = ([open_tab("/"), open_tab("/")], open_tab("/", browser: "another"))
+  first = each(Move.hint, Move.draw, Move.clear)
+  for turn, move in Move.all.flat_map(second => [first, second]) {
+    make(tabs[turn % 2], move)
+    make(alone, move)
+    for tab in tabs { expect melody(tab) == melody(alone) }
+  }
+
+  while alone.is_enabled("Undo") {
+    for tab in [tabs[0], alone] { tab.click("Undo") }
+    for tab in tabs { expect melody(tab) == melody(alone) }
+  }
+}
+
+test "a stroke that's under way is added to what another tab does meanwhile" {
+  (drawing, other) = (open_tab("/"), open_tab("/"))
+  draw_and_hold(drawing, 7, [5, 5])
+  other.click("Hint")
+  drawing.pointer_up()
+  for tab in [drawing, other] { expect melody(tab) == "do re mi - - fa la la" }
+}
+
+test "a tab that slept through another's work catches up when it's shown" {
+  (asleep, elsewhere) = (open_tab("/"), open_tab("/", browser: "another"))
+  for label in ["New required notes", "Hint"] { elsewhere.click(label) }
+  asleep.hide()
+  asleep.store(:local, "evening", elsewhere.stored(:local, "evening"), is_heard: false)
+  asleep.show()
+  expect melody(asleep) == melody(elsewhere)
 }
