@@ -150,6 +150,22 @@ pub fn redo() {
   if @history.redo(edit later) { settle(later) }
 }
 
+// Takes in what another tab has done at this table, as one more step that can be undone. Otherwise
+// the next save here would wipe it out.
+pub fn catch_up() {
+  saved = saves.draft_at(@table.name) else return
+  if saved == @settled { return }
+  if saved.round.setting == @setting {
+    @history.record(@settled)
+  } else {
+    abandon_stroke()
+    stand_up()
+    @history.clear()
+  }
+
+  @settled = saved
+}
+
 fn settle(take other: Draft) {
   @settled = other
   save()

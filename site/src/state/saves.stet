@@ -5,6 +5,7 @@ import ../rules/draft { Draft }
 import ../rules/puzzle_code
 import ../rules/scale { Pitch }
 import ../rules/tables { Origin, Table }
+import ./game
 
 // The puzzle is kept as its code, so that it goes before the judge again when it's read.
 data Sitting is Json { puzzle: Text, notes: List<Pitch?>, is_solved: Bool }
@@ -12,7 +13,15 @@ data Sitting is Json { puzzle: Text, notes: List<Pitch?>, is_solved: Bool }
 // Tables are known by their names.
 data Evening is Json { last_table: Text = "", sittings: Map<Text, Sitting> = Map() }
 
-live evening = storage.slot("evening", Evening {})
+live evening = storage.slot("evening", Evening {}, on.outside_change: game.catch_up())
+
+// A tab that's frozen in the background doesn't hear of other tabs' saves.
+task read_on_waking {
+  loop {
+    await Window.wait_for(["visibilitychange"])
+    @evening.read_again()
+  }
+}
 
 // The tables that have been added to the usual ones.
 pub live added_tables = @evening.value.sittings.keys().filter_map(name => {

@@ -40,13 +40,14 @@ test "two tabs at different tables keep each other's work" {
   expect melody(second) == "do re mi - - fa - -"
 }
 
-test "when two tabs are at the same table, the last change wins, pins and all" {
+test "when two tabs are at the same table, one takes up the other's new pins" {
   (first, second) = (open_tab("/"), open_tab("/"))
   first.click("New required notes")
+  pins = first.texts(css(".bead.required"))
   second.click("Hint")
   first.reload()
-  expect melody(first) == "do re mi - - fa - -"
-  expect first.texts(css(".bead.required")) == ["do", "mi", "fa"]
+  expect melody(first) == melody(second) and first.count(css(".bead")) == 4
+  expect first.texts(css(".bead.required")) == pins and pins != ["do", "mi", "fa"]
 }
 
 test "one note in a tab that was left open doesn't wipe out a round made in another" {
