@@ -52,7 +52,7 @@ Strokes, undo, saving, links and the sheet music are only tested, and so is that
 - Notes are synthesized a beat ahead, and kept. On a slow device, a beat can still come late while the tempo or the melody is being changed, with its voices together.
 - Every table is open from the start, and stays marked once it's solved.
 - The browser keeps each table's melody. Two tabs at the same table show the same melody, and either can undo what the other did.
-- Each table that you lay, and each friend's link, gets a place card of its own. A link that's opened again goes back to its table, or gets another if you've changed that one. A friend's table is marked as solved from the start, since it arrives with their round on it.
+- Each table that you lay, and each friend's link, gets a place card of its own, until you remove it. A link that's opened again goes back to its table, or gets another if you've changed that one. A friend's table is marked as solved from the start, since it arrives with their round on it.
 
 ## The code
 

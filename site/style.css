@@ -47,8 +47,9 @@ main {
 .verdict { flex: 1; margin: 0; font: italic 1.3rem var(--font-heading); }
 .verdict.passes { color: var(--brass); }
 
-dialog.roomy { width: min(42rem, 100vw - 1rem); max-width: none; background: #2c1c20; }
-dialog.roomy h2 { margin-bottom: 1rem; font-size: 1.6rem; }
+dialog { background: #2c1c20; }
+dialog.roomy { width: min(42rem, 100vw - 1rem); max-width: none; }
+dialog h2 { margin-bottom: 1rem; font-size: 1.6rem; }
 
 @media (width >= 56rem) {
   .stage { position: sticky; top: 0.5rem; align-self: start; }

@@ -1,5 +1,6 @@
 // A Round for the Table: draw one melody that harmonizes with delayed copies of itself.
 import site
+import widgets/dialog { ConfirmDialog }
 import widgets/toasts { ToastList }
 import widgets/tooltips { Tooltips }
 import ./sound/speakers { BrowserSpeakers, Speakers }
@@ -37,6 +38,7 @@ view Page() {
         <KnotList/>
       </div>
     </main>
+    <ConfirmDialog/>
     <Tooltips/>
     <ToastList/>
   </div>

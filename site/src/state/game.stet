@@ -53,6 +53,11 @@ pub fn lay(origin: Origin, laid: Draft) {
   sit_down(saves.find_place(origin, laid), laid)
 }
 
+pub fn remove_table(name: Str) {
+  if name == @table.name { sit_at(tables.all[0]) }
+  saves.forget(name)
+}
+
 fn stand_up() {
   finish_stroke()
   choir.dismiss()

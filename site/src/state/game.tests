@@ -57,3 +57,31 @@ test "a new table of one's own isn't marked as solved because the last one was" 
   lay_own_table(tab, 11)
   expect tab.count(css(".solved[aria-current=true]")) == 0
 }
+
+test "only an added table can be removed, and only once the player has agreed" {
+  tab = open_tab("/")
+  expect not tab.is_visible("Remove this table")
+  for beats in [6, 7, 11] { lay_own_table(tab, beats) }
+  for label in ["Remove this table", "Cancel", "Your Own Table 2", "Remove this table", "Remove"] {
+    tab.click(label)
+  }
+
+  tab.reload()
+  expect tab.texts(css("h2")) == ["Tea for Two"] and tab.count(css(".place-card")) == 12
+  for (label, beats) in [("Your Own Table", 6), ("Your Own Table 3", 11)] {
+    tab.click(label)
+    expect tab.count(css(".spoke")) == beats
+  }
+}
+
+test "a tab that's singing at a removed table follows when a smaller one takes its place" {
+  left_behind = open_tab("/")
+  lay_own_table(left_behind, 11)
+  for label in ["Hint", "Previous beat", "Previous beat", "Sing it"] { left_behind.click(label) }
+
+  other = open_tab("/")
+  for label in ["Remove this table", "Remove"] { other.click(label) }
+  lay_own_table(other, 6)
+  expect melody(left_behind) == melody(other) and setting_shown(left_behind) == setting_shown(other)
+  expect left_behind.is_visible("Sing it") and left_behind.is_disabled("Undo")
+}

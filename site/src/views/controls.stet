@@ -1,5 +1,7 @@
 // The buttons beside and below the table.
 import icons { Icon }
+import widgets/dialog
+import ../rules/tables
 import ../state/choir
 import ../state/game
 
@@ -70,5 +72,24 @@ pub view EditBar() {
     >
       <Icon name={icons.dices}/>
     </button>
+    if tables.origin_of(game.table.name) is not none {
+      <button
+        class="ghost icon"
+        aria-label="Remove this table"
+        data-tip="Remove this table"
+        on.click={offer_to_remove(game.table.name)}
+      >
+        <Icon name={icons.trash_2}/>
+      </button>
+    }
   </div>
+}
+
+action offer_to_remove(table: Text) {
+  skip if running
+
+  detail = "Its melody goes with it, and Undo can't bring it back."
+  if await dialog.confirm("Remove {table}?", detail: detail, accept: "Remove", is_destructive: true) {
+    game.remove_table(table)
+  }
 }
