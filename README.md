@@ -36,7 +36,7 @@ The proofs are about the rules' own functions, when they return. None covers wha
 
 **Hints lead to a round.**
 
-- *Proved:* There's a hint for every melody that doesn't pass. Each changes one note, never a required one, and brings the melody nearer to one that does. It leaves the beats, the seats, the intervals and the pins as they were.
+- *Proved:* There's a hint for every melody that doesn't pass. Each changes one note, never a required one, to the note that a passing round has there, and brings the melody nearer to that round. It leaves the beats, the seats, the intervals and the pins as they were.
 - *Checked on every call:* Whatever the search proposes goes before the judge too.
 - *Only tested:* That the search returns, and that hints keep much of your tune.
 

@@ -65,6 +65,9 @@ pub fn Draft.take_hint(edit self) -> Int? {
     0 <= place < @round.notes.size and @round.notes[place] != old @round.notes[place]
   }
 
+  // The hinted note is a right one. A nearer answer could otherwise make up for a wrong note.
+  claim if result is some(place) { @round.notes[place] == @puzzle.answer.notes[place] }
+
   // The hidden answer may change, but the player is still at the same table, with the same pins.
   claim @round.setting == old @round.setting
   claim @puzzle.answer.setting == old @puzzle.answer.setting
