@@ -103,8 +103,10 @@ pub fn origin_of(name: Str) -> Origin? {
 
 pub fn added(origin: Origin, name: Str, take puzzle: Puzzle) -> Table {
   welcome = match origin {
-    :friend => "Someone drew this for you. Hear it sung, or clear the table and find your own way round."
-    :own => "You chose the guests and the rules. At least one round passes here, and there may be many."
+    :friend =>
+      "Someone drew this for you. Hear it sung, or clear the table and find your own way round."
+    :own =>
+      "You chose the guests and the rules. At least one round passes here, and there may be many."
   }
 
   Table { name, welcome, puzzle }

@@ -58,7 +58,9 @@ pub fn find_place(origin: Origin, draft: Draft) -> Table {
   }
 }
 
-pub fn forget(table: Str) { @evening.change(it => it.sittings.retain((name, _) => name != table)) }
+pub fn forget(table: Str) {
+  @evening.change(it => it.sittings.retain((name, _) => name != table))
+}
 
 pub fn save(table: Str, draft: Draft) {
   (puzzle, notes, passes) =

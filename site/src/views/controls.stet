@@ -89,7 +89,12 @@ action offer_to_remove(table: Text) {
   skip if running
 
   detail = "Its melody goes with it, and Undo can't bring it back."
-  if await dialog.confirm("Remove {table}?", detail: detail, accept: "Remove", is_destructive: true) {
+  if await dialog.confirm(
+    "Remove {table}?",
+    detail: detail,
+    accept: "Remove",
+    is_destructive: true,
+  ) {
     game.remove_table(table)
   }
 }

@@ -12,7 +12,9 @@ pub view TablePicker() {
     for index, table in tables.all key index { <PlaceCard table={table}>"{index + 1}"</PlaceCard> }
     for table in saves.added_tables key table.name {
       <PlaceCard table={table}>
-        <Icon name={if tables.origin_of(table.name) == :friend { icons.mail } else { icons.house }}/>
+        <Icon
+          name={if tables.origin_of(table.name) == :friend { icons.mail } else { icons.house }}
+        />
       </PlaceCard>
     }
     <button class="ghost small" aria-label="Lay your own" on.click={@is_planning = true}>
