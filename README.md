@@ -4,7 +4,7 @@ Draw one melody round a table, so that it harmonizes with the delayed copies of 
 
 Each spoke is a beat, and each ring is a note. Draw a loop through the brass pins, which are the required notes. Each guest's thread follows yours from their own seat, and a knot appears wherever two voices clash or one leaps too far. Untie them all, and the candle lights and the guests sing your round, in voices that the page synthesizes.
 
-There are ten tables, from two singers to six, and you can lay your own. You can ask for a hint or for new required notes, work by keyboard, see a finished round as sheet music, and send it as a link. "How to play" has the details.
+There are ten tables, from two singers to six, and you can lay more of your own. You can ask for a hint or for new required notes, work by keyboard, see a finished round as sheet music, and send it as a link. "How to play" has the details.
 
     stet run --watch     # serves the page
     stet test            # some tests need Chromium
@@ -48,11 +48,17 @@ Strokes, undo, saving, links and the sheet music are only tested, and so is that
 - Each table has its own intervals and its own widest leap. A tritone is always too far to leap.
 - Two notes that clash at several places round the table count as one knot. The other places get smaller echoes.
 - A hushed guest's knots still count.
+- Only Escape or an interrupted touch abandons a stroke. Any other change in mid-stroke keeps what has been drawn so far.
 - Each voice sings the melody three times, and the singing starts by itself when you complete a round.
 - Notes are synthesized a beat ahead, and kept. On a slow device, a beat can still come late while the tempo or the melody is being changed, with its voices together.
 - Every table is open from the start, and stays marked once it's solved.
 - The browser keeps each table's melody. Two tabs at the same table show the same melody, and either can undo what the other did.
 - Each table that you lay, and each friend's link, gets a place card of its own, until you remove it. A link that's opened again goes back to its table, or gets another if you've changed that one. A friend's table is marked as solved from the start, since it arrives with their round on it.
+
+## Questions for the owner
+
+- Should Undo outlast a reload, or a change of table? "Clear the table" and "New required notes" rub out a melody without asking, and today it can only be brought back until then.
+- Should saves outlast a browser that's killed? It can lose the latest ones, up to a minute's worth. Stet has storage that would keep them, but existing saves would have to be moved there, and an older release couldn't see them.
 
 ## The code
 
