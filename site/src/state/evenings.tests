@@ -81,3 +81,14 @@ test "a tab that slept through another's work catches up when it's shown" {
   asleep.show()
   expect melody(asleep) == melody(elsewhere)
 }
+
+test "a tab whose storage is full keeps its unsaved work when it's shown again" {
+  tab = open_tab("/")
+  tab.click("Hint")
+  tab.set_storage_full(true)
+  tab.click("Hint")
+  tab.hide()
+  tab.show()
+  for label in ["Late for Lunch", "Tea for Two"] { tab.click(label) }
+  expect melody(tab) == "do re mi do - fa - -"
+}
