@@ -16,6 +16,11 @@ test "a composed puzzle is for the setting that was asked for, and can be solved
   expect puzzle.opening().notes.count(note => note is not none) == 3
 }
 
+test "a round is found for two singers who may only move by step, on seventeen beats" {
+  harmony = Harmony { scale: :mixolydian, clashes: Set.of([:second, :tritone]), widest_leap: 1 }
+  expect compose(Setting { beats: 17, delays: [0, 8], harmony }, 3, 0) is not none
+}
+
 test "an impossible setting gives no puzzle" {
   setting = Setting { beats: 8, delays: [0, 3], harmony: Harmony { clashes: Set.of(Interval.all) } }
   expect compose(setting, 3, 1) is none
