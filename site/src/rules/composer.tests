@@ -21,6 +21,14 @@ test "a round is found for two singers who may only move by step, on seventeen b
   expect compose(Setting { beats: 17, delays: [0, 8], harmony }, 3, 0) is not none
 }
 
+test "a round is found for two singers who may only move by step, at any length and seat" {
+  beats = each(4..25)
+  for delay in 1..=beats / 2 {
+    setting = Setting { beats, delays: [0, delay], harmony: Harmony { widest_leap: 1 } }
+    expect compose(setting, 2, 0) is some(puzzle) and sounds_right(puzzle.answer)
+  }
+}
+
 test "an impossible setting gives no puzzle" {
   setting = Setting { beats: 8, delays: [0, 3], harmony: Harmony { clashes: Set.of(Interval.all) } }
   expect compose(setting, 3, 1) is none
