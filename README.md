@@ -32,7 +32,7 @@ The proofs are about the rules' own functions, when they return. None covers wha
 
 - *Proved:* Every puzzle holds a whole passing round, whether it was built in, composed, saved or read from a link. The player's melody is for that round's table, and always has its notes at the required places.
 - *Checked on every call:* That holds because each round goes before the judge as it's made into a puzzle, and is refused just when it doesn't pass. The composer and the reading of codes aren't proved themselves.
-- *Only tested:* That the composer finds a round, for the table that was asked for. At a table of your own it may find none, and then it says so and lays nothing.
+- *Only tested:* That the composer finds a round, for the table that was asked for. At a very tight table of your own, that may be one held note. If unisons clash it may find none, and then it says so and lays nothing.
 
 **Hints lead to a round.**
 

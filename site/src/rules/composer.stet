@@ -22,7 +22,9 @@ pub fn compose(setting: Setting, required_count: Int, seed: Int) -> Puzzle? {
     )
   }
 
-  round = try rounds.max_by(tunefulness)
+  // At the tightest tables no tune can be bent to fit, but one held note may still pass.
+  round = rounds.max_by(tunefulness)
+    else Round { setting, notes: List.filled(setting.beats, some(pitches[0])) }
   Puzzle.from_round(round, choose_required(round, required_count, edit rng))
 }
 
