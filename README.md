@@ -42,11 +42,24 @@ The proofs are about the rules' own functions, when they return. None covers wha
 
 Strokes, undo, saving, links and the sheet music are only tested, and so is that a link stays in the site's folder. The voices' loudness has been measured, but nobody has listened to them yet.
 
+## Holds and rests
+
+Each beat starts a note, holds the note on the beat before, or is a rest.
+
+- A note lasts four beats at most, and may be held across the join. A hold can't follow a rest or an undrawn beat.
+- A quarter of the beats, rounded down, may be rests. A rest counts as drawn.
+- A required beat always starts a note, which may be held.
+- Where Hold (T) or Rest (R) would break those rules, nothing changes, and the page says why. A link that breaks them is refused.
+- Moving a note moves its holds. Rubbing out a beat, or making it a rest, leaves the holds after it undrawn. Giving a hold or a rest a pitch starts a new note there.
+- A held beat is judged as if its pitch were sung afresh. A rest clashes with nothing, and no leap is judged across it.
+- A held note is one sound. If beat 1 is a hold, each voice starts that note as it enters, and still stops after three laps.
+- The sheet music is in 3/4 if the loop's length and every delay divide by three, and otherwise in 4/4.
+
 ## What was decided where the brief was silent
 
-- A melody has one note on every beat, from one octave of white keys. There are no rests.
+- A melody's notes come from one octave of white keys.
 - Each table has its own intervals and its own widest leap. A tritone is always too far to leap.
-- Two notes that clash at several places round the table count as one knot. The other places get smaller echoes.
+- Two notes that clash at several places round the table count as one knot. The other places get smaller echoes. With more than eight knots, only a knot that's singled out has them, or else the selected beat's knots.
 - A hushed guest's knots still count.
 - Only Escape or an interrupted touch abandons a stroke. Any other change in mid-stroke keeps what has been drawn so far.
 - Each voice sings the melody three times, and the singing starts by itself when you complete a round.
@@ -54,11 +67,9 @@ Strokes, undo, saving, links and the sheet music are only tested, and so is that
 - Every table is open from the start, and stays marked once it's solved.
 - The browser keeps each table's melody. Two tabs at the same table show the same melody, and either can undo what the other did.
 - Each table that you lay, and each friend's link, gets a place card of its own, until you remove it. A link that's opened again goes back to its table, or gets another if you've changed that one. A friend's table is marked as solved from the start, since it arrives with their round on it.
-
-## Questions for the owner
-
-- Should Undo outlast a reload, or a change of table? "Clear the table" and "New required notes" rub out a melody without asking, and today it can only be brought back until then.
-- Should saves outlast a browser that's killed? It can lose the latest ones, up to a minute's worth. Stet has storage that would keep them, but existing saves would have to be moved there, and an older release couldn't see them.
+- Undo doesn't outlast a reload or a change of table. Until then, it can bring back a melody after "Clear the table" or "New required notes".
+- Saves needn't outlast a browser that's killed, which can lose up to a minute's worth.
+- A table may be laid whose only known round stays on one pitch.
 
 ## The code
 
