@@ -18,7 +18,7 @@ pub Ears is Speakers {
 // Opens the page on a saved melody with no pins. It's none if no round is found for its setting.
 pub fn open_round(round: Round) -> BrowserTab? {
   code = puzzle_code.write(try compose(round.setting, 0, 0))
-  sitting = `"puzzle":"` + code + `","notes":` + json.encode(round.notes)
+  sitting = `"puzzle":"` + code + `","notes":` + json.encode(round.melody.pitches())
   tab = open_blank_tab()
   tab.store(:local, "evening", `{"sittings":{"Tea for Two":{"is_solved":false,` + sitting + `}}}`)
   tab.visit("/")

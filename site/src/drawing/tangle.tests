@@ -1,5 +1,5 @@
 import ../player { is_at, on_table, points_in }
-import ../rules/model { AnySetting, crowded_scribble, sour_moments }
+import ../rules/model { AnySetting, Press, crowded_scribble, sour_moments }
 import ../rules/scale { Pitch }
 
 fn check_marks(round: Round) {
@@ -28,8 +28,9 @@ fn check_marks(round: Round) {
 test "a mark joins the two notes that a listener finds sour" (
   table: AnySetting,
   notes: List<Pitch?>,
+  rhythm: List<Press>,
 ) {
-  check_marks(table.round(notes))
+  check_marks(table.round(notes, rhythm))
 }
 
 test "a clash between any two of six singers is tied to those two threads" {

@@ -1,6 +1,7 @@
 // Composes new puzzles. It hums a few tunes at random, bends each until it works as a round, and
 // keeps the most tuneful.
 import random { Rng }
+import ./melody { Melody }
 import ./puzzle { Puzzle }
 import ./round { Round }
 import ./scale { Pitch, pitches }
@@ -22,9 +23,10 @@ pub fn compose(setting: Setting, required_count: Int, seed: Int) -> Puzzle? {
     )
   }
 
-  // At the tightest tables no tune can be bent to fit, but one held note may still pass.
+  // At the tightest tables no tune can be bent to fit, but one that stays on a pitch may still
+  // pass.
   round = rounds.max_by(tunefulness)
-    else Round { setting, notes: List.filled(setting.beats, some(pitches[0])) }
+    else Round { setting, melody: Melody.plain(List.filled(setting.beats, some(pitches[0]))) }
   Puzzle.from_round(round, choose_required(round, required_count, edit rng))
 }
 
@@ -44,7 +46,7 @@ fn hum(beats: Int, edit rng: Rng) -> List<Wish> {
 
 // A good tune uses many pitches and moves by step. It seldom stands still.
 fn tunefulness(round: Round) -> Int {
-  var score = 4 * Set.of(round.notes).size
+  var score = 4 * Set.of(round.melody.pitches()).size
   for place in 0..round.setting.beats {
     score += match round.interval(place, round.setting.after(place)) {
       some(:second) => 2
@@ -60,7 +62,7 @@ fn tunefulness(round: Round) -> Int {
 // Required notes of many pitches keep a flat line, or a single chord, from solving the puzzle.
 fn choose_required(round: Round, count: Int, edit rng: Rng) -> List<Int> {
   spreads = List.filled_by(spreads_tried, _ => spread(round.setting.beats, count, edit rng))
-  spreads.max_by(places => Set.of(places.map(place => round.notes[place])).size)
+  spreads.max_by(places => Set.of(places.map(place => round.melody.pitch(place))).size)
     else panic("some spreads were tried")
 }
 

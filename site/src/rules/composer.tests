@@ -1,5 +1,5 @@
 import ./harmony { Harmony, Interval }
-import ./model { AnySetting, sounds_right }
+import ./model { AnySetting, round_from, sounds_right }
 
 test "a composed puzzle is for the setting that was asked for, and can be solved" (
   table: AnySetting,
@@ -13,7 +13,7 @@ test "a composed puzzle is for the setting that was asked for, and can be solved
   }
 
   expect puzzle.answer.setting == setting and sounds_right(puzzle.answer)
-  expect puzzle.opening().notes.count(note => note is not none) == 3
+  expect puzzle.opening().melody.pitches().count(note => note is not none) == 3
 }
 
 test "a round is found for two singers who may only move by step, on seventeen beats" {
@@ -36,7 +36,12 @@ test "an impossible setting gives no puzzle" {
 
 test "a round that doesn't pass can't be made into a puzzle" {
   setting = Setting { beats: 4, delays: [0, 2] }
-  expect Puzzle.from_round(Round { setting, notes: [0, 0, 2, 0] }, [2]) is not none
-  expect Puzzle.from_round(Round { setting, notes: [0, 0, 1, 0] }, [2]) is none
-  expect Puzzle.from_round(Round { setting, notes: [0, none, 2, 0] }, [2]) is none
+  expect Puzzle.from_round(Round { setting, melody: Melody.plain([0, 0, 2, 0]) }, [2]) is not none
+  expect Puzzle.from_round(Round { setting, melody: Melody.plain([0, 0, 1, 0]) }, [2]) is none
+  expect Puzzle.from_round(Round { setting, melody: Melody.plain([0, none, 2, 0]) }, [2]) is none
+}
+
+test "a hold or a rest can't be required" {
+  round = round_from([0, 2], "do hold mi rest")
+  expect [0, 1, 2, 3].filter(place => Puzzle.from_round(round, [place]) is not none) == [0, 2]
 }

@@ -9,7 +9,7 @@ test "hints turn any scribble into a round, and touch no note twice" (
 ) {
   puzzle = tables.all[number].puzzle
   var draft = Draft(puzzle), touched = Set<Int>()
-  for place in 0..draft.round.notes.size { draft.draw(place, scribble[place]) }
+  for place in 0..draft.round.setting.beats { draft.draw(place, scribble[place]) }
 
   while draft.take_hint() is some(place) {
     expect not touched.has(place)
@@ -18,7 +18,7 @@ test "hints turn any scribble into a round, and touch no note twice" (
 
   expect sounds_right(draft.round)
   for place in puzzle.required_places {
-    expect draft.round.notes[place] == puzzle.answer.notes[place]
+    expect draft.round.sign(place) == puzzle.answer.sign(place)
   }
 }
 

@@ -99,11 +99,13 @@ fn cause_of(round: Round, fault: Fault) -> Cause {
   }
 }
 
-// The pitches that could go at a place without being part of any knot.
+// The pitches at which a note could start here, without it or its holds being part of any knot.
 pub fn fitting_pitches(round: Round, place: Int) -> List<Pitch> {
+  moved = round.setting.places()
+    .filter(other => other == place or round.melody.is_held_from(place, other))
   pitches.filter(pitch => {
     var trial = copy round
-    trial.notes[place] = pitch
-    not trial.faults().any(fault => cause_of(trial, fault).involves(place))
+    _ = trial.melody.write(place, :note(pitch))
+    not trial.faults().any(fault => moved.any(other => cause_of(trial, fault).involves(other)))
   })
 }

@@ -1,9 +1,14 @@
-import ./model { AnySetting, crowded_scribble, sour_moments }
+import ./melody { Melody }
+import ./model { AnySetting, Press, crowded_scribble, round_from, sour_moments }
 import ./scale { Pitch }
 import ./setting { Setting }
 
 test "a clash that's heard twice in a lap is one knot" {
-  round = Round { setting: Setting { beats: 4, delays: [0, 2] }, notes: [0, 0, 0, 1] }
+  round = Round {
+    setting: Setting { beats: 4, delays: [0, 2] },
+    melody: Melody.plain([0, 0, 0, 1]),
+  }
+
   [knot] = knots_of(round) else panic("there should be one knot")
   expect knot.cause == Cause { kind: :clash, first: 1, second: 3 }
   expect knot.interval == :second
@@ -28,8 +33,9 @@ fn check_knots(round: Round) {
 test "each pair of notes that a listener finds sour is one knot, which names them" (
   table: AnySetting,
   notes: List<Pitch?>,
+  rhythm: List<Press>,
 ) {
-  check_knots(table.round(notes))
+  check_knots(table.round(notes, rhythm))
 }
 
 test "the knots are right where every two of six singers clash" {
@@ -41,13 +47,26 @@ test "the knots are right where every two of six singers clash" {
 test "a pitch fits just where a listener would find nothing sour about it" (
   table: AnySetting,
   notes: List<Pitch?>,
+  rhythm: List<Press>,
   at: u8,
 ) {
-  (round, place) = (table.round(notes), at % table.beats)
+  (round, place) = (table.round(notes, rhythm), at % table.beats)
   fitting = fitting_pitches(round, place)
+  var moved: List<Int> = [place]
+  while round.sign((place + moved.size) % table.beats) == :hold {
+    moved.push((place + moved.size) % table.beats)
+  }
+
   for pitch in pitches {
     var trial = copy round
-    trial.notes[place] = pitch
-    expect fitting.has(pitch) == not sour_moments(trial).any(moment => moment.places().has(place))
+    expect trial.melody.write(place, :note(pitch)) is none
+    sour_places = sour_moments(trial).flat_map(moment => moment.places())
+    expect fitting.has(pitch) == not moved.any(other => sour_places.has(other))
   }
+}
+
+test "a pitch doesn't fit if one of its holds would clash, or leap too far" {
+  expect fitting_pitches(round_from([0, 4], "do re - - - - - -"), 4) == [0, 2, 3, 4, 5, 7]
+  expect fitting_pitches(round_from([0, 4], "do re - - do hold - -"), 4) == [3, 4, 5]
+  expect fitting_pitches(round_from([0, 4], "do re - - do hold do -"), 4) == [3, 4]
 }

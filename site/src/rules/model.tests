@@ -1,5 +1,6 @@
 // A plain model of a round, which shares no code with the judge, and a way to generate rounds.
 import ./harmony { Harmony }
+import ./melody { Melody, Sign }
 import ./round { Fault, Round }
 import ./scale { Pitch }
 import ./setting { Beats, Setting }
@@ -17,17 +18,81 @@ pub fn AnySetting.setting(self) -> Setting {
   Setting { beats: @beats, delays: delays.sorted(), harmony: @harmony }
 }
 
-// The notes are repeated until they fill the loop.
-pub fn AnySetting.round(self, notes: [Pitch?]) -> Round {
-  melody =
-    List.filled_by(@beats, beat => if notes.is_empty() { none } else { notes[beat % notes.size] })
-  Round { setting: @setting(), notes: melody }
+// A press of Hold or Rest, on some beat.
+pub data Press { at: u8, is_hold: Bool }
+
+pub fn Press.sign(self) -> Sign {
+  if @is_hold { :hold } else { :rest }
+}
+
+// The notes are repeated until they fill the loop, and then given a rhythm.
+pub fn AnySetting.round(self, notes: [Pitch?], rhythm: [Press]) -> Round {
+  var melody = Melody.plain(List.filled_by(@beats, beat => if notes.is_empty() {
+    none
+  } else {
+    notes[beat % notes.size]
+  }))
+
+  for press in rhythm { _ = melody.write(press.at % @beats, press.sign()) }
+  Round { setting: @setting(), melody }
+}
+
+const syllables: List<Text> = ["do", "re", "mi", "fa", "sol", "la", "ti", "do'"]
+
+// Reads a word for each beat, in C major. A dash is undrawn, and do' is high do.
+pub fn signs_of(words: Str) -> List<Sign> {
+  words.words().list().map(word => match word {
+    "-" => Sign.undrawn
+    "hold" => Sign.hold
+    "rest" => Sign.rest
+    else => Sign.note(syllables.find_where(it => it == word) else panic("that isn't a note"))
+  })
+}
+
+pub fn melody_of(words: Str) -> Melody {
+  Melody.from_signs(signs_of(words)) else panic("its rhythm isn't allowed")
+}
+
+// A melody at a table with Tea for Two's intervals and leaps.
+pub fn round_from(delays: List<Int>, words: Str) -> Round {
+  melody = melody_of(words)
+  Round { setting: Setting { beats: melody.signs.size, delays }, melody }
+}
+
+// Spells out two laps, and looks for a run that the rules forbid.
+pub fn is_allowed(signs: [Sign]) -> Bool {
+  lap = signs.map(sign => match sign {
+    :note(_) => "n"
+    :hold => "h"
+    :rest => "r"
+    :undrawn => "-"
+  })
+
+  laps = lap.join("").repeat(2)
+  lap.count(letter => letter == "r") <= signs.size / 4
+    and not ["hhhh", "rh", "-h"].any(run => laps.contains(run))
+}
+
+// What a singer sings in their second lap, by when any hold has had its note.
+pub fn pitches_heard(signs: [Sign]) -> List<Pitch?> {
+  var heard = List<Pitch?>(), pitch: Pitch? = none
+  for step in 0..2 * signs.size {
+    match signs[step % signs.size] {
+      :note(fresh) => pitch = fresh
+      :rest | :undrawn => pitch = none
+      :hold => {}
+    }
+
+    if step >= signs.size { heard.push(pitch) }
+  }
+
+  heard
 }
 
 // Six singers at uneven seats, with a melody in which every two of them clash somewhere.
 pub fn crowded_scribble() -> Round {
   setting = Setting { beats: 13, delays: [0, 1, 3, 7, 8, 11], harmony: Harmony { scale: :minor } }
-  Round { setting, notes: [0, 1, 5, 2, none, 3, 7, 6, 4, 2, 1, 3, 6] }
+  Round { setting, melody: Melody.plain([0, 1, 5, 2, none, 3, 7, 6, 4, 2, 1, 3, 6]) }
 }
 
 const names_by_semitones: List<Text> = [
@@ -71,8 +136,9 @@ pub fn sour_moments(round: Round) -> List<SourMoment> {
 
 fn part_of(round: Round, singer: Int) -> List<SungNote?> {
   silence: SungNote? = none
-  lap = List.filled_by(round.notes.size, place => {
-    round.notes[place].map(pitch => SungNote { singer, place, pitch })
+  heard = pitches_heard(round.melody.signs)
+  lap = List.filled_by(heard.size, place => {
+    heard[place].map(pitch => SungNote { singer, place, pitch })
   })
 
   List.filled(round.setting.delays[singer], silence) + lap + lap + lap
@@ -94,7 +160,8 @@ pub fn SourMoment.fault(self) -> Fault {
 }
 
 pub fn sounds_right(round: Round) -> Bool {
-  not round.notes.has(none) and sour_moments(round).is_empty()
+  signs = round.melody.signs
+  is_allowed(signs) and not signs.has(:undrawn) and sour_moments(round).is_empty()
 }
 
 fn name_of(harmony: Harmony, a: Pitch, b: Pitch) -> Text {

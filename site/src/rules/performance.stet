@@ -29,7 +29,7 @@ pub fn note_at(round: Round, singer: Int, step: Int) -> Pitch? {
 pub proof fn everyone_sings_the_melody(round: Round, singer: Int, count: u8) {
   require 0 <= singer < round.setting.singers() and count < 3 * round.setting.beats
   claim note_at(round, singer, round.setting.delays[singer] + count)
-    == round.notes[count % round.setting.beats]
+    == round.melody.pitch(count % round.setting.beats)
 }
 
 // The performance lasts until every singer has finished.
@@ -38,8 +38,8 @@ pub proof fn nobody_is_cut_off(round: Round, singer: Int, step: Size) {
   claim note_at(round, singer, step) is none
 }
 
-// And it ends there, on the last singer's last note.
+// And it ends there, on the last singer's last note or rest.
 pub proof fn it_ends_on_the_last_note(round: Round) {
   claim note_at(round, round.setting.singers() - 1, count_steps(round.setting) - 1)
-    == round.notes[round.setting.beats - 1]
+    == round.melody.pitch(round.setting.beats - 1)
 }

@@ -1,5 +1,11 @@
+import ./melody { Melody }
+
 test "a guest waits, sings the melody three times, and finishes last" {
-  round = Round { setting: Setting { beats: 4, delays: [0, 3] }, notes: [0, 1, 2, 4] }
+  round = Round {
+    setting: Setting { beats: 4, delays: [0, 3] },
+    melody: Melody.plain([0, 1, 2, 4]),
+  }
+
   expect part(round, 0) == "012401240124---"
   expect part(round, 1) == "---012401240124"
 }

@@ -2,6 +2,7 @@
 // are the scale, the delays, the rows of the intervals that clash, the widest leap and the melody,
 // where a required note is a letter.
 import ./harmony { Harmony, Interval, Leap }
+import ./melody { Melody }
 import ./puzzle { Puzzle }
 import ./round { Round }
 import ./scale { Pitch, Scale }
@@ -16,7 +17,7 @@ pub fn write(puzzle: Puzzle) -> Text {
   clashes = harmony.clashes.map(interval => "{Int(interval)}").join("")
 
   var melody = ""
-  for place, note in puzzle.answer.notes {
+  for place, note in puzzle.answer.melody.pitches() {
     symbols = if puzzle.is_required(place) { required_notes } else { free_notes }
     melody.push_char(Char(symbols[note else panic("an answer has no gaps")]))
   }
@@ -38,7 +39,7 @@ pub fn read(code: Str) -> Puzzle? {
     notes.push(Pitch.of(required_notes.bytes.find(symbol) else try free_notes.bytes.find(symbol)))
   }
 
-  Puzzle.from_round(Round { setting, notes }, required_places)
+  Puzzle.from_round(Round { setting, melody: Melody.plain(notes) }, required_places)
 }
 
 fn read_delays(text: Str) -> List<Int>? {

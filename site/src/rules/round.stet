@@ -1,20 +1,24 @@
 // A melody at a table, and the judge of whether it works as a round.
 import ./harmony { Interval }
+import ./melody { Melody, Sign }
 import ./scale { Pitch }
 import ./setting { Setting }
 
-// There's only one melody, which every singer reads. A note is none until it has been drawn.
-pub data Round { setting: Setting, notes: List<Pitch?> } where notes.size == setting.beats
+// There's only one melody, which every singer reads.
+pub data Round { setting: Setting, melody: Melody } where melody.signs.size == setting.beats
 
 // On some beat, a singer clashes with a later singer, or sets off on a leap that's too far.
 pub data Fault { beat: Int, singer: Int, kind: FaultKind }
 pub type FaultKind = clash(other: Int) | leap
 
+pub fn Round.sign(self, place: Int) -> Sign { @melody.signs[place] }
+
+// A held beat has its note's pitch, and so is judged as if that were sung afresh.
 pub fn Round.sung(self, singer: Int, beat: Int) -> Pitch? {
   require 0 <= singer < @setting.singers() and 0 <= beat < @setting.beats
-  claim result == @notes[(beat - @setting.delays[singer]).floor_mod(@setting.beats)]
+  claim result == @melody.pitch((beat - @setting.delays[singer]).floor_mod(@setting.beats))
 
-  @notes[@setting.place(singer, beat)]
+  @melody.pitch(@setting.place(singer, beat))
 }
 
 // What it means for a round to pass, as a listener would put it.
@@ -62,7 +66,7 @@ proof fn clean_without_faults(round: Round, faults: [Fault], beat: Int, singer: 
   }
 }
 
-pub fn Round.is_complete(self) -> Bool { @notes.all(note => note is not none) }
+pub fn Round.is_complete(self) -> Bool { @melody.signs.all(sign => sign != :undrawn) }
 
 // Everything that goes wrong in one lap with everyone singing, with the leader's faults first.
 pub fn Round.faults(self) -> List<Fault> {
@@ -130,26 +134,31 @@ fn Round.leaps(self, beat: Int, singer: Int) -> Bool {
   @setting.harmony.is_too_far(interval)
 }
 
-// The interval between two places in the melody, if both have been drawn.
+// The interval between two places in the melody, unless either is a rest or undrawn.
 pub fn Round.interval(self, first: Int, second: Int) -> Interval? {
-  require 0 <= first < @notes.size and 0 <= second < @notes.size
+  require 0 <= first < @setting.beats and 0 <= second < @setting.beats
 
-  @setting.harmony.interval(try @notes[first], try @notes[second])
+  @setting.harmony.interval(try @melody.pitch(first), try @melody.pitch(second))
 }
 
-// Whichever two singers you listen to in a round that passes, on whichever beat, both have a note,
-// the table allows the two together, and it allows the move to the next note too.
+// Whichever two singers you listen to in a round that passes, on whichever beat, each has a note
+// or a rest. The table allows any two notes together, and the move to a note on the next beat too.
 pub proof fn nothing_sour_is_heard(round: Round, beat: Int, singer: Int, other: Int) {
   require round.is_harmonious() and 0 <= beat < round.setting.beats
   require 0 <= singer < round.setting.singers() and 0 <= other < round.setting.singers()
   require singer != other
 
   spec harmony = round.setting.harmony
-  claim round.sung(singer, beat) is some(note)
-    and round.sung(other, beat) is some(against)
-    and round.sung(singer, (beat + 1) % round.setting.beats) is some(next)
-    and not harmony.is_clash(harmony.interval(note, against))
-    and not harmony.is_too_far(harmony.interval(note, next))
+  claim (round.sung(singer, beat) is none) == round.is_resting(singer, beat)
+  claim if round.sung(singer, beat) is some(note) and round.sung(other, beat) is some(against) {
+    not harmony.is_clash(harmony.interval(note, against))
+  }
+
+  spec following = round.sung(singer, (beat + 1) % round.setting.beats)
+  claim if round.sung(singer, beat) is some(note) and following is some(next) {
+    not harmony.is_too_far(harmony.interval(note, next))
+  }
+
   claim round.sounds_sweet(beat, singer, other)
 
   prove round.is_clean(beat, singer) and round.is_clean(beat, other)
@@ -160,19 +169,26 @@ pub proof fn nothing_sour_is_heard(round: Round, beat: Int, singer: Int, other: 
   }
 }
 
-// Whether two singers both have a note on this beat, and the first does nothing that the table
+spec fn Round.is_resting(self, singer: Int, beat: Int) -> Bool {
+  require 0 <= singer < @setting.singers() and 0 <= beat < @setting.beats
+
+  @sign((beat - @setting.delays[singer]).floor_mod(@setting.beats)) == :rest
+}
+
+// Whether a singer has a rest on this beat, or a note with which they do nothing that the table
 // forbids. It reads the table's own fields, so that a slip in the judge's helpers can't hide.
 spec fn Round.sounds_sweet(self, beat: Int, singer: Int, other: Int) -> Bool {
   require 0 <= beat < @setting.beats
   require 0 <= singer < @setting.singers() and 0 <= other < @setting.singers()
 
   harmony = @setting.harmony
-  @sung(singer, beat) is some(note)
-    and @sung(other, beat) is some(against)
-    and @sung(singer, (beat + 1) % @setting.beats) is some(next)
-    and not harmony.clashes.has(harmony.interval(note, against))
-    and (note - next).abs() <= harmony.widest_leap
-    and harmony.interval(note, next) != :tritone
+  note = @sung(singer, beat) else return @is_resting(singer, beat)
+  if @sung(other, beat) is some(against) and harmony.clashes.has(harmony.interval(note, against)) {
+    return false
+  }
+
+  next = @sung(singer, (beat + 1) % @setting.beats) else return true
+  (note - next).abs() <= harmony.widest_leap and harmony.interval(note, next) != :tritone
 }
 
 // The judge asks for nothing more, either. A whole melody in which nothing sour is heard passes.

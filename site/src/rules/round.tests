@@ -1,9 +1,9 @@
 import ./harmony { Harmony }
-import ./model { sounds_right }
-import ./scale { Scale }
+import ./model { round_from, sounds_right }
+import ./scale { Scale, pitches }
 
 fn round_of(delays: List<Int>, notes: List<Pitch?>) -> Round {
-  Round { setting: Setting { beats: notes.size, delays }, notes }
+  Round { setting: Setting { beats: notes.size, delays }, melody: Melody.plain(notes) }
 }
 
 test "the opening of Frère Jacques passes" {
@@ -40,11 +40,27 @@ test "on four beats, the judge agrees with a listener about every melody" {
   setting = Setting { beats: 4, delays: each([0, 2], [0, 3], [0, 1, 2, 3]), harmony }
 
   var passing = 0
-  for number in 0..4096 {
-    round = Round { setting, notes: [1, 8, 64, 512].map(digit => Pitch.of(number / digit % 8)) }
+  signs = pitches.map(pitch => Sign.note(pitch)) + [Sign.hold, Sign.rest]
+  for number in 0..10_000 {
+    melody =
+      Melody.from_signs([1, 10, 100, 1000].map(digit => signs[number / digit % 10])) else continue
+    round = Round { setting, melody }
     expect round.passes() == sounds_right(round)
     if round.passes() { passing += 1 }
   }
 
   expect 100 < passing < 4000
+}
+
+test "a held beat clashes and leaps as if it were sung afresh, even across the join" {
+  expect round_from([0, 2], "hold hold re do").faults()
+    == round_from([0, 2], "do do re do").faults()
+  expect round_from([0, 2], "hold hold re do").faults().size == 2
+  expect round_from([0, 4], "do re mi do mi fa do' hold").faults()
+    == [Fault { beat: 7, singer: 0, kind: :leap }, Fault { beat: 3, singer: 1, kind: :leap }]
+}
+
+test "a rest counts as drawn, clashes with nothing, and has no leap across it" {
+  expect round_from([0, 4], "do re mi hold mi fa sol rest").passes()
+  expect round_from([0, 4], "do re mi do mi fa do' rest").passes()
 }

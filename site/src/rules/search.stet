@@ -1,5 +1,6 @@
 // Looks for a passing round that's close to a given melody. Nothing here is proved, since whatever
 // it finds goes before the judge.
+import ./melody { Melody }
 import ./round { Round }
 import ./scale { Pitch, pitches }
 import ./setting { Setting }
@@ -35,7 +36,7 @@ pub fn nearest_round(setting: Setting, wishes: [Wish], max_losses: Int, steps: I
   choices = wishes.map(wish => if wish is :must(pitch) { only(pitch) } else { any_pitch })
   search.explore(choices, List.filled_by(setting.beats, place => place))
 
-  Round { setting, notes: (try search.best).map(chosen => members(chosen).first()) }
+  Round { setting, melody: Melody.plain((try search.best).map(chosen => members(chosen).first())) }
 }
 
 // The pitches that may come `gap` beats after this one. That's the same all the way round the loop.

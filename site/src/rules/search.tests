@@ -6,7 +6,7 @@ test "one wrong note is mended by changing one note" {
     :must(0), :keep(1), :keep(2), :keep(0), :keep(1), :keep(3), :keep(4), :keep(4),
   ]
   setting = Setting { beats: 8, delays: [0, 4] }
-  expect nearest_round(setting, wishes, 8, 1000)?.notes == [0, 1, 2, 0, 0, 3, 4, 4]
+  expect nearest_round(setting, wishes, 8, 1000)?.melody == Melody.plain([0, 1, 2, 0, 0, 3, 4, 4])
   expect nearest_round(setting, wishes, 0, 1000) is none
 }
 
@@ -20,7 +20,7 @@ test "nothing is found where every interval clashes" {
 test "whatever is found sounds right" (table: AnySetting, first: Pitch, rest: Pitch) {
   wishes = [Wish.must(first)] + List.filled(table.beats - 1, Wish.keep(rest))
   round = nearest_round(table.setting(), wishes, 24, 60) else return
-  expect sounds_right(round) and round.notes[0] == first
+  expect sounds_right(round) and round.melody.pitch(0) == first
 }
 
 test "on four beats it does as well as trying every melody" {
@@ -30,13 +30,13 @@ test "on four beats it does as well as trying every melody" {
   var most_kept = 0
   for number in 0..4096 {
     notes = [1, 8, 64, 512].map(digit => Pitch.of(number / digit % 8))
-    if sounds_right(Round { setting, notes }) {
+    if sounds_right(Round { setting, melody: Melody.plain(notes) }) {
       most_kept = max(most_kept, count_kept(drawn, notes))
     }
   }
 
   found = nearest_round(setting, drawn.map(pitch => Wish.keep(pitch)), 4, 5000) else panic("none")
-  expect count_kept(drawn, found.notes) == most_kept
+  expect count_kept(drawn, found.melody.pitches()) == most_kept
 }
 
 fn count_kept(drawn: [Pitch], notes: [Pitch?]) -> Int {

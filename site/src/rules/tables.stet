@@ -1,5 +1,6 @@
 // The evening's tables, from the easiest to the hardest.
 import ./harmony { Harmony, Interval }
+import ./melody { Melody }
 import ./puzzle { Puzzle }
 import ./round { Round }
 import ./scale { Pitch }
@@ -112,15 +113,19 @@ pub fn added(origin: Origin, name: Str, take puzzle: Puzzle) -> Table {
   Table { name, welcome, puzzle }
 }
 
-// In `melody`, a required note is marked with "!". This runs as the page is built, so a table whose
+// In `tune`, a required note is marked with "!". This runs as the page is built, so a table whose
 // melody doesn't pass stops the build.
-fn lay(take delays: List<Int>, take harmony: Harmony, melody: Str) -> Puzzle {
+fn lay(take delays: List<Int>, take harmony: Harmony, tune: Str) -> Puzzle {
   var notes = List<Pitch?>(), required_places = List<Int>()
-  for word in melody.words() {
+  for word in tune.words() {
     if word.ends_with("!") { required_places.push(notes.size) }
     notes.push(Pitch.of(word[0] - '0'))
   }
 
-  round = Round { setting: Setting { beats: notes.size, delays, harmony }, notes }
+  round = Round {
+    setting: Setting { beats: notes.size, delays, harmony },
+    melody: Melody.plain(notes),
+  }
+
   Puzzle.from_round(round, required_places) else panic("a table's melody doesn't pass")
 }

@@ -11,7 +11,8 @@ test "each table has a few required notes, from a round that sounds right" {
 test "after the first table, holding one note between the pins never passes" {
   opening = all[each(1..all.size)].puzzle.opening()
   for pitch in pitches {
-    expect not Round { ..opening, notes: opening.notes.map(note => some(note else pitch)) }.passes()
+    melody = Melody.plain(opening.melody.pitches().map(note => some(note else pitch)))
+    expect not Round { ..opening, melody }.passes()
   }
 }
 
@@ -19,7 +20,7 @@ test "new notes can be composed for each table, and they aren't dull" {
   setting = all[each(0..all.size)].puzzle.answer.setting
   for seed in 0..10 {
     puzzle = compose(setting, 4, seed) else panic("nothing was composed")
-    expect Set.of(puzzle.answer.notes).size >= 5
-    expect Set.of(puzzle.required_places.map(place => puzzle.answer.notes[place])).size >= 3
+    expect Set.of(puzzle.answer.melody.pitches()).size >= 5
+    expect Set.of(puzzle.required_places.map(place => puzzle.answer.melody.pitch(place))).size >= 3
   }
 }

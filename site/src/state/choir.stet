@@ -99,7 +99,7 @@ task follow_the_beat {
   }
 }
 
-live selected_note = game.selected.map(place => (place, game.round.notes[place]))
+live selected_note = game.selected.map(place => (place, game.round.melody.pitch(place)))
 
 // Between performances, the leader tries out each note as it's drawn.
 task try_out_note {

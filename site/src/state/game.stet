@@ -27,7 +27,7 @@ pub live round = @draft.round
 pub live setting = @round.setting
 pub live beats = @setting.beats
 pub live knots = knots_of(@round)
-pub live gaps = @round.notes.count(note => note is none)
+pub live gaps = @round.melody.signs.count(sign => sign == :undrawn)
 pub live passes = @round.passes()
 pub live is_blank = @round == @draft.puzzle.opening()
 
@@ -116,8 +116,8 @@ pub fn set_selected(note: Pitch?) {
 // Moves the selected note up or down. One that hasn't been drawn starts level with the one before.
 pub fn nudge(rings: Int) {
   place = @selected else return
-  before = @round.notes[(place - 1).floor_mod(@beats)] else (top_pitch / 2)
-  pitch = if @round.notes[place] is some(note) { note + rings } else { before }
+  before = @round.melody.pitch((place - 1).floor_mod(@beats)) else (top_pitch / 2)
+  pitch = if @round.melody.pitch(place) is some(note) { note + rings } else { before }
   set_selected(pitch.clamp(0, top_pitch))
 }
 

@@ -39,7 +39,7 @@ pub fn is_solved(table: Str) -> Bool { @evening.value.sittings.get(table)?.is_so
 pub fn draft_at(table: Str) -> Draft? {
   sitting = try @evening.value.sittings.get(table)
   var draft = Draft(try puzzle_code.read(sitting.puzzle))
-  if sitting.notes.size != draft.round.notes.size { return none }
+  if sitting.notes.size != draft.round.setting.beats { return none }
   for place, note in sitting.notes { draft.draw(place, note) }
   draft
 }
@@ -64,7 +64,7 @@ pub fn forget(table: Str) {
 
 pub fn save(table: Str, draft: Draft) {
   (puzzle, notes, passes) =
-    (puzzle_code.write(draft.puzzle), draft.round.notes, draft.round.passes())
+    (puzzle_code.write(draft.puzzle), draft.round.melody.pitches(), draft.round.passes())
   @evening.change(it => {
     was_solved = it.sittings.get(table)?.is_solved else false
     it.sittings[table] = Sitting { puzzle, notes, is_solved: passes or was_solved }

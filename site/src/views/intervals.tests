@@ -1,6 +1,7 @@
 import test_tabs { css }
 import ../player { open_round, verdict }
 import ../rules/harmony { Leap }
+import ../rules/melody { Melody }
 import ../rules/round { Round }
 import ../rules/scale { Pitch }
 import ../rules/setting { Setting }
@@ -29,7 +30,7 @@ test "two voices are knotted on just the interval that the table shows as a clas
   }
 
   for row, (heading, first, second) in examples {
-    tab = open_round(Round { setting, notes: [none, first, none, second] })
+    tab = open_round(Round { setting, melody: Melody.plain([none, first, none, second]) })
       else panic("it has no table")
     (ruling, knots) = if row == forbidden { ("clash", 1) } else { ("sweet", 0) }
     line = tab.texts(css(".intervals tbody tr"))[row]
@@ -44,7 +45,7 @@ test "the candle lights just when the table shows the melody's leap as fine" {
   widest_leap: Leap = each(1, 2, 3, 4, 5, 6, 7)
   setting = Setting { beats: 4, delays: [0, 2], harmony: Harmony { clashes: Set(), widest_leap } }
   for row, (heading, first, second) in examples {
-    tab = open_round(Round { setting, notes: [first, first, second, second] })
+    tab = open_round(Round { setting, melody: Melody.plain([first, first, second, second]) })
       else panic("it has no table")
     is_fine = row <= widest_leap
     expect tab.texts(css(".intervals tbody tr"))[row]

@@ -7,7 +7,7 @@ import ../state/game
 
 // A guest's thread is the leader's own, turned so that it starts at their seat.
 pub view Threads() {
-  live path = thread.path(game.round.notes)
+  live path = thread.path(game.round.melody.pitches())
 
   for singer in reverse 0..game.setting.singers() {
     turn = degrees(F64(game.setting.delays.get(singer) else continue), game.beats)
@@ -20,7 +20,7 @@ pub view Threads() {
     >
       <path class="thread" d={@path}/>
       <path class="twist" d={@path}/>
-      for place, note in game.round.notes key place {
+      for place, note in game.round.melody.pitches() key place {
         at = on_spoke(place, game.beats, ring_radius(note else continue))
         <circle cx={at.x} cy={at.y} r="7"/>
       }
@@ -32,7 +32,7 @@ pub view Beads() {
   // On a long loop, full-sized beads would overlap on the inner ring.
   live size = if game.beats > 16 { 1.0 } else { 1.25 }
 
-  for place, note in game.round.notes key place {
+  for place, note in game.round.melody.pitches() key place {
     pitch = note else continue
     is_required = game.draft.puzzle.is_required(place)
     <g

@@ -1,7 +1,7 @@
 import codec
 import test_tabs { BrowserTab, css }
 import ../player { attribute_of, center_of, is_at, number_in, on_table, open_round, points_in }
-import ../rules/model { AnySetting, crowded_scribble }
+import ../rules/model { AnySetting, crowded_scribble, pitches_heard }
 import ../rules/round { Round }
 import ../rules/scale { Pitch }
 
@@ -34,16 +34,16 @@ fn check_threads(tab: BrowserTab, round: Round) {
     expect is_at(seat[0], on_table(laps, seat_ring))
   }
 
-  for place, note in round.notes {
+  notes = pitches_heard(round.melody.signs)
+  for place, note in notes {
     expected = on_table(F64(place) / beats, F64(note else continue))
     bead = points_in(attribute_of(tab, ".bead[data-beat='{place + 1}']", "transform"))
     expect is_at(bead[0], expected)
 
-    dot = ".leader > circle:nth-of-type({round.notes[..place + 1].count(it => it is not none)})"
+    dot = ".leader > circle:nth-of-type({notes[..place + 1].count(it => it is not none)})"
     expect is_at(center_of(tab, dot), expected)
 
-    has_neighbor =
-      [-1, 1].any(side => round.notes[(place + side).floor_mod(round.notes.size)] is not none)
+    has_neighbor = [-1, 1].any(side => notes[(place + side).floor_mod(notes.size)] is not none)
     expect points_in(line).any(point => is_at(point, expected)) == has_neighbor
   }
 }
@@ -62,6 +62,6 @@ test "the threads, seats and beads are in their places at any table" (
   table: AnySetting,
   notes: List<Pitch?>,
 ) {
-  round = table.round(notes)
+  round = table.round(notes, [])
   check_threads(open_round(round) else return, round)
 }

@@ -10,8 +10,8 @@ const most_on_a_staff = 12
 const clef = "M23 35 C14 30 19 20 27 22 C38 25 35 41 23 41 C9 41 5 26 16 16 C24 9 31 1 27 -12 C17 -8 19 5 21 15 L27 46 C29 58 14 58 15 49"
 
 pub view Score(round: Round) {
-  live staves = round.notes.size.ceil_div(most_on_a_staff)
-  live per_staff = round.notes.size.ceil_div(@staves)
+  live staves = round.setting.beats.ceil_div(most_on_a_staff)
+  live per_staff = round.setting.beats.ceil_div(@staves)
 
   <svg
     viewBox="0 0 {width} {staff_height * F64(@staves) + 4.0}"
@@ -21,7 +21,7 @@ pub view Score(round: Round) {
     for staff in 0..@staves {
       <g transform="translate(0 {42.0 + staff_height * F64(staff)})">
         <Staff is_last={staff == @staves - 1}/>
-        for place in staff * @per_staff..min((staff + 1) * @per_staff, round.notes.size) {
+        for place in staff * @per_staff..min((staff + 1) * @per_staff, round.setting.beats) {
           x = 56.0 + (F64(place % @per_staff) + 0.5) * (width - 92.0) / F64(@per_staff)
           <g transform="translate({x} 0)"><Note round={round} place={place}/></g>
         }
@@ -43,7 +43,7 @@ view Staff(is_last: Bool) {
 }
 
 view Note(round: Round, place: Int) {
-  pitch = round.notes[place] else return
+  pitch = round.melody.pitch(place) else return
   scale = round.setting.harmony.scale
 
   // Middle C is on the first ledger line below the staff.

@@ -47,7 +47,7 @@ pub view Hand(progress: F64) {
     for singer, delay in game.setting.delays key singer {
       pitch = choir.note_of(singer) else continue
       place = (choir.step else continue) - delay
-      radius = thread.radius_at(game.round.notes, place, progress - progress.floor())
+      radius = thread.radius_at(game.round.melody.pitches(), place, progress - progress.floor())
         else ring_radius(pitch)
       <circle cy={-radius} r="11" fill={Guest.all[singer].color}/>
     }

@@ -14,7 +14,7 @@ pub view Tangles() {
   for knot in game.knots key knot.cause {
     <g class="knot" class.faded={@has_single and knot.cause != @singled_out}>
       for place in [knot.cause.first, knot.cause.second] {
-        at = on_spoke(place, game.beats, ring_radius(game.round.notes[place] else continue))
+        at = on_spoke(place, game.beats, ring_radius(game.round.melody.pitch(place) else continue))
         <circle class="culprit" data-beat={place + 1} cx={at.x} cy={at.y} r="29"/>
       }
       for index, fault in knot.faults key index {

@@ -3,7 +3,7 @@ import ../rules/knots { Knot }
 import ../rules/round { Round }
 
 pub fn note_name(round: Round, place: Int) -> Text {
-  round.setting.harmony.scale.note_name(round.notes[place] else return "no note")
+  round.setting.harmony.scale.note_name(round.melody.pitch(place) else return "no note")
 }
 
 pub fn knot_title(knot: Knot) -> Text {
