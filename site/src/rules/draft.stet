@@ -1,11 +1,12 @@
 // The player's melody, as it stands.
-import ./melody { Refusal, Sign }
+import ./melody { Melody, Refusal, Sign }
+import ./mending { mend }
 import ./puzzle { Puzzle }
 import ./round { Round }
 import ./scale { Pitch }
-import ./search { Wish, nearest_round }
 
-const steps_for_a_hint = 4000
+// Changing the rhythm of one beat counts for more than changing every pitch of the longest loop.
+const cost_of_rhythm = 25
 
 pub type Draft { pub readonly puzzle: Puzzle, pub readonly round: Round }
   // However it's drawn over, it has all the required notes.
@@ -60,8 +61,8 @@ pub fn Draft.clear(edit self) {
   @round = @puzzle.opening()
 }
 
-// Moves one note to where it is in the nearest passing round that can be found, and returns its
-// place. A note that has to change comes before one that hasn't been drawn.
+// Changes one beat to what it is in the nearest passing round that can be found, and returns its
+// place. A beat that has to change comes before one that hasn't been drawn.
 pub fn Draft.take_hint(edit self) -> Int? {
   claim (result is none) == old @round.is_harmonious()
 
@@ -87,9 +88,11 @@ pub fn Draft.take_hint(edit self) -> Int? {
   if @round.passes() { return none }
   @adopt_nearer_answer()
 
-  places = @round.setting.places().filter(place => @round.sign(place) != @puzzle.answer.sign(place))
+  goal = @puzzle.answer.melody
+  places =
+    @round.setting.places().filter(place => step_toward(@round.melody, goal, place) is not none)
   place = places.first_where(place => @round.sign(place) != :undrawn) else places[0]
-  _ = @round.melody.write(place, @puzzle.answer.sign(place))
+  @round.melody = step_toward(@round.melody, goal, place) else panic("this step was just tried")
   proof one_note_nearer(old @round, @round, @puzzle.answer, place)
   place
 }
@@ -99,31 +102,38 @@ fn Draft.adopt_nearer_answer(edit self) {
   claim @round == old @round and @puzzle.required_places == old @puzzle.required_places
   claim distance(@round, @puzzle.answer) <= old distance(@round, @puzzle.answer)
 
-  found =
-    nearest_round(@round.setting, @wishes(), @round.setting.beats, steps_for_a_hint) else return
+  found = mend(@puzzle, @round.melody)
   if distance(@round, found) >= distance(@round, @puzzle.answer) { return }
   puzzle = Puzzle.from_round(found, @puzzle.required_places) else return
   if puzzle.admits(@round) { @puzzle = puzzle }
 }
 
-fn Draft.wishes(self) -> List<Wish> {
-  List.filled_by(@round.setting.beats, place => match @round.melody.pitch(place) {
-    some(pitch) => if @puzzle.is_required(place) { Wish.must(pitch) } else { Wish.keep(pitch) }
-    none => Wish.near(@puzzle.answer.melody.pitch(place) else panic("an answer has no gaps"))
-  })
+// The melody with one beat changed to the goal's. It's none if they already agree there, or if
+// another beat has to change first, as a hold's note may.
+fn step_toward(melody: Melody, goal: Melody, place: Int) -> Melody? {
+  if melody.signs[place] == goal.signs[place] { return none }
+  var signs = copy melody.signs
+  signs[place] = goal.signs[place]
+  Melody.from_signs(signs)
 }
 
-// How many notes two melodies disagree about.
-fn distance(a: Round, b: Round) -> Int {
-  claim 0 <= result <= a.setting.beats
-  claim if a.setting == b.setting { (result == 0) == (a.melody.signs == b.melody.signs) }
+// How much of a melody has to change, to make it into the goal.
+fn distance(round: Round, goal: Round) -> Int {
+  require round.setting == goal.setting
+  claim 0 <= result <= cost_of_rhythm * round.setting.beats
+  claim (result == 0) == (round.melody.signs == goal.melody.signs)
 
-  a.setting.places().count(place => a.melody.signs.get(place) != b.melody.signs.get(place))
+  round.setting.places().sum(place => cost_of_change(round.sign(place), goal.sign(place)))
+}
+
+fn cost_of_change(from: Sign, to: Sign) -> Int {
+  if from == to { return 0 }
+  if from == :undrawn or from.is_timed_like(to) { 1 } else { cost_of_rhythm }
 }
 
 proof fn one_note_nearer(before: Round, after: Round, goal: Round, place: Int) {
   require before.setting == after.setting == goal.setting and 0 <= place < goal.setting.beats
   require after.melody.signs == before.melody.signs.with_item_at(place, goal.sign(place))
   require before.sign(place) != goal.sign(place)
-  claim distance(after, goal) == distance(before, goal) - 1
+  claim distance(after, goal) < distance(before, goal)
 }

@@ -10,6 +10,11 @@ pub type Sign = undrawn | note(Pitch) | hold | rest
 
 pub fn Sign.from_pitch(pitch: Pitch?) -> Sign { :note(pitch else return :undrawn) }
 
+// Whether both are holds, or both are rests, or neither is either.
+pub fn Sign.is_timed_like(self, other: Sign) -> Bool {
+  self == other or (self is :note(_) | :undrawn and other is :note(_) | :undrawn)
+}
+
 // Why a hold or a rest can't be written.
 pub type Refusal = nothing_to_hold | too_long | no_rests_left | required
 

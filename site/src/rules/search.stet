@@ -1,6 +1,6 @@
 // Looks for a passing round that's close to a given melody. Nothing here is proved, since whatever
 // it finds goes before the judge.
-import ./melody { Melody }
+import ./melody { Melody, Sign }
 import ./round { Round }
 import ./scale { Pitch, pitches }
 import ./setting { Setting }
@@ -16,12 +16,13 @@ fn members(choices: Choices) -> List<Pitch> {
   pitches.filter(pitch => (choices & only(pitch)) != 0)
 }
 
-// What's wanted at one place in the melody.
-pub type Wish = must(Pitch) | keep(Pitch) | near(Pitch)
+// What's wanted at one place in the melody. A hold or a rest is as binding as a `must`.
+pub type Wish = must(Pitch) | keep(Pitch) | near(Pitch) | hold | rest
 
-fn Wish.pitch(self) -> Pitch {
+fn Wish.pitch(self) -> Pitch? {
   match self {
     :must(pitch) | :keep(pitch) | :near(pitch) => pitch
+    :hold | :rest => none
   }
 }
 
@@ -36,7 +37,14 @@ pub fn nearest_round(setting: Setting, wishes: [Wish], max_losses: Int, steps: I
   choices = wishes.map(wish => if wish is :must(pitch) { only(pitch) } else { any_pitch })
   search.explore(choices, List.filled_by(setting.beats, place => place))
 
-  Round { setting, melody: Melody.plain((try search.best).map(chosen => members(chosen).first())) }
+  best = try search.best
+  signs = List.filled_by(setting.beats, place => match wishes[place] {
+    :hold => Sign.hold
+    :rest => Sign.rest
+    else => Sign.note(members(best[place])[0])
+  })
+
+  Round { setting: copy setting, melody: try Melody.from_signs(signs) }
 }
 
 // The pitches that may come `gap` beats after this one. That's the same all the way round the loop.
@@ -78,7 +86,7 @@ fn Search.explore(edit self, take choices: List<Choices>, take changed: List<Int
     return
   }
 
-  wanted = @wishes[place].pitch()
+  wanted = @wishes[place].pitch() else panic("only a note has a pitch to settle")
   for pitch in members(choices[place]).sorted_by(pitch => (pitch - wanted).abs()) {
     choices[place] = only(pitch)
     @explore(copy choices, [place])
@@ -89,12 +97,19 @@ fn Search.explore(edit self, take choices: List<Choices>, take changed: List<Int
 // Returns false if some place has none left.
 fn Search.narrow(self, edit choices: List<Choices>, take changed: List<Int>) -> Bool {
   while changed.pop() is some(place) {
+    if @wishes[place] is :rest { continue }
     possible = members(choices[place])
     for gap in 1..choices.size {
+      other = (place + gap) % choices.size
+      if @wishes[other] is :rest { continue }
+
       var allowed: Choices = 0
       for pitch in possible { allowed |= @partners[gap][pitch] }
 
-      other = (place + gap) % choices.size
+      is_one_note = (gap == 1 and @wishes[other] is :hold)
+        or (gap == choices.size - 1 and @wishes[place] is :hold)
+      if is_one_note { allowed &= choices[place] }
+
       if (choices[other] & ~allowed) == 0 { continue }
       choices[other] &= allowed
       if choices[other] == 0 { return false }
@@ -114,11 +129,12 @@ fn Search.count_losses(self, choices: [Choices]) -> Int {
   losses
 }
 
-// The unsettled place to try next. Notes that can still be kept come first, and then the places
+// The unsettled note to try next. Notes that can still be kept come first, and then the places
 // with the fewest choices.
 fn Search.most_pressing(self, choices: [Choices]) -> Int? {
-  open =
-    List.filled_by(choices.size, place => place).filter(place => choices[place].count_ones() > 1)
+  open = List
+    .filled_by(choices.size, place => place)
+    .filter(place => choices[place].count_ones() > 1 and @wishes[place].pitch() is not none)
   open.min_by(place => {
     can_keep = @wishes[place] is :keep(pitch) and (choices[place] & only(pitch)) != 0
     (not can_keep, choices[place].count_ones())
