@@ -3,6 +3,7 @@ import json
 import math { tau }
 import test_tabs { BrowserTab, css, open_blank_tab }
 import ./rules/composer { compose }
+import ./rules/melody { Sign }
 import ./rules/puzzle_code
 import ./rules/round { Round }
 import ./sound/speakers { Cue, Speakers }
@@ -19,8 +20,16 @@ pub Ears is Speakers {
 pub fn open_round(round: Round) -> BrowserTab? {
   code = puzzle_code.write(try compose(round.setting, 0, 0))
   sitting = `"puzzle":"` + code + `","notes":` + json.encode(round.melody.pitches())
+  rhythm = [("holds", Sign.hold), ("rests", Sign.rest)].map(((name, sign)) => {
+    ",\"{name}\":{json.encode(round.setting.places().filter(place => round.sign(place) == sign))}"
+  })
+
   tab = open_blank_tab()
-  tab.store(:local, "evening", `{"sittings":{"Tea for Two":{"is_solved":false,` + sitting + `}}}`)
+  tab.store(
+    :local,
+    "evening",
+    `{"sittings":{"Tea for Two":{"is_solved":false,` + sitting + rhythm.join("") + `}}}`,
+  )
   tab.visit("/")
   tab
 }

@@ -1,8 +1,8 @@
 // A puzzle as a short text, to save or to put in a link. In "major-0.4-168-4-a1c02d44" the parts
 // are the scale, the delays, the rows of the intervals that clash, the widest leap and the melody,
-// where a required note is a letter.
+// where a required note is a letter from "a" to "h", a hold is "t" and a rest is "r".
 import ./harmony { Harmony, Interval, Leap }
-import ./melody { Melody }
+import ./melody { Melody, Sign }
 import ./puzzle { Puzzle }
 import ./round { Round }
 import ./scale { Pitch, Scale }
@@ -17,9 +17,14 @@ pub fn write(puzzle: Puzzle) -> Text {
   clashes = harmony.clashes.map(interval => "{Int(interval)}").join("")
 
   var melody = ""
-  for place, note in puzzle.answer.melody.pitches() {
+  for place, sign in puzzle.answer.melody.signs {
     symbols = if puzzle.is_required(place) { required_notes } else { free_notes }
-    melody.push_char(Char(symbols[note else panic("an answer has no gaps")]))
+    melody.push_char(match sign {
+      :note(pitch) => Char(symbols[pitch])
+      :hold => 't'
+      :rest => 'r'
+      :undrawn => panic("an answer has no gaps")
+    })
   }
 
   "{harmony.scale.name}-{delays}-{clashes}-{harmony.widest_leap}-{melody}"
@@ -33,13 +38,19 @@ pub fn read(code: Str) -> Puzzle? {
   if not is_seating(beats, delays) { return none }
   setting = Setting { beats, delays, harmony: try read_harmony(scale, clashes, leap) }
 
-  var notes = List<Pitch?>(), required_places = List<Int>()
+  var signs = List<Sign>(), required_places = List<Int>()
   for place, symbol in melody.bytes {
     if required_notes.bytes.has(symbol) { required_places.push(place) }
-    notes.push(Pitch.of(required_notes.bytes.find(symbol) else try free_notes.bytes.find(symbol)))
+    signs.push(try read_sign(symbol))
   }
 
-  Puzzle.from_round(Round { setting, melody: Melody.plain(notes) }, required_places)
+  Puzzle.from_round(Round { setting, melody: try Melody.from_signs(signs) }, required_places)
+}
+
+fn read_sign(symbol: u8) -> Sign? {
+  if symbol == 't' { return :hold }
+  if symbol == 'r' { return :rest }
+  :note(try Pitch.of(required_notes.bytes.find(symbol) else try free_notes.bytes.find(symbol)))
 }
 
 fn read_delays(text: Str) -> List<Int>? {

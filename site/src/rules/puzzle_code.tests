@@ -1,5 +1,5 @@
 import ./composer { compose }
-import ./model { AnySetting, sounds_right }
+import ./model { AnySetting, round_from, sounds_right }
 import ./tables
 
 const first_table = "major-0.4-168-4-a1c02d44"
@@ -45,4 +45,25 @@ test "no padding makes a puzzle larger than the largest that a player can lay" {
       if read(padded) is some(puzzle) { expect write(puzzle).size <= largest.size }
     }
   }
+}
+
+test "a code keeps the rhythm, even where it starts on a hold" {
+  puzzle = Puzzle.from_round(round_from([0, 4], "hold rest mi hold mi fa sol do"), [2, 5])
+    else panic("it doesn't pass")
+  expect write(puzzle) == "major-0.4-168-4-trct2d40" and read(write(puzzle)) == puzzle
+}
+
+// Nothing clashes at this table, and do is never too far from do.
+fn is_read(melody: Str) -> Bool { read("major-0.2--7-{melody}") is not none }
+
+test is_read {
+  "0ttt"     => true
+  "tttt"     => false
+  "0tttt"    => false
+  "tt00t"    => true
+  "tt0tt"    => false
+  "0rt0"     => false
+  "t00r"     => false
+  "0r0r000"  => false
+  "0r0r0000" => true
 }

@@ -39,8 +39,8 @@ test "a link that's opened again goes back to its table, if that hasn't been dra
   expect tab.texts(css("h2")) == ["A Friend's Round"] and tab.count(css(".place-card")) == 12
 }
 
-test "a link that's cut short, or whose round clashes, is refused" {
-  tab = open_tab(each("/#major-0.4-16", "/#major-0.2-168-4-a010"))
+test "a link that's cut short, or whose round clashes or has a forbidden rhythm, is refused" {
+  tab = open_tab(each("/#major-0.4-16", "/#major-0.2-168-4-a010", "/#major-0.2-168-4-art0"))
   expect tab.is_visible("That link doesn't hold a round. It may have been cut short.")
   expect tab.texts(css("h2")) == ["Tea for Two"]
 }
@@ -71,4 +71,15 @@ test "opening a link again doesn't lose what was drawn since the first time" {
   expect melody(tab) == "do re mi do mi fa sol sol"
   tab.click("A Friend's Round, solved")
   expect melody(tab) == "do - mi - - fa - fa"
+}
+
+test "a link's rhythm is saved, and is still there to pass on after a reload" {
+  address = "/#major-0.4-168-4-trct2d40"
+  tab = open_tab(address)
+  tab.reload()
+  tab.click("Share")
+  expect tab.value("Link").ends_with(address)
+  tab.click("Close")
+  tab.visit(address)
+  expect tab.count(css(".place-card")) == 11
 }

@@ -8,7 +8,14 @@ import ../rules/tables { Origin, Table }
 import ./game
 
 // The puzzle is kept as its code, so that it goes before the judge again when it's read.
-data Sitting is Json { puzzle: Text, notes: List<Pitch?>, is_solved: Bool }
+// `notes` has the pitch that's heard on each beat, and `holds` and `rests` are places.
+data Sitting is Json {
+  puzzle: Text,
+  notes: List<Pitch?>,
+  holds: List<Int> = [],
+  rests: List<Int> = [],
+  is_solved: Bool,
+}
 
 // Tables are known by their names.
 data Evening is Json { last_table: Text = "", sittings: Map<Text, Sitting> = Map() }
@@ -41,6 +48,13 @@ pub fn draft_at(table: Str) -> Draft? {
   var draft = Draft(try puzzle_code.read(sitting.puzzle))
   if sitting.notes.size != draft.round.setting.beats { return none }
   for place, note in sitting.notes { draft.draw(place, note) }
+
+  // The notes come first, since a hold on the first beat continues one of the last.
+  for place in 0..sitting.notes.size {
+    if sitting.holds.has(place) { _ = draft.write(place, :hold) }
+    if sitting.rests.has(place) { _ = draft.write(place, :rest) }
+  }
+
   draft
 }
 
@@ -65,9 +79,12 @@ pub fn forget(table: Str) {
 pub fn save(table: Str, draft: Draft) {
   (puzzle, notes, passes) =
     (puzzle_code.write(draft.puzzle), draft.round.melody.pitches(), draft.round.passes())
+  places = draft.round.setting.places()
+  holds = places.filter(place => draft.round.sign(place) == :hold)
+  rests = places.filter(place => draft.round.sign(place) == :rest)
   @evening.change(it => {
     was_solved = it.sittings.get(table)?.is_solved else false
-    it.sittings[table] = Sitting { puzzle, notes, is_solved: passes or was_solved }
+    it.sittings[table] = Sitting { puzzle, notes, holds, rests, is_solved: passes or was_solved }
     it.last_table = table
   })
 }

@@ -70,3 +70,15 @@ test "a save that has been tampered with can't set an impossible puzzle, or move
   tab.visit("/")
   expect melody(tab) == "do - mi - - fa - -"
 }
+
+test "a save from before there was rhythm opens as it was left" {
+  tab = open_blank_tab()
+  sitting = `{"puzzle":"major-0.4-168-4-a1c02d44","notes":[0,0,2,null,2,3,4,4],"is_solved":true}`
+  tab.store(
+    :local,
+    "evening",
+    `{"last_table":"Tea for Two","sittings":{"Tea for Two":` + sitting + `}}`,
+  )
+  tab.visit("/")
+  expect melody(tab) == "do do mi - mi fa sol sol" and tab.texts(css(".solved")) == ["1"]
+}
