@@ -83,4 +83,4 @@ Each beat starts a note, holds the note on the beat before, or is a rest.
 
 The scripts in test/ drive the built site in Chromium, for what a page test can't reach: the sound beyond that port, and a site that's served from a folder.
 
-It uses Stet's look, icons, data_table, undo, dialog, toasts, tooltips and shortcuts. The place cards aren't widgets/tabs, whose arrow keys select each tab that they pass, because changing tables stops the song and clears Undo. The choice of scale is a plain select and not widgets/menus, since its options need no markup.
+It uses Stet's look, icons, data_table, undo, dialog, toasts, tooltips and shortcuts. The place cards aren't widgets/tabs, whose arrow keys select each tab that they pass, because changing tables stops the song and clears Undo. The choice of scale is a plain select and not widgets/menus, since its options need no markup. A refused Hold or Rest isn't explained in a toast, because on a phone that covers those buttons.

@@ -37,9 +37,9 @@ main {
 
 .welcome { grid-area: welcome; margin-top: 0.75rem; }
 .welcome p { color: #d9c7b8; }
-.stage { grid-area: stage; justify-self: center; width: min(100%, max(30rem, 100dvh - 7.5rem)); }
+.stage { grid-area: stage; justify-self: center; width: 100%; }
 .sideboard { grid-area: side; display: grid; grid-auto-rows: max-content; gap: 1rem; min-width: 0; }
-.trays { display: flex; flex-wrap: wrap; gap: 0.5rem; justify-content: center; margin-top: 0.5rem; }
+.trays { position: relative; display: flex; flex-wrap: wrap; gap: 0.5rem; justify-content: center; margin-top: 0.5rem; }
 .tray { display: flex; align-items: center; padding: 0.1rem 0.5rem; border-radius: 2rem; background: rgb(0 0 0 / 0.28); }
 .tray button:enabled { color: #fdf3dd; }
 
@@ -53,6 +53,7 @@ dialog h2 { margin-bottom: 1rem; font-size: 1.6rem; }
 
 @media (width >= 56rem) {
   .stage { position: sticky; top: 0.5rem; align-self: start; }
+  #board { max-width: max(30rem, 100dvh - 7.5rem); margin-inline: auto; }
 }
 
 @media (width < 56rem) {

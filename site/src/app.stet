@@ -8,7 +8,7 @@ import ./state/commands
 import ./state/game
 import ./views/board { Board }
 import ./views/controls { Controls, EditBar }
-import ./views/cursor { NoteBar }
+import ./views/cursor { NoteBar, RhythmBar }
 import ./views/help { HelpButton }
 import ./views/intervals { IntervalTable }
 import ./views/keepsake { ShareButton }
@@ -26,7 +26,7 @@ view Page() {
     <header><h1>"A Round for the Table"</h1><HelpButton/><TablePicker/></header>
     <main>
       <hgroup class="welcome"><h2>{game.table.name}</h2><p>{game.table.welcome}</p></hgroup>
-      <div class="stage"><Board/><div class="trays"><NoteBar/><EditBar/></div></div>
+      <div class="stage"><Board/><div class="trays"><NoteBar/><RhythmBar/><EditBar/></div></div>
       <div
         class="sideboard"
         style.height={if board.held_height is some(height) { "{height}px" } else { "auto" }}

@@ -4,6 +4,7 @@ import math { tau }
 import test_tabs { BrowserTab, css, open_blank_tab }
 import ./rules/composer { compose }
 import ./rules/melody { Sign }
+import ./rules/model { signs_of }
 import ./rules/puzzle_code
 import ./rules/round { Round }
 import ./sound/speakers { Cue, Speakers }
@@ -87,10 +88,14 @@ pub fn draw_and_hold(tab: BrowserTab, first_beat: Int, pitches: [Int]) {
   }
 }
 
-// The names on the beads, with a dash for each beat that has none.
+// A word for each beat, as the table shows it, with a dash for one that's undrawn.
 pub fn melody(tab: BrowserTab) -> Text {
+  has_rests = tab.count(css("#board .rest")) > 0
   names = List.filled_by(tab.count(css(".spoke")), place => {
-    tab.texts(css(".bead[data-beat='{place + 1}']")).first() else "-"
+    beat = "[data-beat='{place + 1}']"
+    if has_rests and tab.count(css("#board .rest{beat}")) == 1 { return "rest" }
+    name: Text = tab.texts(css(".bead{beat}")).first() else "-"
+    if name.is_empty() and tab.count(css(".hold{beat}")) == 1 { "hold" } else { name }
   })
 
   names.join(" ")
@@ -100,4 +105,21 @@ pub fn verdict(tab: BrowserTab) -> Text { tab.texts(css(".verdict")).join("") }
 
 pub fn solve_by_hints(tab: BrowserTab) {
   while tab.is_enabled("Hint") { tab.click("Hint") }
+}
+
+// Goes to a beat by the keyboard, and presses a key there.
+pub fn press_on(tab: BrowserTab, beat: Int, key: Str) {
+  while not tab.has_text(css(".note-bar"), "Beat {beat}:") { tab.press_in(css("#board"), "right") }
+  tab.press_in(css("#board"), key)
+}
+
+pub fn type_melody(tab: BrowserTab, words: Str) {
+  for place, sign in signs_of(words) {
+    press_on(tab, place + 1, match sign {
+      :note(pitch) => "{pitch + 1}"
+      :hold => "t"
+      :rest => "r"
+      :undrawn => "delete"
+    })
+  }
 }

@@ -16,7 +16,12 @@ pub fn Sign.is_timed_like(self, other: Sign) -> Bool {
 }
 
 // Why a hold or a rest can't be written.
-pub type Refusal = nothing_to_hold | too_long | no_rests_left | required
+pub table Refusal | reason: Str {
+  nothing_to_hold | "A hold can't follow a rest or an undrawn beat."
+  too_long | "A note lasts four beats at most."
+  no_rests_left | "No rests are left. Only a quarter of the beats may be rests."
+  required | "A required beat always starts a note."
+}
 
 // Only this file can make or change one, so these hold however a melody came about.
 pub type Melody { pub readonly signs: List<Sign> }
@@ -105,6 +110,12 @@ pub fn Melody.pitch(self, place: Int) -> Pitch? {
 }
 
 pub fn Melody.pitches(self) -> List<Pitch?> { List.filled_by(@signs.size, place => @pitch(place)) }
+
+pub fn Melody.rests_left(self) -> Int {
+  claim result == @signs.size / 4 - @signs.count(sign => sign == :rest) and result >= 0
+
+  spare_rests(@signs)
+}
 
 // The place that's some beats later, which may be across the join.
 pub fn Melody.ahead(self, place: Int, beats: Int) -> Int { (place + beats) % @signs.size }

@@ -6,6 +6,7 @@ import ../drawing/stroke { Stroke }
 import ../rules/composer { compose }
 import ../rules/draft { Draft }
 import ../rules/knots { knots_of }
+import ../rules/melody { Refusal, Sign }
 import ../rules/scale { Pitch, top_pitch }
 import ../rules/tables { Origin, Table }
 import ./choir
@@ -21,6 +22,9 @@ var stroke: Stroke? = none
 
 // The place in the melody that the keyboard works on.
 pub var selected: Int? = none
+
+// Why the last Hold or Rest changed nothing, until the player moves on.
+pub var refusal: Refusal? = none
 
 pub live draft = with_stroke(@settled, @stroke)
 pub live round = @draft.round
@@ -113,7 +117,22 @@ pub fn set_selected(note: Pitch?) {
   change_to(next)
 }
 
-// Moves the selected note up or down. One that hasn't been drawn starts level with the one before.
+// Writes a hold or a rest on the selected beat, or tells the player why it can't.
+pub fn write_selected(sign: Sign) {
+  finish_stroke()
+  var next = @settled
+  @refusal = next.write(@selected else return, sign)
+  change_to(next)
+}
+
+task forget_refusal {
+  restart on @selected, @round
+
+  @refusal = none
+}
+
+// Moves the selected note up or down, or starts a new one from a hold. A rest or an undrawn beat
+// starts level with the beat before.
 pub fn nudge(rings: Int) {
   place = @selected else return
   before = @round.melody.pitch((place - 1).floor_mod(@beats)) else (top_pitch / 2)

@@ -9,7 +9,7 @@ import ./candle { Candle }
 import ./cloth { Cloth }
 import ./cursor { Guide, press_key }
 import ./help { Invitation }
-import ./melody { Beads, Threads }
+import ./melody { Beads, Rests, Threads }
 import ./singers { Hand, Seats }
 import ./tangles { Tangles }
 
@@ -61,7 +61,7 @@ pub view Board() {
     viewBox="-500 -500 1000 1000"
     role="application"
     tabindex="0"
-    aria-label="The table. Left and Right choose a beat, and Up and Down move its note."
+    aria-label="The table. Left and Right choose a beat, Up and Down move its note, T makes it a hold and R a rest."
     on.pointerdown={press(event)}
     on.pointermove={move(event)}
     on.pointerup={release(event)}
@@ -75,6 +75,7 @@ pub view Board() {
     <Cloth beats={game.beats} scale={game.setting.harmony.scale}/>
     <Candle is_lit={game.passes}/>
     if game.is_blank and game.draft.puzzle == tables.all[0].puzzle { <Invitation/> }
+    <Rests/>
     <Threads/>
     <Tangles/>
     if (@hovered else game.selected) is some(place) and place < game.beats {

@@ -43,7 +43,7 @@ test "raising a note by its key, before letting go, keeps the rest of the stroke
 test "whatever is done in mid-stroke ends as it would if the stroke had been finished first" {
   set_time_limit(120s)
   (hasty, patient) = (open_tab("/"), open_tab("/", browser: "another"))
-  keys = ["up", "down", "3", "delete", "h", "ctrl+z", "ctrl+shift+z"]
+  keys = ["up", "down", "3", "delete", "t", "r", "h", "ctrl+z", "ctrl+shift+z"]
   buttons = ["Higher", "Clear the table", "New required notes", "Late for Lunch", "Tea for Two"]
   presses = keys.map(key => (css("#board"), key)) + buttons.map(label => ("{label}", "enter"))
 

@@ -50,7 +50,7 @@ pub view NoteBar() {
     </button>
     <p aria-live="polite">
       if game.selected is some(place) {
-        "Beat {place + 1}: {wording.note_name(game.round, place)}"
+        "Beat {place + 1}: {wording.beat_name(game.round, place)}"
         if @is_fixed { ", required" }
       } else {
         "Further out is higher"
@@ -63,4 +63,20 @@ pub view NoteBar() {
       <Icon name={icons.arrow_up}/>
     </button>
   </div>
+}
+
+// These stay enabled where the rules forbid them, so that a press can say why.
+pub view RhythmBar() {
+  <div class="tray rhythm-bar" role="group" aria-label="Rhythm">
+    <button class="ghost" data-tip="Continues the note on the beat before" data-tip-keys="T" disabled={game.selected is none} on.click={game.write_selected(:hold)}>
+      "Hold"
+    </button>
+    <button class="ghost" data-tip="Makes this beat silent" data-tip-keys="R" disabled={game.selected is none} on.click={game.write_selected(:rest)}>
+      "Rest"
+    </button>
+    <p aria-live="polite">"{game.round.melody.rests_left().with_noun("rest")} left"</p>
+  </div>
+  <p class="refusal" aria-live="polite">
+    if game.refusal is some(refusal) { <span>{refusal.reason}</span> }
+  </p>
 }

@@ -44,6 +44,10 @@ view Help(on.close) {
         "One appears where two voices clash or the tune leaps too far, as the table of intervals says. Small knots are echoes of large ones. Move a note that glows red: the green circles on its spoke show where it fits."
       </li>
       <li>
+        <strong>"Give it a rhythm. "</strong>
+        "Choose a beat, and press Hold to continue the note before it, for up to four beats in all. A held beat is judged like any note. Press Rest for silence, which never clashes and excuses any leap across it. A quarter of the beats may be rests. A pin always starts a note."
+      </li>
+      <li>
         <strong>"Light the candle. "</strong>
         "With every beat drawn and no knots left, it's a round."
       </li>

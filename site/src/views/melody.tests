@@ -1,7 +1,9 @@
 import codec
 import test_tabs { BrowserTab, css }
-import ../player { attribute_of, center_of, is_at, number_in, on_table, open_round, points_in }
-import ../rules/model { AnySetting, crowded_scribble, pitches_heard }
+import ../player {
+  attribute_of, center_of, is_at, melody, number_in, on_table, open_round, points_in,
+}
+import ../rules/model { AnySetting, crowded_scribble, pitches_heard, round_from }
 import ../rules/round { Round }
 import ../rules/scale { Pitch }
 
@@ -64,4 +66,22 @@ test "the threads, seats and beads are in their places at any table" (
 ) {
   round = table.round(notes, [])
   check_threads(open_round(round) else return, round)
+}
+
+test "every thread runs level and thick through a hold, and breaks at a rest" {
+  tab = open_round(round_from([0, 3, 4], "hold do rest la la - do' mi"))
+    else panic("it has no table")
+  expect melody(tab) == "hold do rest la la - do mi"
+  expect is_at(points_in(attribute_of(tab, ".rest .sign", "transform"))[0], on_table(0.25, 3.5))
+
+  for singer in 0..3 {
+    line = points_in(attribute_of(tab, "{voice_of(singer)} > .thread", "d"))
+    held = points_in(attribute_of(tab, "{voice_of(singer)} > .held", "d"))
+    expect held.size == 37 and held.all(point => line.has(point))
+    for index, point in held { expect is_at(point, on_table(F64(252 + index) / 288.0, 2.0)) }
+
+    // Nothing is drawn between beats 2 and 4, and only a note's start has a dot.
+    expect not line.any(((x, y)) => x > y.abs() + 1.0)
+    expect tab.count(css("{voice_of(singer)} > circle")) == 5
+  }
 }

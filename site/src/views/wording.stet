@@ -6,6 +6,14 @@ pub fn note_name(round: Round, place: Int) -> Text {
   round.setting.harmony.scale.note_name(round.melody.pitch(place) else return "no note")
 }
 
+pub fn beat_name(round: Round, place: Int) -> Text {
+  match round.sign(place) {
+    :hold => "{note_name(round, place)}, held"
+    :rest => "rest"
+    else => note_name(round, place)
+  }
+}
+
 pub fn knot_title(knot: Knot) -> Text {
   match knot.cause.kind {
     :clash => "{knot.interval.label} clashes"
