@@ -1,6 +1,6 @@
 // Stands in for the page's AudioContext. Its nodes are the browser's own, but it plays into a
 // recording, and its clock follows the page's, so nothing depends on how busy the machine is.
-window.ears = { notes: [], secondsToSynthesize: 0 };
+window.ears = { notes: [], secondsToSynthesize: 0, hasEcho: true };
 
 {
   const sampleRate = 48000;
@@ -38,22 +38,25 @@ window.ears = { notes: [], secondsToSynthesize: 0 };
     };
   };
 
-  overhear(AudioBuffer, "copyToChannel", (buffer) => {
-    if (buffer.numberOfChannels > 1) return; // That's the room's echo, and not a voice.
-    secondsBusy += ears.secondsToSynthesize;
+  overhear(AudioBuffer, "copyToChannel", (buffer, samples) => {
+    const isEcho = buffer.numberOfChannels > 1;
+    if (!isEcho) secondsBusy += ears.secondsToSynthesize;
+    else if (!ears.hasEcho) samples.fill(0);
   });
 
   overhear(AudioNode, "connect", (node, next) => (node.next = next));
 
   // A note that's started late begins at once.
-  overhear(AudioBufferSourceNode, "start", (source, when = 0) =>
-    ears.notes.push({
+  overhear(AudioBufferSourceNode, "start", (source, when = 0) => {
+    source.note = {
       start: Math.max(when, context.currentTime),
-      length: source.buffer.duration,
       semitones: pitchOf(source),
-      pan: source.next.pan.value,
-    })
-  );
+      pan: source.next.next.pan.value,
+    };
+    ears.notes.push(source.note);
+  });
+
+  overhear(AudioScheduledSourceNode, "stop", ({ note }, when) => (note.length = when - note.start));
 
   // The lowest pitch that stands out in a sound, in semitones above middle C.
   const pitchOf = ({ buffer, playbackRate, detune }) => {
@@ -73,13 +76,13 @@ window.ears = { notes: [], secondsToSynthesize: 0 };
     return Math.sqrt(last * last + before * before - turn * last * before);
   };
 
-  ears.findPeaks = async () => {
+  ears.findPeaks = async (slicesASecond) => {
     const recording = await context.startRendering();
-    const peaks = Array(4 * recording.duration).fill(0);
+    const peaks = Array(slicesASecond * recording.duration).fill(0);
     for (const side of [0, 1]) {
       recording.getChannelData(side).forEach((sample, at) => {
-        const quarter = Math.floor((4 * at) / sampleRate);
-        peaks[quarter] = Math.max(peaks[quarter], Math.abs(sample));
+        const slice = Math.floor((slicesASecond * at) / sampleRate);
+        peaks[slice] = Math.max(peaks[slice], Math.abs(sample));
       });
     }
     ears.peaks = peaks;

@@ -60,9 +60,9 @@ def check_steady(starts, seconds_a_beat):
         assert abs(length - seconds_a_beat) < 1e-6, f"beat {beat} is {length} s, not {seconds_a_beat}"
 
 
-def hear_peaks(tab):
-    """The loudest sample that reached the speakers, in each quarter of a second."""
-    tab.evaluate("void ears.findPeaks()")
+def hear_peaks(tab, slices_a_second=4):
+    """The loudest sample that reached the speakers, in each slice of a second."""
+    tab.evaluate(f"void ears.findPeaks({slices_a_second})")
     while not (peaks := tab.evaluate("ears.peaks")):
         tab.wait(0.001)  # The page only gets its recording while its clock runs.
         time.sleep(0.1)
@@ -93,15 +93,26 @@ def any_device_that_can_make_a_beat_within_a_beat_keeps_time(tab):
         check_steady(hear_performance(tab, seconds_a_beat), seconds_a_beat)
 
 
-def voices_stay_together_on_a_device_too_slow_to_be_on_time(tab):
+def voices_stay_together_on_a_slow_device_while_the_tempo_changes(tab):
     tab.evaluate("ears.secondsToSynthesize = 0.05")
     tab.click("Sing it")
 
-    # While the tempo keeps changing, no note can be made ahead of time.
     for turn in range(180):
         set_tempo(tab, 120 + 5 * (turn % 13))
         tab.wait(0.1)
     check_chords(tab)
+
+
+def voices_start_together_when_their_notes_could_not_be_made_ahead(tab):
+    tab.evaluate("ears.secondsToSynthesize = 0.05")
+    toggle_all = "document.querySelectorAll('.guest-list button').forEach(it => it.click())"
+    tab.evaluate(toggle_all)
+    tab.click("Sing it")
+    tab.wait(4.2)
+    tab.evaluate(toggle_all)
+    tab.wait(1)
+    starts = tab.evaluate("ears.notes.map(note => note.start)")
+    assert starts.count(starts[0]) == len(DELAYS), starts
 
 
 def stop_silences_the_room_until_they_sing_again(tab):
@@ -118,12 +129,22 @@ def stop_silences_the_room_until_they_sing_again(tab):
     assert min(peaks[25:32]) > 0.05, peaks
 
 
+def the_last_note_fades_out_without_a_click(tab):
+    tab.evaluate("ears.hasEcho = false")
+    hear_performance(tab)
+    peaks = hear_peaks(tab, 200)
+    last = max(at for at, peak in enumerate(peaks) if peak > 0)
+    assert peaks[last] < peaks[last - 40] / 10, peaks[last - 40 : last + 1]
+
+
 with chromium.serve(os.environ["SITE"]) as site, chromium.start() as browser:
     for check in [
         six_voices_sing_in_tune_and_whole_beats_apart,
         the_beat_is_steady_at_a_tempo_that_divides_a_minute_unevenly,
         any_device_that_can_make_a_beat_within_a_beat_keeps_time,
-        voices_stay_together_on_a_device_too_slow_to_be_on_time,
+        voices_stay_together_on_a_slow_device_while_the_tempo_changes,
+        voices_start_together_when_their_notes_could_not_be_made_ahead,
         stop_silences_the_room_until_they_sing_again,
+        the_last_note_fades_out_without_a_click,
     ]:
         check(chromium.Tab(browser, f"{site}#{CODE}", EARS))

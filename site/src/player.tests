@@ -12,7 +12,7 @@ import ./sound/speakers { Cue, Speakers }
 pub data Ears {}
 
 pub Ears is Speakers {
-  fn rehearse(self, _cues: List<Cue>, _length: Duration) {}
+  fn rehearse(self, _cues: List<Cue>) {}
   fn play(self, _cues: List<Cue>, _length: Duration, _wait: Duration) {}
   fn hush(self) {}
 }

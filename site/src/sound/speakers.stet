@@ -3,12 +3,15 @@ import browser
 import random
 import ./voice { Tone }
 
+// A note dies away over its last so many seconds, to run into the next.
+const fade_out = 0.12
+
 // `pan` goes from -1 on the left to 1 on the right.
 pub data Cue { tone: Tone, pan: F64 = 0.0 }
 
 pub port Speakers {
   // Gets the cues ready to play. That can take most of a beat, so call it as early as possible.
-  rehearse(cues: List<Cue>, length: Duration)
+  rehearse(cues: List<Cue>)
 
   // Sings the cues together, on a beat that's `wait` from now.
   play(cues: List<Cue>, length: Duration, wait: Duration)
@@ -23,7 +26,7 @@ var room: Room? = none
 pub data BrowserSpeakers {}
 
 pub BrowserSpeakers is Speakers {
-  fn rehearse(self, cues: List<Cue>, length: Duration) { rehearse_in_room(cues, length) }
+  fn rehearse(self, cues: List<Cue>) { rehearse_in_room(cues) }
 
   fn play(self, cues: List<Cue>, length: Duration, wait: Duration) {
     play_in_room(cues, length, wait)
@@ -39,10 +42,10 @@ fn open_room() {
   wake()
 }
 
-fn rehearse_in_room(cues: [Cue], length: Duration) {
+fn rehearse_in_room(cues: [Cue]) {
   open_room()
   if edit @room is some(room) {
-    for cue in cues { _ = room.sound_of(cue.tone, length.float_seconds()) }
+    for cue in cues { _ = room.sound_of(cue.tone) }
   }
 }
 
@@ -73,11 +76,13 @@ type Room {
   voices: GainNode,
   mix: GainNode,
   next_beat: F64 = 0.0,
-  // Each tone is kept at the length that it was last sung for.
   sounds: Map<Tone, Sound> = Map(),
 }
 
-type Sound { length: F64, buffer: AudioBuffer }
+type Sound { buffer: AudioBuffer, loop_start: F64 }
+
+// One voice's note, from when it's sent to the speakers.
+type Note { source: AudioBufferSourceNode, volume: GainNode }
 
 fn Room.new() -> Room {
   context = AudioContext()
@@ -98,25 +103,45 @@ fn Room.play(edit self, cues: [Cue], length: F64, wait: F64) {
 
   // A note that's late starts at once. So they're all made before any is started, or on a slow
   // device each voice would trail the one before it.
-  var sources = List<AudioBufferSourceNode>()
-  for cue in cues {
-    buffer = @sound_of(cue.tone, length)
-    source = AudioBufferSourceNode(@context, buffer: buffer)
-    source.connect(StereoPannerNode(@context, pan: cue.pan)).connect(@voices)
-    sources.push(source)
+  var fresh = List<Note>()
+  for cue in cues { fresh.push(@make_note(cue)) }
+  for note in fresh {
+    note.source.start(max(beat - voice.lead_in, 0.0))
+    note.end_at(beat + length, @context.current_time)
   }
-
-  for source in sources { source.start(max(beat - voice.lead_in, 0.0)) }
 }
 
-fn Room.sound_of(edit self, tone: Tone, length: F64) -> AudioBuffer {
-  if @sounds.get(tone) is some(sound) and sound.length == length { return sound.buffer }
+fn Room.make_note(edit self, cue: Cue) -> Note {
+  sound = @sound_of(cue.tone)
+  source = AudioBufferSourceNode(
+    @context,
+    buffer: sound.buffer,
+    loop_value: true,
+    loop_start: sound.loop_start,
+    loop_end: sound.buffer.duration,
+  )
+  volume = GainNode(@context)
+  source.connect(volume).connect(StereoPannerNode(@context, pan: cue.pan)).connect(@voices)
+  Note { source, volume }
+}
 
-  samples = voice.sing(tone, length)
-  buffer = AudioBuffer(length: samples.size, sample_rate: voice.sample_rate)
-  buffer.copy_to_channel(samples, 0)
-  @sounds[tone] = Sound { length, buffer }
-  buffer
+// A note that's late for its end still fades, since it would click otherwise.
+fn Note.end_at(self, due: F64, now: F64) {
+  fade_start = max(due - fade_out, now)
+  @volume.gain.set_value_at_time(1, fade_start)
+  @volume.gain.linear_ramp_to_value_at_time(0, fade_start + fade_out)
+  @source.stop(fade_start + fade_out)
+}
+
+fn Room.sound_of(edit self, tone: Tone) -> Sound {
+  if @sounds.get(tone) is some(sound) { return sound }
+
+  sung = voice.sing(tone)
+  buffer = AudioBuffer(length: sung.samples.size, sample_rate: voice.sample_rate)
+  buffer.copy_to_channel(sung.samples, 0)
+  sound = Sound { buffer, loop_start: F64(sung.loop_start) / voice.sample_rate }
+  @sounds[tone] = sound
+  sound
 }
 
 fn Room.hush(edit self) {

@@ -9,7 +9,9 @@ pub const sample_rate = 24_000.0
 // A singer starts the consonant this many seconds early, so that the vowel lands on the beat.
 pub const lead_in = 0.06
 
-const fade_out = 0.12
+// By this many seconds the vowel is open and the vibrato has grown, and the sound just repeats.
+const settling_time = 0.4
+
 const middle_c = 261.63
 const highest_harmonic = 4200.0
 const samples_in_a_block = 32
@@ -54,24 +56,34 @@ table throat_of(guest: Guest) -> Throat {
   :bear   => Throat { resonance: 0.83, softness: 1.2, vibrato: 4.4 }
 }
 
-// The sound of one syllable. It lasts a little longer than `seconds`, to run into the next.
-pub fn sing(tone: Tone, seconds: F64) -> List<F32> {
+// The samples from `loop_start` on can be repeated for as long as the note lasts.
+pub data Sound { samples: List<F32>, loop_start: Int }
+
+// The sound of one syllable, up to the end of its first full wave of vibrato.
+pub fn sing(tone: Tone) -> Sound {
   (diction, throat) = (diction_of(tone.syllable), throat_of(tone.guest))
-  frequency = middle_c * (F64(tone.semitones) / 12.0).exp2()
-  length = lead_in + seconds
+  ideal = middle_c * (F64(tone.semitones) / 12.0).exp2()
+
+  // The loop has a whole number of the note's cycles, and of samples, so it joins without a click.
+  cycles = (ideal / throat.vibrato).round()
+  loop_size = (cycles / ideal * sample_rate).round()
+  vibrato = sample_rate / loop_size
+  frequency = cycles * vibrato
+  loop_start = (settling_time * sample_rate).round().to_int_clamped()
+
   var samples = List<F32>(), harmonics = List<F64>(), phase = 0.0
   var breath = random.new(Int(tone.guest)), last_puff = 0.0
 
-  for index in 0..(length * sample_rate).to_int_clamped() {
+  for index in 0..loop_start + loop_size.to_int_clamped() {
     time = F64(index) / sample_rate
     openness = ease(time, lead_in - 0.02, lead_in + 0.05)
     if index % samples_in_a_block == 0 and openness < 1.0 {
       harmonics = spectrum(frequency, diction, throat, openness)
     }
 
-    phase += tau * frequency * waver(throat, time) / sample_rate
+    phase += tau * frequency * waver(vibrato, time) / sample_rate
     swell = max(diction.hum * ease(time, 0.0, 0.04), ease(time, lead_in - 0.015, lead_in + 0.03))
-    voiced = wave(harmonics, phase) * swell * (1.0 - ease(time, length - fade_out, length))
+    voiced = wave(harmonics, phase) * swell
 
     // The difference between one puff of noise and the next has only the high frequencies.
     puff = breath.float()
@@ -79,12 +91,12 @@ pub fn sing(tone: Tone, seconds: F64) -> List<F32> {
     samples.push(F32(loudness * (voiced + diction.hiss * hiss)))
   }
 
-  samples
+  Sound { samples, loop_start }
 }
 
 // The vibrato grows as a note is held.
-fn waver(throat: Throat, time: F64) -> F64 {
-  1.0 + 0.008 * ease(time, 0.08, 0.4) * (tau * throat.vibrato * time).sin()
+fn waver(vibrato: F64, time: F64) -> F64 {
+  1.0 + 0.008 * ease(time, 0.08, settling_time) * (tau * vibrato * time).sin()
 }
 
 // The strength of each harmonic. They always have the same power in all, so that no vowel shouts.

@@ -84,9 +84,7 @@ task conduct {
   finish()
 }
 
-fn rehearse(step: Int) {
-  Speakers.rehearse(cues_at(game.round, @hushed, step), @beat_length)
-}
+fn rehearse(step: Int) { Speakers.rehearse(cues_at(game.round, @hushed, step)) }
 
 task follow_the_beat {
   run while @is_singing
