@@ -137,14 +137,15 @@ def the_last_note_fades_out_without_a_click(tab):
     assert peaks[last] < peaks[last - 40] / 10, peaks[last - 40 : last + 1]
 
 
-with chromium.serve(os.environ["SITE"]) as site, chromium.start() as browser:
-    for check in [
-        six_voices_sing_in_tune_and_whole_beats_apart,
-        the_beat_is_steady_at_a_tempo_that_divides_a_minute_unevenly,
-        any_device_that_can_make_a_beat_within_a_beat_keeps_time,
-        voices_stay_together_on_a_slow_device_while_the_tempo_changes,
-        voices_start_together_when_their_notes_could_not_be_made_ahead,
-        stop_silences_the_room_until_they_sing_again,
-        the_last_note_fades_out_without_a_click,
-    ]:
-        check(chromium.Tab(browser, f"{site}#{CODE}", EARS))
+if __name__ == "__main__":
+    with chromium.serve(os.environ["SITE"]) as site, chromium.start() as browser:
+        for check in [
+            six_voices_sing_in_tune_and_whole_beats_apart,
+            the_beat_is_steady_at_a_tempo_that_divides_a_minute_unevenly,
+            any_device_that_can_make_a_beat_within_a_beat_keeps_time,
+            voices_stay_together_on_a_slow_device_while_the_tempo_changes,
+            voices_start_together_when_their_notes_could_not_be_made_ahead,
+            stop_silences_the_room_until_they_sing_again,
+            the_last_note_fades_out_without_a_click,
+        ]:
+            check(chromium.Tab(browser, f"{site}#{CODE}", EARS))

@@ -25,6 +25,27 @@ pub fn note_at(round: Round, singer: Int, step: Int) -> Pitch? {
   if delay <= step < delay + laps * beats { round.sung(singer, step % beats) } else { none }
 }
 
+// Whether a singer goes on with their last note. If they enter on a hold, they have to start it.
+pub fn is_holding(round: Round, singer: Int, step: Int) -> Bool {
+  require 0 <= singer < round.setting.singers() and step >= 0
+
+  spec count = step - round.setting.delays[singer]
+  claim result
+    == (0 < count < 3 * round.setting.beats and round.sign(count % round.setting.beats) == :hold)
+
+  (beats, delay) = (round.setting.beats, round.setting.delays[singer])
+  delay < step < delay + laps * beats and round.sign((step - delay) % beats) == :hold
+}
+
+// How many more beats a singer holds their note for, after this step.
+pub fn beats_to_come(round: Round, singer: Int, step: Int) -> Int {
+  require 0 <= singer < round.setting.singers() and step >= 0
+
+  var count = 0
+  while is_holding(round, singer, step + count + 1) { count += 1 }
+  count
+}
+
 // Every singer sings exactly the melody's notes, in order, starting at their own delay.
 pub proof fn everyone_sings_the_melody(round: Round, singer: Int, count: u8) {
   require 0 <= singer < round.setting.singers() and count < 3 * round.setting.beats

@@ -1,7 +1,7 @@
 // Who sings what on each step of a performance.
 import ../drawing/geometry { on_spoke }
 import ../rules/guests { Guest }
-import ../rules/performance { note_at }
+import ../rules/performance { beats_to_come, is_holding, note_at }
 import ../rules/round { Round }
 import ../rules/scale { Pitch, Scale }
 import ./speakers { Cue }
@@ -19,6 +19,9 @@ pub fn cues_at(round: Round, hushed: Set<Int>, step: Int) -> List<Cue> {
       and cue.tone.syllable == scale.syllable(pitch)
   }
 
+  // A cue goes on with a sound just where that singer's part has a hold.
+  claim every cue in result { cue.is_held == is_holding(round, Int(cue.tone.guest), step) }
+
   // Everyone who has a note sings it once, unless they're hushed.
   claim every singer in 0..round.setting.singers() {
     is_due = note_at(round, singer, step) is not none and not hushed.has(singer)
@@ -29,7 +32,7 @@ pub fn cues_at(round: Round, hushed: Set<Int>, step: Int) -> List<Cue> {
   for singer, delay in round.setting.delays {
     pitch = heard_at(round, hushed, singer, step) else continue
     tone = tone_of(round.setting.harmony.scale, singer, pitch)
-    cues.push(Cue { tone, pan: on_spoke(delay, round.setting.beats, 0.7).x })
+    cues.push(Cue { tone, pan: on_spoke(delay, round.setting.beats, 0.7).x, is_held: is_holding(round, singer, step), beats_to_come: beats_to_come(round, singer, step) })
   }
 
   cues

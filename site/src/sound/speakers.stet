@@ -6,14 +6,14 @@ import ./voice { Tone }
 // A note dies away over its last so many seconds, to run into the next.
 const fade_out = 0.12
 
-// `pan` goes from -1 on the left to 1 on the right.
-pub data Cue { tone: Tone, pan: F64 = 0.0 }
+// `pan` goes from -1 on the left to 1 on the right. A cue that `is_held` goes on with the sound from the beat before, and `beats_to_come` is how many more such cues to expect.
+pub data Cue { tone: Tone, pan: F64 = 0.0, is_held: Bool = false, beats_to_come: Int = 0 }
 
 pub port Speakers {
   // Gets the cues ready to play. That can take most of a beat, so call it as early as possible.
   rehearse(cues: List<Cue>)
 
-  // Sings the cues together, on a beat that's `wait` from now.
+  // Sings the cues together, on a beat that's `wait` from now. A held note that has no cue ends there.
   play(cues: List<Cue>, length: Duration, wait: Duration)
 
   // Silences all that's playing or waiting to play.
@@ -77,12 +77,14 @@ type Room {
   mix: GainNode,
   next_beat: F64 = 0.0,
   sounds: Map<Tone, Sound> = Map(),
+  // The notes of the last beat that was sent.
+  notes: Map<Tone, Note> = Map(),
 }
 
 type Sound { buffer: AudioBuffer, loop_start: F64 }
 
 // One voice's note, from when it's sent to the speakers.
-type Note { source: AudioBufferSourceNode, volume: GainNode }
+type Note { source: AudioBufferSourceNode, volume: GainNode, fade_start: F64 = 0.0, expects_more: Bool = false }
 
 fn Room.new() -> Room {
   context = AudioContext()
@@ -101,14 +103,36 @@ fn Room.play(edit self, cues: [Cue], length: F64, wait: F64) {
   beat = if (asked - @next_beat).abs() < 0.03 { @next_beat } else { asked }
   @next_beat = beat + length
 
+  // Each note's end is planned afresh on every beat, since the tempo or the melody may have changed.
+  var earlier = replace(edit @notes, Map()), fresh = List<Cue>()
+  now = @context.current_time
+  earlier.retain((_, note) => now < note.fade_start)
+  for cue in cues {
+    if cue.is_held and earlier.swap_remove(cue.tone) is some(note) {
+      @plan_end(note, cue, length)
+    } else {
+      fresh.push(cue)
+    }
+  }
+
+  for _, note in earlier {
+    if note.expects_more { note.fade_from(max(beat - fade_out, now)) }
+  }
+
   // A note that's late starts at once. So they're all made before any is started, or on a slow
   // device each voice would trail the one before it.
-  var fresh = List<Note>()
-  for cue in cues { fresh.push(@make_note(cue)) }
-  for note in fresh {
-    note.source.start(max(beat - voice.lead_in, 0.0))
-    note.end_at(beat + length, @context.current_time)
-  }
+  var made = List<Note>()
+  for cue in fresh { made.push(@make_note(cue)) }
+  for note in made { note.source.start(max(beat - voice.lead_in, 0.0)) }
+  for index, note in made { @plan_end(note, fresh[index], length) }
+}
+
+// A note that's late for its end still fades, since it would click otherwise.
+fn Room.plan_end(edit self, note: Note, cue: Cue, length: F64) {
+  end = @next_beat + F64(cue.beats_to_come) * length
+  fade_start = max(end - fade_out, @context.current_time)
+  note.fade_from(fade_start)
+  @notes[cue.tone] = Note { ..note, fade_start, expects_more: cue.beats_to_come > 0 }
 }
 
 fn Room.make_note(edit self, cue: Cue) -> Note {
@@ -125,12 +149,11 @@ fn Room.make_note(edit self, cue: Cue) -> Note {
   Note { source, volume }
 }
 
-// A note that's late for its end still fades, since it would click otherwise.
-fn Note.end_at(self, due: F64, now: F64) {
-  fade_start = max(due - fade_out, now)
-  @volume.gain.set_value_at_time(1, fade_start)
-  @volume.gain.linear_ramp_to_value_at_time(0, fade_start + fade_out)
-  @source.stop(fade_start + fade_out)
+fn Note.fade_from(self, time: F64) {
+  @volume.gain.cancel_scheduled_values(0)
+  @volume.gain.set_value_at_time(1, time)
+  @volume.gain.linear_ramp_to_value_at_time(0, time + fade_out)
+  @source.stop(time + fade_out)
 }
 
 fn Room.sound_of(edit self, tone: Tone) -> Sound {
@@ -145,6 +168,7 @@ fn Room.sound_of(edit self, tone: Tone) -> Sound {
 }
 
 fn Room.hush(edit self) {
+  @notes.clear()
   @voices.gain.set_target_at_time(0, @context.current_time, 0.03)
   @voices = GainNode(@context)
   @voices.connect(@mix)

@@ -52,6 +52,10 @@ pub fn toggle_hushed(singer: Int) {
 // The note that a singer can be heard singing now.
 pub fn note_of(singer: Int) -> Pitch? { heard_at(game.round, @hushed, singer, try @step) }
 
+pub fn is_holding(singer: Int) -> Bool {
+  performance.is_holding(game.round, singer, @step else return false)
+}
+
 // Whether a singer can be heard clashing with another now.
 pub fn is_clashing(singer: Int) -> Bool {
   pitch = note_of(singer) else return false
@@ -97,13 +101,14 @@ task follow_the_beat {
   }
 }
 
-live selected_note = game.selected.map(place => (place, game.round.melody.pitch(place)))
+live selected_note =
+  game.selected.map(place => (place, game.round.sign(place), game.round.melody.pitch(place)))
 
 // Between performances, the leader tries out each note as it's drawn.
 task try_out_note {
   restart on @selected_note
 
-  (_, some(pitch)) = @selected_note else return
+  (_, _, some(pitch)) = @selected_note else return
   if @is_singing or @hushed.has(0) { return }
   Speakers.play([Cue { tone: tone_of(game.setting.harmony.scale, 0, pitch) }], 280ms, 70ms)
 }

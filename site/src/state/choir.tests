@@ -159,3 +159,59 @@ test "each voice's light rides on its own thread" {
   expect tab.attribute(css(".hand circle:first-of-type"), "cy") == "-187"
   expect tab.attribute(css(".hand circle:last-of-type"), "cy") == "-119"
 }
+
+// Each sound that a guest makes, as its first step, its syllable and how many beats it lasts.
+fn sounds_of(guest: Guest) -> List<(Int, Text, Int)> {
+  var sounds = List<(Int, Text, Int)>()
+  for step, call in Speakers.play.calls {
+    cue = call.args.cues.first_where(cue => cue.tone.guest == guest) else continue
+    if cue.is_held {
+      sounds[sounds.size - 1].2 += 1
+    } else {
+      sounds.push((step, cue.tone.syllable.name, 1))
+    }
+  }
+
+  sounds
+}
+
+// The leader's sounds in a whole performance, which the guest has to make too.
+fn perform(code: Str, delay: Int) -> List<(Int, Text, Int)> {
+  tab = open_tab("/#major-0.{delay}-168-4-{code}")
+  tab.set_frame_rate(1)
+  tab.click("Sing it")
+  wait(30s)
+  expect sounds_of(:frog) == sounds_of(:cat).map(sound => (sound.0 + delay, sound.1, sound.2))
+  sounds_of(:cat)
+}
+
+test "in Frère Jacques each voice makes 42 sounds, and six last two beats" {
+  sounds = perform("01200120234t234t", 8)
+  expect sounds.size == 42
+  long = sounds.filter(sound => sound.2 != 1)
+  expect long.map(sound => sound.0) == [10, 14, 26, 30, 42, 46]
+  expect long.all(sound => sound.1 == "sol" and sound.2 == 2)
+}
+
+test "if beat 1 is a hold, each voice starts its note on entering, and stops after three laps" {
+  sounds = perform("t12230", 3)
+  expect sounds.size == 16 and sounds.sum(sound => sound.2) == 18
+  expect sounds.filter(sound => sound.1 == "do")
+    == [(0, "do", 1), (5, "do", 2), (11, "do", 2), (17, "do", 1)]
+}
+
+test "a repeated note in an old link is still two sounds" {
+  sounds = perform("a1c02d44", 4)
+  expect sounds.size == 24 and sounds[6..8] == [(6, "sol", 1), (7, "sol", 1)]
+}
+
+test "a rest is silence, and a singer doesn't say a held syllable again" {
+  tab = open_tab("/#major-0.4-168-4-atcr2d2t")
+  tab.click("Sing it")
+  for (syllables, held) in [(1, 0), (1, 1), (1, 0), (0, 0)] {
+    wait(500ms)
+    expect (tab.count(css(".syllable")), tab.count(css(".syllable.holding"))) == (syllables, held)
+  }
+
+  expect heard(:cat) == "004-4"
+}

@@ -9,6 +9,7 @@
   .swaying :global(.open) { transform-origin: 0 18px; animation: open-mouth 0.2s; }
   .swaying.back :global(.open) { animation-name: open-mouth-again; }
   .syllable { animation: rise 0.5s ease-out; }
+  .syllable.holding, .swaying.holding :global(.open) { animation: none; }
 }
 
 /* An animation only starts over when its name changes, so these two take turns. */

@@ -15,6 +15,7 @@ pub view Seats() {
 
 view Seat(singer: Int, delay: Int) {
   live mood = mood_of(singer)
+  live is_holding = choir.is_holding(singer)
   live beside =
     Spot { beat: F64(delay) + F64(game.beats) / 36.0, radius: seat_radius }.point(game.beats)
 
@@ -22,13 +23,14 @@ view Seat(singer: Int, delay: Int) {
     <g
       class="head"
       class.swaying={@mood == :singing}
+      class.holding={@is_holding}
       class.back={((choir.step else 0) + singer) % 2 == 1}
     >
       <Face guest={Guest.all[singer]} mood={@mood}/>
     </g>
   </g>
   if choir.note_of(singer) is some(pitch) {
-    <text key={choir.step} class="syllable" x={@beside.x} y={@beside.y}>
+    <text key={choir.step} class="syllable" class.holding={@is_holding} x={@beside.x} y={@beside.y}>
       {game.setting.harmony.scale.syllable(pitch).name}
     </text>
   }
