@@ -1,5 +1,5 @@
-import test_tabs { css, open_tab }
-import ../player { solve_by_hints }
+import test_tabs { BrowserTab, css, open_tab }
+import ../player { melody, solve_by_hints, type_melody, verdict }
 
 with test_tabs
 
@@ -27,4 +27,73 @@ test "a long round goes on to a second staff, with all six entries" {
 
   entries = [1, 6, 9, 14, 17, 22].flat_map(beat => tab.texts(css(".entry[data-beat='{beat}']")))
   expect entries == ["1", "2", "3", "4", "5", "6"] and tab.count(css(".entry")) == 6
+}
+
+// Reads the sheet as a musician would. A note is its syllable and its beats, and ~ is a tie.
+fn sheet(tab: BrowserTab) -> Text {
+  var words: List<Text> = [tab.texts(css(".time")).join("/")]
+  for beat in 1..=tab.count(css("dialog g[data-beat]")) {
+    if has(tab, beat, ".tie[d^='M -']") { words.push("~") }
+    if has(tab, beat, "ellipse") {
+      length = match [".hollow", ".stem", ".dot"].map(part => has(tab, beat, part)) {
+        [false, true, false] => 1
+        [true, true, false] => 2
+        [true, true, true] => 3
+        [true, false, false] => 4
+        else => panic("that isn't a note")
+      }
+
+      words.push("{tab.texts(css("[data-beat='{beat}'] .lyric")).join("")}{length}")
+    }
+
+    for (part, word) in [(".rest", "rest"), (".tie[d^='M 6']", "~"), (".bar-line", "|")] {
+      if has(tab, beat, part) { words.push(word) }
+    }
+  }
+
+  words.join(" ")
+}
+
+fn has(tab: BrowserTab, beat: Int, part: Str) -> Bool {
+  tab.count(css("dialog g[data-beat='{beat}'] {part}")) == 1
+}
+
+test "Frère Jacques can be written, is printed in four bars, and lasts through a reload and a link" {
+  set_time_limit(120s)
+  tab = open_tab("/")
+  tab.click("Lay your own")
+  tab.type("Beats", "16")
+  tab.type("Required notes", "0")
+  for label in ["Beat 5", "Beat 9", "Lay the table"] { tab.click(label) }
+  tune = "do re mi do do re mi do mi fa sol hold mi fa sol hold"
+  type_melody(tab, tune)
+  tab.reload()
+  expect melody(tab) == tune and verdict(tab) == "It's a round!"
+
+  tab.click("Share")
+  expect sheet(tab) == "4/4 do1 re1 mi1 do1 | do1 re1 mi1 do1 | mi1 fa1 sol2 | mi1 fa1 sol2"
+  (_, code) = tab.value("Link").cut('#')
+  expect melody(open_tab("/#{code else ""}", browser: "friend")) == tune
+}
+
+test "the sheet has each note's length, and ties over bar lines, staves and the join" {
+  (code, expected) = each(
+    ("0.3-168-4-t12230", "3/4 ~ 1 re1 mi1 | mi1 fa1 do1 ~"),
+    ("0.4-168-4-a1c02d44", "4/4 do1 re1 mi1 do1 | mi1 fa1 sol1 sol1"),
+    ("0.3.4--7-0ttt2r", "4/4 do4 | mi1 rest"),
+    ("0.3--7-0ttt2r", "3/4 do3 ~ | 1 mi1 rest"),
+    ("0.3--7-tt1tt2t", "4/4 ~ 2 re2 ~ | 1 mi2 ~"),
+    ("0.3--7-0ttr123ttt4t5", "4/4 do3 rest | re1 mi1 fa2 ~ | ~ 2 sol2 | la1"),
+    ("0.2--7-tt10t", "4/4 ~ 2 re1 do1 ~ | 1 ~"),
+  )
+  tab = open_tab("/#major-{code}")
+  tab.click("Share")
+  expect sheet(tab) == expected
+}
+
+test "a voice's number stays over its beat, in mid-note or on a rest" {
+  tab = open_tab("/#major-0.2.3--7-t2tr0")
+  tab.click("Share")
+  expect [1, 3, 4].flat_map(beat => tab.texts(css("g[data-beat='{beat}'] > .entry")))
+    == ["1", "2", "3"]
 }
