@@ -5,6 +5,9 @@ import ../rules/knots { Cause }
 import ../state/game
 import ./wording
 
+// With more knots than this, all their echoes would bury the threads.
+const most_with_echoes = 8
+
 // The knot whose line in the list is under the pointer, or has the focus.
 var singled_out: Cause? = none
 
@@ -12,12 +15,20 @@ pub view Tangles() {
   live has_single = game.knots.any(knot => knot.cause == @singled_out)
 
   for knot in game.knots key knot.cause {
+    is_of_interest = if @has_single {
+      knot.cause == @singled_out
+    } else {
+      game.selected is some(place) and knot.cause.involves(place)
+    }
+    has_echoes = is_of_interest or game.knots.size <= most_with_echoes
+
     <g class="knot" class.faded={@has_single and knot.cause != @singled_out}>
       for place in [knot.cause.first, knot.cause.second] {
         at = on_spoke(place, game.beats, ring_radius(game.round.melody.pitch(place) else continue))
         <circle class="culprit" data-beat={place + 1} cx={at.x} cy={at.y} r="29"/>
       }
       for index, fault in knot.faults key index {
+        if index > 0 and not has_echoes { continue }
         mark = tangle.mark_of(game.round, fault) else continue
         <g class.echo={index > 0}>
           <path class="cord" d={mark.cord}/>

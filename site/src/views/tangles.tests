@@ -1,6 +1,8 @@
 import test_tabs { BrowserTab, css, open_tab }
-import ../player { attribute_of, center_of, draw, is_at, on_table, open_round, points_in, verdict }
-import ../rules/model { crowded_scribble, sour_moments }
+import ../player {
+  attribute_of, center_of, draw, is_at, on_table, open_round, points_in, press_on, verdict,
+}
+import ../rules/model { crowded_scribble, round_from, sour_moments }
 
 with test_tabs
 
@@ -72,12 +74,21 @@ fn marks_of(tab: BrowserTab, knot: Str) -> List<(F64, F64)> {
 }
 
 test "at a table of six, each knot lights its two notes, and is tied wherever they clash" {
+  set_time_limit(120s)
   (round, moments) = (crowded_scribble(), sour_moments(crowded_scribble()))
   tab = open_round(round) else panic("it has no table")
   causes = Set.of(moments.map(moment => (moment.is_leap, moment.places())))
   expect verdict(tab) == "1 note to draw, {causes.size} knots to untie"
   expect tab.count(css(":not(.echo) > .mark")) == causes.size
-  expect tab.count(css(".mark")) == moments.size
+
+  // There are too many knots to show all their echoes, so each is seen from both of its beats.
+  var echoes = 0
+  for _ in 0..13 {
+    tab.click("Next beat")
+    echoes += tab.count(css(".echo > .mark"))
+  }
+
+  expect echoes == 2 * (moments.size - causes.size)
 
   names = ["la", "ti", "fa", "do", "-", "re", "high la", "sol", "mi", "do", "ti", "re", "sol"]
   lines = tab.texts(css(".knot-list li")).map(line => line.lower_ascii())
@@ -91,13 +102,15 @@ test "at a table of six, each knot lights its two notes, and is tied wherever th
 
     // The table has the knots in the same order as the list.
     line = "{moment.interval} clashes: {first} against {second}"
-    knot = ".leader" + " + .knot".repeat(1 + (lines.find(line) else panic("it isn't listed")))
+    number = 1 + (lines.find(line) else panic("it isn't listed"))
+    knot = ".leader" + " + .knot".repeat(number)
     for place in moment.places() {
       glow = center_of(tab, "{knot} > .culprit[data-beat='{place + 1}']")
       bead = points_in(attribute_of(tab, ".bead[data-beat='{place + 1}']", "transform"))
       expect is_at(glow, bead[0])
     }
 
+    tab.focus(css(".knot-list li:nth-child({number})"))
     between = on_table(F64(moment.beat) / 13.0, F64(moment.from.pitch + moment.to.pitch) / 2.0)
     expect marks_of(tab, knot).any(mark => is_at(mark, between))
   }
@@ -117,4 +130,19 @@ test "Tab singles out each knot in turn, just as pointing at its line does" {
     tab.hover(css(".knot-list li:nth-child({index + 1})"))
     expect marks_of(tab, ".knot:not(.faded)") == marks
   }
+}
+
+test "past eight knots, only a singled-out knot has echoes, or else the selected beat's" {
+  set_time_limit(120s)
+  tab = open_round(round_from([0, 9], "do ".repeat(9) + "re ".repeat(9)))
+    else panic("it has no table")
+  expect tab.count(css(".knot")) == 9 and tab.count(css(".mark")) == 9
+
+  tab.click("Previous beat")
+  expect tab.count(css(".echo")) == 1 and tab.count(css("[data-beat='18'] ~ .echo")) == 1
+  tab.focus(css(".knot-list li:nth-child(2)"))
+  expect tab.count(css(".echo")) == 1 and tab.count(css("[data-beat='2'] ~ .echo")) == 1
+
+  press_on(tab, 18, "r")
+  expect tab.count(css(".knot")) == 8 and tab.count(css(".echo")) == 8
 }
