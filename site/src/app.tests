@@ -101,6 +101,17 @@ test "the largest table fits a phone" {
   expect not tab.overflows_horizontally(css("html"))
 }
 
+test "on a phone, the rings' names and the beats' numbers are at least 12 pixels high" {
+  set_time_limit(120s)
+  tab = open_tab("/")
+  tab.click("The Midnight Feast")
+  for (width, height) in [(360, 740), (740, 360)] {
+    tab.resize(width, height)
+    expect tab.bounding_box(css(".ring-name", text: "sol")).height >= 12.0
+    expect tab.bounding_box(css(".beat-number", text: "24")).height >= 12.0
+  }
+}
+
 test "nothing breaks when it's used at random" {
   set_time_limit(120s)
   tab = open_tab("/")

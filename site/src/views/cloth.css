@@ -14,3 +14,9 @@ text { text-anchor: middle; dominant-baseline: central; }
   paint-order: stroke;
   font: italic 19px var(--font-heading);
 }
+
+/* On a phone, either way up, the table is drawn at about a third of its size. */
+@media (width < 40rem), (height < 32rem) {
+  .beat-number { stroke: #5e3719; stroke-width: 7; stroke-linejoin: round; paint-order: stroke; font-size: 34px; }
+  .ring-name { fill: #5c4620; font: 600 35px var(--font-sans); }
+}
