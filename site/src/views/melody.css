@@ -15,5 +15,5 @@ path { fill: none; stroke-linecap: round; stroke-linejoin: round; }
 .required text { fill: #3d2905; }
 .hold circle { fill: #fffaec; stroke: var(--ink); stroke-width: 4; }
 
-.rest .shade { stroke: rgb(52 64 110 / 0.13); stroke-width: 26; }
+.rest .shade { stroke: rgb(52 64 110 / 0.18); stroke-width: 26; }
 .rest .sign { fill: var(--ink); stroke: #fffaec; stroke-width: 2.5; paint-order: stroke; }

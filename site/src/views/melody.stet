@@ -1,5 +1,5 @@
 // The melody, as a thread with beads on it, and each guest's copy of it.
-import ../drawing/geometry { degrees, on_spoke, ring_radius }
+import ../drawing/geometry { degrees, on_spoke, ring_gap, ring_radius }
 import ../drawing/notation { rest_path }
 import ../drawing/thread
 import ../rules/guests { Guest }
@@ -65,17 +65,17 @@ pub view Beads() {
   }
 }
 
-// A rest is on no ring, so it shades its whole spoke.
+// A rest is on no ring, so it shades its whole spoke. Its sign is far out, where threads are few.
 pub view Rests() {
   (inner, outer) = (ring_radius(0), ring_radius(top_pitch))
 
   for place, sign in game.round.melody.signs key place {
     if sign != :rest { continue }
     (from, to) = (on_spoke(place, game.beats, inner), on_spoke(place, game.beats, outer))
-    middle = on_spoke(place, game.beats, (inner + outer) / 2.0)
+    at = on_spoke(place, game.beats, outer - ring_gap / 2.0)
     <g class="rest" data-beat={place + 1}>
       <path class="shade" d="M {from.svg()} {to.svg()}"/>
-      <path class="sign" d={rest_path} transform="translate({middle.svg()}) scale(2.2)"/>
+      <path class="sign" d={rest_path} transform="translate({at.svg()}) scale(2.2)"/>
     </g>
   }
 }

@@ -72,7 +72,7 @@ test "every thread runs level and thick through a hold, and breaks at a rest" {
   tab = open_round(round_from([0, 3, 4], "hold do rest la la - do' mi"))
     else panic("it has no table")
   expect melody(tab) == "hold do rest la la - do mi"
-  expect is_at(points_in(attribute_of(tab, ".rest .sign", "transform"))[0], on_table(0.25, 3.5))
+  expect is_at(points_in(attribute_of(tab, ".rest .sign", "transform"))[0], on_table(0.25, 6.5))
 
   for singer in 0..3 {
     line = points_in(attribute_of(tab, "{voice_of(singer)} > .thread", "d"))
