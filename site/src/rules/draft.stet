@@ -1,9 +1,10 @@
 // The player's melody, as it stands.
-import ./melody { Melody, Refusal, Sign }
+import ./melody { Refusal, Sign }
 import ./mending { mend }
 import ./puzzle { Puzzle }
-import ./round { Round }
+import ./round { Round, a_copy_passes_too }
 import ./scale { Pitch }
+import ./steps { open_steps, step_toward }
 
 // Changing the rhythm of one beat counts for more than changing every pitch of the longest loop.
 const cost_of_rhythm = 25
@@ -36,6 +37,8 @@ pub fn Draft.solved(take puzzle: Puzzle) -> Draft {
 // Writes on one beat, or says why it can't.
 pub fn Draft.write(edit self, place: Int, sign: Sign) -> Refusal? {
   require 0 <= place < @round.setting.beats
+  claim @puzzle == old @puzzle
+  claim if result is none { @round.sign(place) == sign } else { @round == old @round }
 
   if @puzzle.is_required(place) { return :required }
   @round.melody.write(place, sign)
@@ -89,10 +92,15 @@ pub fn Draft.take_hint(edit self) -> Int? {
   @adopt_nearer_answer()
 
   goal = @puzzle.answer.melody
-  places =
-    @round.setting.places().filter(place => step_toward(@round.melody, goal, place) is not none)
+  places = open_steps(@round.melody, goal)
+
+  // So there's always a hint to give.
+  proof a_copy_passes_too(@puzzle.answer, old @round)
+  prove not goal.signs.has(:undrawn)
+  prove @round.melody.signs != goal.signs
+  prove not places.is_empty()
   place = places.first_where(place => @round.sign(place) != :undrawn) else places[0]
-  @round.melody = step_toward(@round.melody, goal, place) else panic("this step was just tried")
+  @round.melody = step_toward(@round.melody, goal, place) else panic("this step is open")
   proof one_note_nearer(old @round, @round, @puzzle.answer, place)
   place
 }
@@ -106,15 +114,6 @@ fn Draft.adopt_nearer_answer(edit self) {
   if distance(@round, found) >= distance(@round, @puzzle.answer) { return }
   puzzle = Puzzle.from_round(found, @puzzle.required_places) else return
   if puzzle.admits(@round) { @puzzle = puzzle }
-}
-
-// The melody with one beat changed to the goal's. It's none if they already agree there, or if
-// another beat has to change first, as a hold's note may.
-fn step_toward(melody: Melody, goal: Melody, place: Int) -> Melody? {
-  if melody.signs[place] == goal.signs[place] { return none }
-  var signs = copy melody.signs
-  signs[place] = goal.signs[place]
-  Melody.from_signs(signs)
 }
 
 // How much of a melody has to change, to make it into the goal.

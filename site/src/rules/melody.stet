@@ -18,9 +18,9 @@ pub fn Sign.is_timed_like(self, other: Sign) -> Bool {
 // Why a hold or a rest can't be written.
 pub table Refusal | reason: Str {
   nothing_to_hold | "A hold can't follow a rest or an undrawn beat."
-  too_long | "A note lasts four beats at most."
-  no_rests_left | "No rests are left. Only a quarter of the beats may be rests."
-  required | "A required beat always starts a note."
+  too_long        | "A note lasts four beats at most."
+  no_rests_left   | "No rests are left. Only a quarter of the beats may be rests."
+  required        | "A required beat always starts a note."
 }
 
 // Only this file can make or change one, so these hold however a melody came about.
@@ -118,11 +118,13 @@ pub fn Melody.rests_left(self) -> Int {
 }
 
 // The place that's some beats later, which may be across the join.
-pub fn Melody.ahead(self, place: Int, beats: Int) -> Int { (place + beats) % @signs.size }
+fn Melody.ahead(self, place: Int, beats: Int) -> Int { (place + beats) % @signs.size }
 
 // How many holds come straight after a beat.
 pub fn Melody.holds_after(self, place: Int) -> Int {
   require 0 <= place < @signs.size
+  claim 0 <= result <= 3 and @signs[@ahead(place, result + 1)] != :hold
+  claim every beats in 1..=result { @signs[@ahead(place, beats)] == :hold }
 
   for count in 0..longest_note - 1 {
     if @signs[@ahead(place, count + 1)] != :hold { return count }
@@ -135,19 +137,68 @@ pub fn Melody.holds_after(self, place: Int) -> Int {
 pub fn Melody.is_held_from(self, place: Int, other: Int) -> Bool {
   require 0 <= place < @signs.size and 0 <= other < @signs.size
 
+  spec one = before(@signs, other)
+  spec two = before(@signs, one)
+  claim result
+    == (@signs[other] == :hold
+      and (one == place
+        or (@signs[one] == :hold
+          and (two == place or (@signs[two] == :hold and before(@signs, two) == place)))))
+
   0 < (other - place).floor_mod(@signs.size) <= @holds_after(place)
 }
 
 // Changes one beat, or says why it can't. Holds that are left with no note become undrawn.
 pub fn Melody.write(edit self, place: Int, sign: Sign) -> Refusal? {
   require 0 <= place < @signs.size
+  claim @signs.size == old @signs.size
+  claim if result is none { @signs[place] == sign } else { identical(self, old self) }
+  claim if result is none {
+    every other in 0..@signs.size {
+      is_orphan = sign is :rest | :undrawn and (old self).is_held_from(place, other)
+      other == place or @signs[other] == if is_orphan { :undrawn } else { old @signs[other] }
+    }
+  }
+
+  // Nothing is refused unless it would break a rule.
+  claim (result is none) == match sign {
+    :note(_) | :undrawn => true
+    :rest => old @signs[place] == :rest or old @rests_left() > 0
+    :hold => is_well_timed((old @signs).with_item_at(place, :hold))
+  }
 
   signs = List.filled_by(@signs.size, other => {
     if other == place { return sign }
     if sign is :rest | :undrawn and @is_held_from(place, other) { :undrawn } else { @signs[other] }
   })
 
+  proof fewer_rests(signs, @signs.with_item_at(place, sign))
+  prove every other in 0..signs.size {
+    sign == :hold or signs[other] != :hold or sounding(signs, other) is not none
+  } by {
+    keeps_its_note(self, signs, place, other)
+  }
+
   refusal = refusal_of(signs)
   if refusal is none { @signs = signs }
   refusal
+}
+
+// A hold that outlasts an edit still has a note to continue.
+proof fn keeps_its_note(melody: Melody, signs: [Sign], place: Int, hold: Int) {
+  require signs.size == melody.signs.size and 0 <= place < signs.size and 0 <= hold < signs.size
+  require every other in 0..signs.size {
+    is_orphan = signs[place] is :rest | :undrawn and melody.is_held_from(place, other)
+    other == place or signs[other] == if is_orphan { :undrawn } else { melody.signs[other] }
+  }
+
+  claim signs[place] == :hold or signs[hold] != :hold or sounding(signs, hold) is not none
+}
+
+pub proof fn fewer_rests(fewer: [Sign], more: [Sign]) {
+  require fewer.size == more.size
+  require every place in 0..fewer.size { fewer[place] != :rest or more[place] == :rest }
+  claim fewer.count(sign => sign == :rest) <= more.count(sign => sign == :rest)
+
+  if fewer.size > 0 { fewer_rests(fewer[1..], more[1..]) }
 }

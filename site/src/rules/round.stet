@@ -203,3 +203,22 @@ pub proof fn whatever_sounds_sweet_passes(round: Round) {
 
   claim round.is_harmonious()
 }
+
+pub proof fn a_copy_passes_too(round: Round, same: Round) {
+  require round.is_harmonious() and round.setting == same.setting
+  claim if round.melody.signs == same.melody.signs { same.is_harmonious() }
+
+  if round.melody.signs != same.melody.signs { return }
+  prove every interval: Interval {
+    round.setting.harmony.is_clash(interval) == same.setting.harmony.is_clash(interval)
+  }
+
+  prove every beat in 0..same.setting.beats {
+    every singer in 0..same.setting.singers() { same.is_clean(beat, singer) }
+  } by {
+    prove round.is_clean(beat, singer)
+    prove every other in singer + 1..same.setting.singers() {
+      round.clashes(beat, singer, other) == same.clashes(beat, singer, other)
+    }
+  }
+}

@@ -19,8 +19,11 @@ pub fn cues_at(round: Round, hushed: Set<Int>, step: Int) -> List<Cue> {
       and cue.tone.syllable == scale.syllable(pitch)
   }
 
-  // A cue goes on with a sound just where that singer's part has a hold.
-  claim every cue in result { cue.is_held == is_holding(round, Int(cue.tone.guest), step) }
+  // A cue goes on with a sound just where that singer's part has a hold, and says when it ends.
+  claim every cue in result {
+    cue.is_held == is_holding(round, Int(cue.tone.guest), step)
+      and cue.beats_to_come == beats_to_come(round, Int(cue.tone.guest), step)
+  }
 
   // Everyone who has a note sings it once, unless they're hushed.
   claim every singer in 0..round.setting.singers() {
@@ -32,7 +35,12 @@ pub fn cues_at(round: Round, hushed: Set<Int>, step: Int) -> List<Cue> {
   for singer, delay in round.setting.delays {
     pitch = heard_at(round, hushed, singer, step) else continue
     tone = tone_of(round.setting.harmony.scale, singer, pitch)
-    cues.push(Cue { tone, pan: on_spoke(delay, round.setting.beats, 0.7).x, is_held: is_holding(round, singer, step), beats_to_come: beats_to_come(round, singer, step) })
+    cues.push(Cue {
+      tone,
+      pan: on_spoke(delay, round.setting.beats, 0.7).x,
+      is_held: is_holding(round, singer, step),
+      beats_to_come: beats_to_come(round, singer, step),
+    })
   }
 
   cues

@@ -6,14 +6,16 @@ import ./voice { Tone }
 // A note dies away over its last so many seconds, to run into the next.
 const fade_out = 0.12
 
-// `pan` goes from -1 on the left to 1 on the right. A cue that `is_held` goes on with the sound from the beat before, and `beats_to_come` is how many more such cues to expect.
+// `pan` goes from -1 on the left to 1 on the right. A cue that `is_held` goes on with the sound
+// from the beat before, and `beats_to_come` is how many more such cues to expect.
 pub data Cue { tone: Tone, pan: F64 = 0.0, is_held: Bool = false, beats_to_come: Int = 0 }
 
 pub port Speakers {
   // Gets the cues ready to play. That can take most of a beat, so call it as early as possible.
   rehearse(cues: List<Cue>)
 
-  // Sings the cues together, on a beat that's `wait` from now. A held note that has no cue ends there.
+  // Sings the cues together, on a beat that's `wait` from now. A held note that has no cue ends
+  // there.
   play(cues: List<Cue>, length: Duration, wait: Duration)
 
   // Silences all that's playing or waiting to play.
@@ -84,7 +86,12 @@ type Room {
 type Sound { buffer: AudioBuffer, loop_start: F64 }
 
 // One voice's note, from when it's sent to the speakers.
-type Note { source: AudioBufferSourceNode, volume: GainNode, fade_start: F64 = 0.0, expects_more: Bool = false }
+type Note {
+  source: AudioBufferSourceNode,
+  volume: GainNode,
+  fade_start: F64 = 0.0,
+  expects_more: Bool = false,
+}
 
 fn Room.new() -> Room {
   context = AudioContext()
@@ -103,7 +110,8 @@ fn Room.play(edit self, cues: [Cue], length: F64, wait: F64) {
   beat = if (asked - @next_beat).abs() < 0.03 { @next_beat } else { asked }
   @next_beat = beat + length
 
-  // Each note's end is planned afresh on every beat, since the tempo or the melody may have changed.
+  // Each note's end is planned afresh on every beat, since the tempo or the melody may have
+  // changed.
   var earlier = replace(edit @notes, Map()), fresh = List<Cue>()
   now = @context.current_time
   earlier.retain((_, note) => now < note.fade_start)

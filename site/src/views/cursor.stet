@@ -68,10 +68,22 @@ pub view NoteBar() {
 // These stay enabled where the rules forbid them, so that a press can say why.
 pub view RhythmBar() {
   <div class="tray rhythm-bar" role="group" aria-label="Rhythm">
-    <button class="ghost" data-tip="Continues the note on the beat before" data-tip-keys="T" disabled={game.selected is none} on.click={game.write_selected(:hold)}>
+    <button
+      class="ghost"
+      data-tip="Continues the note on the beat before"
+      data-tip-keys="T"
+      disabled={game.selected is none}
+      on.click={game.write_selected(:hold)}
+    >
       "Hold"
     </button>
-    <button class="ghost" data-tip="Makes this beat silent" data-tip-keys="R" disabled={game.selected is none} on.click={game.write_selected(:rest)}>
+    <button
+      class="ghost"
+      data-tip="Makes this beat silent"
+      data-tip-keys="R"
+      disabled={game.selected is none}
+      on.click={game.write_selected(:rest)}
+    >
       "Rest"
     </button>
     <p aria-live="polite">"{game.round.melody.rests_left().with_noun("rest")} left"</p>

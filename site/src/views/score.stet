@@ -64,20 +64,27 @@ view Beat(round: Round, place: Int, column: Int, columns: Int) {
       // Middle C is on the first ledger line below the staff.
       y = 50 - 5 * scale.white_key(head.pitch)
       <Note place={place} beats={head.beats} y={y}/>
-      if not head.is_tied_in { <text class="lyric" y="86">{scale.syllable(head.pitch).name}</text> }
+      if not head.is_tied_in {
+        <text class="lyric" y="86">{scale.syllable(head.pitch).name}</text>
+      }
 
       // A tie that runs off a staff is drawn in two halves.
       reach = min(F64(head.beats) * gap, (F64(beats_left) - 0.5) * gap + 12.0)
       if head.is_tied_in and column == 0 { <Tie from={-0.5 * gap - 8.0} to={0.0} y={y}/> }
       if head.is_tied_out { <Tie from={0.0} to={reach} y={y}/> }
     }
-    if round.sign(place) == :rest { <path class="rest" transform="translate(0 20)" d={rest_path}/> }
+    if round.sign(place) == :rest {
+      <path class="rest" transform="translate(0 20)" d={rest_path}/>
+    }
     if round.setting.delays.find(place) is some(singer) {
       <circle cy="-22" r="10" fill={Guest.all[singer].color}/>
       <text class="entry" data-beat={place + 1} y="-22">"{singer + 1}"</text>
     }
     if (place + 1) % beats_in_a_bar(round.setting) == 0 and place + 1 < round.setting.beats {
-      <path class="bar-line" d="M {if beats_left == 1 { staff_end - x } else { gap / 2.0 }} 0 v 40"/>
+      <path
+        class="bar-line"
+        d="M {if beats_left == 1 { staff_end - x } else { gap / 2.0 }} 0 v 40"
+      />
     }
   </g>
 }
@@ -89,17 +96,29 @@ view Note(place: Int, beats: Int, y: Int) {
   if beats == 4 {
     <ellipse class="hollow" data-beat={place + 1} cy={y} rx="7.2" ry="4.2"/>
   } else {
-    <ellipse class.hollow={beats > 1} data-beat={place + 1} cy={y} rx="6.4" ry="4.5" transform="rotate(-20 0 {y})"/>
+    <ellipse
+      class.hollow={beats > 1}
+      data-beat={place + 1}
+      cy={y}
+      rx="6.4"
+      ry="4.5"
+      transform="rotate(-20 0 {y})"
+    />
     <path class="stem" d={if y > 20 { "M 5.7 {y - 1} v -32" } else { "M -5.7 {y + 1} v 32" }}/>
   }
 
   // A dot goes in a space, and never on a line.
-  if beats == 3 { <circle class="dot" cx="14" cy={if y % 10 == 0 { y - 5 } else { y }} r="2"/> }
+  if beats == 3 {
+    <circle class="dot" cx="14" cy={if y % 10 == 0 { y - 5 } else { y }} r="2"/>
+  }
 }
 
 // It curves away from the stems.
 view Tie(from: F64, to: F64, y: Int) {
   side = if y > 20 { 1 } else { -1 }
 
-  <path class="tie" d="M {from + 6.0} {y + 6 * side} Q {(from + to) / 2.0} {y + 17 * side} {to - 6.0} {y + 6 * side}"/>
+  <path
+    class="tie"
+    d="M {from + 6.0} {y + 6 * side} Q {(from + to) / 2.0} {y + 17 * side} {to - 6.0} {y + 6 * side}"
+  />
 }
