@@ -44,7 +44,12 @@ pub fn beats_to_come(round: Round, singer: Int, step: Int) -> Int {
   claim every later in step + 1..=step + result { is_holding(round, singer, later) }
 
   var count = 0
-  while is_holding(round, singer, step + count + 1) { count += 1 }
+  while is_holding(round, singer, step + count + 1) {
+    decreases round.setting.delays[singer] + laps * round.setting.beats - step - count
+
+    count += 1
+  }
+
   count
 }
 

@@ -33,6 +33,11 @@ pub fn cues_at(round: Round, hushed: Set<Int>, step: Int) -> List<Cue> {
 
   var cues = List<Cue>()
   for singer, delay in round.setting.delays {
+    invariant every other in 0..round.setting.singers() {
+      has_sung = other < singer and heard_at(round, hushed, other, step) is not none
+      cues.count(cue => Int(cue.tone.guest) == other) == if has_sung { 1 } else { 0 }
+    }
+
     pitch = heard_at(round, hushed, singer, step) else continue
     tone = tone_of(round.setting.harmony.scale, singer, pitch)
     cues.push(Cue {
