@@ -93,11 +93,9 @@ pub fn Draft.take_hint(edit self) -> Int? {
 
   goal = @puzzle.answer.melody
   places = open_steps(@round.melody, goal)
-
-  // So there's always a hint to give.
   proof a_copy_passes_too(@puzzle.answer, old @round)
-  prove not goal.signs.has(:undrawn)
-  prove @round.melody.signs != goal.signs
+
+  // So there's always a hint that the rules of rhythm allow.
   prove not places.is_empty()
   place = places.first_where(place => @round.sign(place) != :undrawn) else places[0]
   @round.melody = step_toward(@round.melody, goal, place) else panic("this step is open")

@@ -173,26 +173,15 @@ pub fn Melody.write(edit self, place: Int, sign: Sign) -> Refusal? {
   })
 
   proof fewer_rests(signs, @signs.with_item_at(place, sign))
+
+  // A hold that outlasts the edit still has a note to continue.
   prove every other in 0..signs.size {
     sign == :hold or signs[other] != :hold or sounding(signs, other) is not none
-  } by {
-    keeps_its_note(self, signs, place, other)
   }
 
   refusal = refusal_of(signs)
   if refusal is none { @signs = signs }
   refusal
-}
-
-// A hold that outlasts an edit still has a note to continue.
-proof fn keeps_its_note(melody: Melody, signs: [Sign], place: Int, hold: Int) {
-  require signs.size == melody.signs.size and 0 <= place < signs.size and 0 <= hold < signs.size
-  require every other in 0..signs.size {
-    is_orphan = signs[place] is :rest | :undrawn and melody.is_held_from(place, other)
-    other == place or signs[other] == if is_orphan { :undrawn } else { melody.signs[other] }
-  }
-
-  claim signs[place] == :hold or signs[hold] != :hold or sounding(signs, hold) is not none
 }
 
 pub proof fn fewer_rests(fewer: [Sign], more: [Sign]) {

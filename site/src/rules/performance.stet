@@ -40,6 +40,7 @@ pub fn is_holding(round: Round, singer: Int, step: Int) -> Bool {
 // How many more beats a singer holds their note for, after this step.
 pub fn beats_to_come(round: Round, singer: Int, step: Int) -> Int {
   require 0 <= singer < round.setting.singers() and step >= 0
+  claim terminates
   claim result >= 0 and not is_holding(round, singer, step + result + 1)
   claim every later in step + 1..=step + result { is_holding(round, singer, later) }
 

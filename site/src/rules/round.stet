@@ -39,9 +39,6 @@ pub fn Round.passes(self) -> Bool {
   claim result == @is_harmonious()
 
   faults = @faults()
-  prove faults.is_empty() or faults.has(faults[0])
-  prove faults.is_empty() or @has_fault(faults[0])
-  prove faults.is_empty() or not @is_clean(faults[0].beat, faults[0].singer)
   prove every beat in 0..@setting.beats {
     every singer in 0..@setting.singers() { not faults.is_empty() or @is_clean(beat, singer) }
   } by {
@@ -62,7 +59,6 @@ proof fn clean_without_faults(round: Round, faults: [Fault], beat: Int, singer: 
     not round.clashes(beat, singer, other)
   } by {
     prove not faults.has(Fault { beat, singer, kind: :clash(other) })
-    prove not round.has_fault(Fault { beat, singer, kind: :clash(other) })
   }
 }
 
@@ -163,7 +159,6 @@ pub proof fn nothing_sour_is_heard(round: Round, beat: Int, singer: Int, other: 
 
   prove round.is_clean(beat, singer) and round.is_clean(beat, other)
   prove (beat + 1) % round.setting.beats == round.setting.after(beat)
-  prove not round.clashes(beat, min(singer, other), max(singer, other))
   prove every a: Pitch {
     every b: Pitch { harmony.interval(a, b) == harmony.interval(b, a) }
   }
@@ -209,16 +204,10 @@ pub proof fn a_copy_passes_too(round: Round, same: Round) {
   claim if round.melody.signs == same.melody.signs { same.is_harmonious() }
 
   if round.melody.signs != same.melody.signs { return }
-  prove every interval: Interval {
-    round.setting.harmony.is_clash(interval) == same.setting.harmony.is_clash(interval)
-  }
 
   prove every beat in 0..same.setting.beats {
     every singer in 0..same.setting.singers() { same.is_clean(beat, singer) }
   } by {
     prove round.is_clean(beat, singer)
-    prove every other in singer + 1..same.setting.singers() {
-      round.clashes(beat, singer, other) == same.clashes(beat, singer, other)
-    }
   }
 }

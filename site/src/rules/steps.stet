@@ -74,11 +74,7 @@ proof fn only_the_goal_is_a_dead_end(signs: [Sign], goal: [Sign]) {
   claim if is_dead_end(signs, goal) { signs == goal }
 
   if not is_dead_end(signs, goal) { return }
-  prove every place in 0..goal.size {
-    goal[place] is not :note(_) or signs[place] == goal[place]
-  } by {
-    a_note_can_go_in(signs, goal, place)
-  }
+  prove every place in 0..goal.size { goal[place] is not :note(_) or signs[place] == goal[place] }
 
   prove every place in 0..goal.size {
     goal[place] != :hold or signs[place] is :note(_) | :hold
@@ -89,15 +85,6 @@ proof fn only_the_goal_is_a_dead_end(signs: [Sign], goal: [Sign]) {
   prove every place in 0..goal.size { goal[place] != :rest or signs[place] == :rest } by {
     a_rest_can_go_in(signs, goal, place)
   }
-
-  prove every place in 0..goal.size { signs[place] == goal[place] } by {
-    a_hold_can_go_in(signs, goal, place)
-  }
-}
-
-proof fn a_note_can_go_in(signs: [Sign], goal: [Sign], place: Int) {
-  require signs.size == goal.size and is_well_timed(signs) and 0 <= place < goal.size
-  claim goal[place] is not :note(_) or signs[place] == goal[place] or is_open(signs, goal, place)
 }
 
 // Of a note's holds, the first that's missing can go in.
@@ -108,7 +95,7 @@ proof fn a_silence_can_be_filled(signs: [Sign], goal: [Sign], place: Int) {
   one = back(goal.size, place)
   a_note_can_grow(signs, goal, back(goal.size, one))
   a_note_can_grow(signs, goal, one)
-  a_note_can_grow(signs, goal, place)
+  a_note_can_grow(signs, goal, place)  // It may be this one.
 }
 
 proof fn a_note_can_grow(signs: [Sign], goal: [Sign], place: Int) {
@@ -126,7 +113,7 @@ proof fn a_rest_can_go_in(signs: [Sign], goal: [Sign], place: Int) {
 
   one = onward(goal.size, place)
   two = onward(goal.size, one)
-  a_note_can_shrink(signs, goal, place)
+  a_note_can_shrink(signs, goal, place)  // It may be right here.
   a_note_can_shrink(signs, goal, one)
   a_note_can_shrink(signs, goal, two)
   a_note_can_shrink(signs, goal, onward(goal.size, two))
@@ -140,11 +127,4 @@ proof fn a_note_can_shrink(signs: [Sign], goal: [Sign], place: Int) {
   }
 
   fewer_rests(signs.with_item_at(place, goal[place]), goal)
-}
-
-proof fn a_hold_can_go_in(signs: [Sign], goal: [Sign], place: Int) {
-  require is_well_timed(signs) and is_well_timed(goal)
-  require has_the_notes(signs, goal) and sounds_at_holds(signs, goal) and 0 <= place < goal.size
-  require every other in 0..goal.size { signs[other] != :hold or goal[other] == :hold }
-  claim goal[place] != :hold or signs[place] == :hold or is_open(signs, goal, place)
 }
