@@ -2,7 +2,7 @@
 
 Draw one melody round a table, so that it harmonizes with the delayed copies of itself that the guests sing.
 
-Each spoke is a beat, and each ring is a note. Draw a loop through the brass pins, which are the required notes. Each guest's thread follows yours from their own seat, and a knot appears wherever two voices clash or one leaps too far. Untie them all, and the candle lights and the guests sing your round, in voices that the page synthesizes.
+Each spoke is a beat, and each ring is a note. Draw a loop through the brass pins, which are the required notes, and give it a rhythm with holds and rests. Each guest's thread follows yours from their own seat, and a knot appears wherever two voices clash or one leaps too far. Untie them all, and the candle lights and the guests sing your round, in voices that the page synthesizes.
 
 There are ten tables, from two singers to six, and you can lay more of your own. You can ask for a hint or for new required notes, work by keyboard, see a finished round as sheet music, and send it as a link. "How to play" has the details.
 
@@ -18,29 +18,34 @@ It's written in Stet, whose pages are experimental. It has only been tried in Ch
 
 The proofs are about the rules' own functions, when they return. None covers what's drawn or what the browser plays, and none rules out a panic.
 
-**Every voice sings exactly the same notes, shifted by a whole number of beats.**
+**Each hold continues a note of four beats at most, and at most a quarter of the beats are rests.**
 
-- *Proved:* Each singer's part is the melody three times over, starting at their delay, with silence before and after. Those are the notes that are judged. A performance's length takes in everyone's part, and ends on the last singer's last note. The cues for a beat have one tone for each singer who has a note and isn't hushed, with that singer's own pitch and syllable, and no others.
-- *Only tested:* That the conductor sends those cues for every beat, on time. That each guest's sound has a piano's pitch, on every note of every scale. That in the built site six voices start together, a beat after the last, at several tempos and on a slow device. That each thread is the leader's line, turned to its singer's seat.
+- *Proved:* That's so of every melody, however it came about. An edit to a melody is refused just when it would break that rule, and then nothing changes. Otherwise it changes its one beat, and a rest or a rubbing out also leaves the holds after it undrawn.
+- *Only tested:* That the keys, buttons and strokes make those edits, and the reason that's shown for a refusal.
+
+**Every voice sings exactly the same notes, lengths and rests, shifted by a whole number of beats.**
+
+- *Proved:* Each singer's part is the melody three times over, starting at their delay, with silence before and after. Those are the notes that are judged. A singer goes on with a note just where the melody has a hold, except as they enter. A performance's length takes in everyone's part, and ends on the last singer's last beat. The cues for a beat have one tone for each singer who has a note and isn't hushed, with that singer's own pitch and syllable, and no others. Each says whether it's held, and for how much longer.
+- *Only tested:* That the conductor sends those cues for every beat, on time. That each guest's sound has a piano's pitch, on every note of every scale. That in the built site six voices start together, a beat after the last, at several tempos and on a slow device. That a held note is one unbroken sound there, and that a change in mid-note is heard on the next beat. That the sheet music has the same notes, lengths and rests. That each thread is the leader's line, turned to its singer's seat.
 
 **Clashes are judged by the displayed table of intervals, including across the loop's join.**
 
-- *Proved:* A round passes if, and only if, every beat has a note, no two singers ever sing an interval that the table's rules call a clash, and nobody leaps too far, even from the last beat to the first. Each interval is named rightly, given the scale's semitones. Every clash and every leap that's too far is in a knot, and nothing else is. A knot names its two notes and their interval, and the same clash or leap never makes two knots.
+- *Proved:* A round passes if, and only if, every beat has a note, a hold or a rest, no two singers ever sing an interval that the table's rules call a clash, and nobody leaps too far from one beat to the next, even from the last to the first. Each interval is named rightly, given the scale's semitones. Every clash and every leap that's too far is in a knot, and nothing else is. A knot names its two notes and their interval, and the same clash or leap never makes two knots.
 - *Only tested:* The scales' semitones. That each ruling in the table on the screen is the one that the knots and the candle go by. Where the knots are drawn, and which pitches the guide offers, which are both checked against a separate plain model.
 
 **The required notes always come from a round that passes.**
 
-- *Proved:* Every puzzle holds a whole passing round, whether it was built in, composed, saved or read from a link. The player's melody is for that round's table, and always has its notes at the required places.
+- *Proved:* Every puzzle holds a whole passing round, whether it was built in, composed, saved or read from a link. The player's melody is for that round's table, and always starts its notes at the required places.
 - *Checked on every call:* That holds because each round goes before the judge as it's made into a puzzle, and is refused just when it doesn't pass. The composer and the reading of codes aren't proved themselves.
-- *Only tested:* That the composer finds a round, for the table that was asked for. At a very tight table of your own, that may be one held note. If unisons clash it may find none, and then it says so and lays nothing.
+- *Only tested:* That the composer finds a round, for the table that was asked for. At a very tight table of your own, that may stay on one pitch. If unisons clash it may find none, and then it says so and lays nothing.
 
 **Hints lead to a round.**
 
-- *Proved:* There's a hint for every melody that doesn't pass. Each changes one note, never a required one, to the note that a passing round has there, and brings the melody nearer to that round. It leaves the beats, the seats, the intervals and the pins as they were.
+- *Proved:* There's a hint for every melody that doesn't pass. Each changes what's written on one beat, never a required one, to what a passing round has there, and brings the melody nearer to that round. A note that it moves takes its holds along. It leaves the beats, the seats, the intervals and the pins as they were.
 - *Checked on every call:* Whatever the search proposes goes before the judge too.
-- *Only tested:* That the search returns, and that hints keep much of your tune.
+- *Only tested:* That the search returns, that hints keep much of your tune, and that they keep your rhythm where they can. The search has a limit, so it could miss a way to do that.
 
-Strokes, undo, saving, links and the sheet music are only tested, and so is that a link stays in the site's folder. The voices' loudness has been measured, but nobody has listened to them yet.
+Strokes, undo, saving and links are only tested, and so is that a link stays in the site's folder. The voices' loudness has been measured, but nobody has listened to them yet.
 
 ## Holds and rests
 
@@ -63,7 +68,11 @@ Each beat starts a note, holds the note on the beat before, or is a rest.
 - A hushed guest's knots still count.
 - Only Escape or an interrupted touch abandons a stroke. Any other change in mid-stroke keeps what has been drawn so far.
 - Each voice sings the melody three times, and the singing starts by itself when you complete a round.
-- Notes are synthesized a beat ahead, and kept. On a slow device, a beat can still come late while the tempo or the melody is being changed, with its voices together.
+- Notes are synthesized a beat ahead, and kept. On a slow device, a beat can still come late while the melody or who's hushed is being changed, with its voices together.
+- If a note is moved in mid-note, or its singer is no longer hushed, they start its syllable on the next beat and sing what's left of it.
+- Up or Down on a hold starts a new note, a ring away from the held one if there's room. On a rest, as on an undrawn beat, it starts level with the beat before.
+- A hint would rather move any number of notes than change one beat's rhythm. It makes up no holds or rests, and nor does the composer. It may bring one back from a friend's round, or from the melody that an earlier hint was for.
+- A note that's tied over the join has its syllable where it starts, at the end of the sheet.
 - Every table is open from the start, and stays marked once it's solved.
 - The browser keeps each table's melody. Two tabs at the same table show the same melody, and either can undo what the other did.
 - Each table that you lay, and each friend's link, gets a place card of its own, until you remove it. A link that's opened again goes back to its table, or gets another if you've changed that one. A friend's table is marked as solved from the start, since it arrives with their round on it.
@@ -75,8 +84,8 @@ Each beat starts a note, holds the note on the beat before, or is a rest.
 
 | In site/src | |
 |-|-|
-| rules/ | Scales, intervals, the judge, puzzles, the composer and hints. Nearly all the claims are here. |
-| drawing/ | The table's geometry, and how a stroke becomes notes |
+| rules/ | Scales, intervals, melodies, the judge, puzzles, the composer and hints. Nearly all the claims are here. |
+| drawing/ | The table's geometry, how a stroke becomes notes, and how notes are put in bars |
 | sound/ | The cues for each beat, with their claims, the voices, and the port that plays them |
 | state/ | The game, the conductor, saves and links |
 | views/ | What's on the screen |
