@@ -44,13 +44,15 @@ fn mood_of(singer: Int) -> Mood {
 
 // Each voice that's singing is a light, where the hand crosses its thread.
 pub view Hand(progress: F64) {
+  live pitches = game.round.melody.pitches()
+
   <g class="hand" transform="rotate({degrees(progress, game.beats).to_fixed(2)})">
     <path d="M 0 -74 V {-cloth_radius}"/>
     for singer, delay in game.setting.delays key singer {
       pitch = choir.note_of(singer) else continue
       place = (choir.step else continue) - delay
-      radius = thread.radius_at(game.round.melody.pitches(), place, progress - progress.floor())
-        else ring_radius(pitch)
+      radius =
+        thread.radius_at(@pitches, place, progress - progress.floor()) else ring_radius(pitch)
       <circle cy={-radius} r="11" fill={Guest.all[singer].color}/>
     }
   </g>
