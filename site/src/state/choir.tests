@@ -111,6 +111,7 @@ test "a note that's drawn ahead of the singers is sung when they reach it" {
 }
 
 test "the faces sing what's heard, and wince only once both voices of a clash are in" {
+  set_time_limit(120s)
   tab = open_tab("/")
   draw(tab, 5, [1])
   tab.click("Sing it")

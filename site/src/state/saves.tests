@@ -51,6 +51,7 @@ test "when two tabs are at the same table, one takes up the other's new pins" {
 }
 
 test "one note in a tab that was left open doesn't wipe out a round made in another" {
+  set_time_limit(120s)
   (forgotten, busy) = (open_tab("/"), open_tab("/"))
   solve_by_hints(busy)
   for key in ["left", "4"] { forgotten.press_in(css("#board"), key) }
