@@ -20,7 +20,7 @@ The proofs are about the rules' own functions, when they return. None covers wha
 
 **Each hold continues a note of four beats at most, and at most a quarter of the beats are rests.**
 
-- *Proved:* That's so of every melody, however it came about. An edit to a melody is refused just when it would break that rule, and then nothing changes. Otherwise it changes its one beat, and a rest or a rubbing out also leaves the holds after it undrawn.
+- *Proved:* That's so of every melody, however it came about. An edit to a beat that isn't required is refused just when it would break that rule, and then nothing changes. Otherwise it changes its one beat, and a rest or a rubbing out also leaves the holds after it undrawn.
 - *Only tested:* That the keys, buttons and strokes make those edits, and the reason that's shown for a refusal.
 
 **Every voice sings exactly the same notes, lengths and rests, shifted by a whole number of beats.**
@@ -36,7 +36,7 @@ The proofs are about the rules' own functions, when they return. None covers wha
 **The required notes always come from a round that passes.**
 
 - *Proved:* Every puzzle holds a whole passing round, whether it was built in, composed, saved or read from a link. The player's melody is for that round's table, and always starts its notes at the required places.
-- *Checked on every call:* That holds because each round goes before the judge as it's made into a puzzle, and is refused just when it doesn't pass. The composer and the reading of codes aren't proved themselves.
+- *Checked on every call:* That holds because each round goes before the judge as it's made into a puzzle, and is refused just when it doesn't pass, or a required beat doesn't start a note. The composer and the reading of codes aren't proved themselves.
 - *Only tested:* That the composer finds a round, for the table that was asked for. At a very tight table of your own, that may stay on one pitch. If unisons clash it may find none, and then it says so and lays nothing.
 
 **Hints lead to a round.**

@@ -39,6 +39,8 @@ pub fn Draft.write(edit self, place: Int, sign: Sign) -> Refusal? {
   require 0 <= place < @round.setting.beats
   claim @puzzle == old @puzzle
   claim if result is none { @round.sign(place) == sign } else { @round == old @round }
+  claim (result is none)
+    == (not @puzzle.is_required(place) and old @round.melody.allows(place, sign))
 
   if @puzzle.is_required(place) { return :required }
   @round.melody.write(place, sign)

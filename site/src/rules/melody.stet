@@ -148,6 +148,17 @@ pub fn Melody.is_held_from(self, place: Int, other: Int) -> Bool {
   0 < (other - place).floor_mod(@signs.size) <= @holds_after(place)
 }
 
+// Nothing is refused unless it would break a rule.
+pub spec fn Melody.allows(self, place: Int, sign: Sign) -> Bool {
+  require 0 <= place < @signs.size
+
+  match sign {
+    :note(_) | :undrawn => true
+    :rest => @signs[place] == :rest or @rests_left() > 0
+    :hold => is_well_timed(@signs.with_item_at(place, :hold))
+  }
+}
+
 // Changes one beat, or says why it can't. Holds that are left with no note become undrawn.
 pub fn Melody.write(edit self, place: Int, sign: Sign) -> Refusal? {
   require 0 <= place < @signs.size
@@ -160,12 +171,7 @@ pub fn Melody.write(edit self, place: Int, sign: Sign) -> Refusal? {
     }
   }
 
-  // Nothing is refused unless it would break a rule.
-  claim (result is none) == match sign {
-    :note(_) | :undrawn => true
-    :rest => old @signs[place] == :rest or old @rests_left() > 0
-    :hold => is_well_timed((old @signs).with_item_at(place, :hold))
-  }
+  claim (result is none) == old @allows(place, sign)
 
   signs = List.filled_by(@signs.size, other => {
     if other == place { return sign }
