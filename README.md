@@ -60,6 +60,22 @@ Each beat starts a note, holds the note on the beat before, or is a rest.
 - A held note is one sound. If beat 1 is a hold, each voice starts that note as it enters, and still stops after three laps.
 - The sheet music is in 3/4 if the loop's length and every delay divide by three, and otherwise in 4/4.
 
+## Moving a guest
+
+At a table that you laid, or a friend's, you can choose the beat on which each guest comes in. The ten tables keep their seats.
+
+- The leader stays on beat 1. A guest is offered each beat between the singers on either side, or up to the last beat for the last guest. So everyone keeps their order, face and voice, and a hushed guest stays hushed.
+- A move never changes a note, a hold, a rest or an undrawn beat. The place card, the scale, the intervals and the widest leap stay too.
+- A move is one step of Undo, which puts the table back exactly, in any tab that's open at it. Choosing the guest's own seat does nothing.
+- A move, or undoing or redoing one, stops any singing. If a move completes a round, the singing then starts from the top.
+- Saves and links keep the new seats.
+
+The required notes have to come from a round that passes at the new seats too, which the ticket didn't speak of. So:
+
+- The pins all stay if a round is found there that has them all.
+- Otherwise the guest still moves, and the pins that don't fit come out. Their notes stay, as ordinary ones, and the page says which they are. Undo puts those pins back, but moving the guest back doesn't.
+- If no round at all is found there, the guest stays put, and the page says why. That can only happen where unisons clash.
+
 ## What was decided where the brief was silent
 
 - A melody's notes come from one octave of white keys.
