@@ -78,9 +78,9 @@ fn refusal_of(signs: [Sign]) -> Refusal? {
   if is_too_long { :too_long } else { none }
 }
 
-fn spare_rests(signs: [Sign]) -> Int {
-  signs.size / beats_for_a_rest - signs.count(sign => sign == :rest)
-}
+pub fn most_rests(beats: Int) -> Int { beats / beats_for_a_rest }
+
+fn spare_rests(signs: [Sign]) -> Int { most_rests(signs.size) - signs.count(sign => sign == :rest) }
 
 fn before(signs: [Sign], place: Int) -> Int {
   if place == 0 { signs.size - 1 } else { place - 1 }

@@ -1,5 +1,5 @@
 import ./harmony { Harmony, Interval }
-import ./model { AnySetting, sounds_right }
+import ./model { AnySetting, signs_of, sounds_right }
 
 test "one wrong note is mended by changing one note" {
   wishes: List<Wish> = [
@@ -15,6 +15,30 @@ test "nothing is found where every interval clashes" {
 
   setting = Setting { beats: 4, delays: [0, 1], harmony }
   expect nearest_round(setting, List.filled(4, Wish.near(0)), 4, 1000) is none
+}
+
+test "where it may, it rests between notes that no others can join, if there are rests enough" {
+  setting = Setting {
+    beats: each(7, 8),
+    delays: [0, 1],
+    harmony: Harmony { widest_leap: 1, clashes: Set<Interval>() },
+  }
+
+  (low, high, free) = (Wish.must(0), Wish.must(7), Wish.near_or_rest(0))
+  wishes = [low, free, high, free, low] + List.filled(setting.beats - 5, free)
+  signs = nearest_round(setting, wishes, 0, 1000)?.melody.signs
+
+  // Seven beats allow only one rest.
+  expect signs
+    == if setting.beats == 7 { none } else { some(signs_of("do rest do' rest do do do do")) }
+}
+
+test "whatever is found with rests sounds right" (table: AnySetting, notes: [Pitch; 24]) {
+  wishes = List.filled_by(table.beats, place => {
+    if place % 3 == 0 { Wish.must(notes[place]) } else { Wish.near_or_rest(notes[place]) }
+  })
+
+  expect sounds_right(nearest_round(table.setting(), wishes, 0, 60) else return)
 }
 
 test "whatever is found sounds right" (table: AnySetting, first: Pitch, rest: Pitch) {
