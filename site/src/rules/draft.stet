@@ -1,9 +1,10 @@
 // The player's melody, as it stands.
-import ./melody { Refusal, Sign }
+import ./melody { Melody, Refusal, Sign }
 import ./mending { mend }
 import ./puzzle { Puzzle }
-import ./round { Round, a_copy_passes_too }
-import ./scale { Pitch }
+import ./refitting { refit }
+import ./round { Round, a_copy_passes_too, one_pitch_passes }
+import ./scale { Pitch, pitches }
 import ./steps { open_steps, step_toward }
 
 // Changing the rhythm of one beat counts for more than changing every pitch of the longest loop.
@@ -64,6 +65,55 @@ pub fn Draft.clear(edit self) {
   claim @puzzle == old @puzzle and @round == @puzzle.opening()
 
   @round = @puzzle.opening()
+}
+
+// Gives a guest another of the seats that they're offered. Pins that don't fit there come out,
+// and leave their notes. Returns false if no round at all is found there.
+pub fn Draft.move_guest(edit self, singer: Int, seat: Int) -> Bool {
+  require 0 <= singer < @round.setting.singers() and @round.setting.seats_for(singer).has(seat)
+
+  spec before = old self
+  spec setting = before.round.setting
+  claim @round.melody == before.round.melody
+  claim if not result { identical(self, before) }
+
+  // Only that guest moves, and the table's rules stay.
+  claim @round.setting.beats == setting.beats and @round.setting.harmony == setting.harmony
+  claim if result { @round.setting.delays == setting.delays.with_item_at(singer, seat) }
+
+  // No pin is added. None comes out if the player's melody passes there, or the old answer does.
+  claim every place in @puzzle.required_places { before.puzzle.is_required(place) }
+  spec wanted = setting.with_seat(singer, seat)
+  claim if Round { setting: wanted, melody: before.round.melody }.is_harmonious() or Round { setting: wanted, melody: before.puzzle.answer.melody }.is_harmonious() {
+    result and every place in setting.places() { @puzzle.is_required(place) == before.puzzle.is_required(place) }
+  }
+
+  // At a table where unisons are sweet, every seat can be taken.
+  claim result or setting.harmony.clashes.has(:unison)
+
+  moved = Round { ..@round, setting: @round.setting.with_seat(singer, seat) }
+  answer = answer_for(@puzzle, moved)
+  pins = @puzzle.required_places.filter(place => answer.sign(place) == moved.sign(place))
+  puzzle = Puzzle.from_round(answer, pins) else return false
+  self = Draft { puzzle, round: moved }
+  true
+}
+
+// The first of these that passes at the new seats: the player's melody, the old answer, and what
+// the search finds. Failing those, it's a melody that stays on one pitch.
+fn answer_for(puzzle: Puzzle, moved: Round) -> Round {
+  claim result.is_harmonious() or moved.setting.harmony.clashes.has(:unison)
+
+  if moved.passes() { return moved }
+  same = Round { ..moved, melody: puzzle.answer.melody }
+  if same.passes() { return same }
+  if refit(puzzle, moved.setting) is some(melody) and Round { ..moved, melody }.passes() {
+    return Round { ..moved, melody }
+  }
+
+  level = Round { ..moved, melody: Melody.plain(List.filled(moved.setting.beats, some(pitches[0]))) }
+  proof one_pitch_passes(level, pitches[0])
+  level
 }
 
 // Changes one beat to what it is in the nearest passing round that can be found, and returns its

@@ -211,3 +211,9 @@ pub proof fn a_copy_passes_too(round: Round, same: Round) {
     prove round.is_clean(beat, singer)
   }
 }
+
+// Wherever the guests sit, only a ban on unisons can fail a melody that stays on one pitch.
+pub proof fn one_pitch_passes(round: Round, pitch: Pitch) {
+  require every sign in round.melody.signs { sign == :note(pitch) }
+  claim round.is_harmonious() or round.setting.harmony.clashes.has(:unison)
+}

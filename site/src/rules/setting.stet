@@ -21,6 +21,28 @@ pub fn Setting.singers(self) -> Int { @delays.size }
 
 pub fn Setting.places(self) -> List<Int> { List.filled_by(@beats, place => place) }
 
+// The delays that a singer could have, without reaching anyone else's. The leader is offered none.
+pub fn Setting.seats_for(self, singer: Int) -> List<Int> {
+  require 0 <= singer < @singers()
+
+  spec limit = if singer == @singers() - 1 { @beats } else { @delays[singer + 1] }
+  claim every seat: Int {
+    result.has(seat) == (singer > 0 and @delays[singer - 1] < seat < limit)
+  }
+
+  if singer == 0 { return [] }
+  (earlier, later) = (@delays[singer - 1], @delays.get(singer + 1) else @beats)
+  @places().filter(seat => earlier < seat < later)
+}
+
+pub fn Setting.with_seat(self, singer: Int, seat: Int) -> Setting {
+  require 0 <= singer < @singers() and @seats_for(singer).has(seat)
+
+  var delays = copy @delays
+  delays[singer] = seat
+  Setting { ..self, delays }
+}
+
 // The last beat is followed by the first.
 pub fn Setting.after(self, beat: Int) -> Int {
   if beat + 1 == @beats { 0 } else { beat + 1 }
