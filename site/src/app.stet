@@ -12,7 +12,7 @@ import ./views/cursor { NoteBar, RhythmBar }
 import ./views/help { HelpButton }
 import ./views/intervals { IntervalTable }
 import ./views/keepsake { ShareButton }
-import ./views/singers { GuestList }
+import ./views/singers { GuestList, SeatPickers }
 import ./views/table_picker { NextTable, TablePicker }
 import ./views/tangles { KnotList }
 import ./views/wording
@@ -34,6 +34,7 @@ view Page() {
         <Verdict/>
         <Controls/>
         <GuestList/>
+        <SeatPickers/>
         <IntervalTable/>
         <KnotList/>
       </div>

@@ -1,7 +1,7 @@
 // What a player does and sees, for the page tests. The geometry here is worked out afresh.
 import json
 import math { tau }
-import test_tabs { BrowserTab, css, open_blank_tab }
+import test_tabs { BrowserTab, css, open_blank_tab, role }
 import ./rules/composer { compose }
 import ./rules/melody { Sign }
 import ./rules/model { signs_of }
@@ -122,4 +122,9 @@ pub fn type_melody(tab: BrowserTab, words: Str) {
       :undrawn => "delete"
     })
   }
+}
+
+pub fn move_guest(tab: BrowserTab, guest: Str, beat: Int) {
+  tab.click("{guest} comes in on")
+  tab.click(role(:option, "Beat {beat}"))
 }

@@ -79,13 +79,18 @@ pub fn Draft.move_guest(edit self, singer: Int, seat: Int) -> Bool {
 
   // Only that guest moves, and the table's rules stay.
   claim @round.setting.beats == setting.beats and @round.setting.harmony == setting.harmony
-  claim if result { @round.setting.delays == setting.delays.with_item_at(singer, seat) }
+  claim if result {
+    @round.setting.delays == setting.delays.with_item_at(singer, seat)
+  }
 
   // No pin is added. None comes out if the player's melody passes there, or the old answer does.
   claim every place in @puzzle.required_places { before.puzzle.is_required(place) }
   spec wanted = setting.with_seat(singer, seat)
-  claim if Round { setting: wanted, melody: before.round.melody }.is_harmonious() or Round { setting: wanted, melody: before.puzzle.answer.melody }.is_harmonious() {
-    result and every place in setting.places() { @puzzle.is_required(place) == before.puzzle.is_required(place) }
+  claim if Round { setting: wanted, melody: before.round.melody }.is_harmonious()
+      or Round { setting: wanted, melody: before.puzzle.answer.melody }.is_harmonious() {
+    result and every place in setting.places() {
+      @puzzle.is_required(place) == before.puzzle.is_required(place)
+    }
   }
 
   // At a table where unisons are sweet, every seat can be taken.
@@ -111,7 +116,11 @@ fn answer_for(puzzle: Puzzle, moved: Round) -> Round {
     return Round { ..moved, melody }
   }
 
-  level = Round { ..moved, melody: Melody.plain(List.filled(moved.setting.beats, some(pitches[0]))) }
+  level = Round {
+    ..moved,
+    melody: Melody.plain(List.filled(moved.setting.beats, some(pitches[0]))),
+  }
+
   proof one_pitch_passes(level, pitches[0])
   level
 }

@@ -70,6 +70,9 @@ pub fn is_clashing(singer: Int) -> Bool {
 task conduct {
   run while @is_singing
 
+  // A guest's move can end one performance and begin the next at once.
+  restart on game.setting.delays
+
   rehearse(0)
   var due = Clock.monotonic() + head_start
   for next in 0..count_steps(game.setting) {

@@ -5,10 +5,12 @@ import ../drawing/geometry { Spot }
 import ../drawing/stroke { Stroke }
 import ../rules/composer { compose }
 import ../rules/draft { Draft }
+import ../rules/guests { Guest }
 import ../rules/knots { knots_of }
 import ../rules/melody { Refusal, Sign }
 import ../rules/scale { Pitch, top_pitch }
 import ../rules/tables { Origin, Table }
+import ../views/wording
 import ./choir
 import ./saves
 
@@ -85,6 +87,26 @@ pub fn deal_again() {
   choir.stop()
   @selected = none
   change_to(Draft(puzzle))
+}
+
+// Gives a guest one of the seats that they're offered, or tells the player why it can't.
+pub fn move_guest(singer: Int, seat: Int) {
+  if seat == @setting.delays[singer] { return }
+  finish_stroke()
+  var next = @settled
+  if not next.move_guest(singer, seat) {
+    toasts.show(
+      "No round was found with {Guest.all[singer].label} on beat {seat + 1}, so nobody has moved.",
+      kind: :warning,
+      duration: 10s,
+    )
+    return
+  }
+
+  freed = @settled.puzzle.required_places.filter(place => not next.puzzle.is_required(place))
+  if not freed.is_empty() { toasts.show(wording.pins_taken_out(freed), duration: 10s) }
+  choir.stop()
+  change_to(next)
 }
 
 pub fn new_seed() -> Int { Random.below(1_000_000_000) }
@@ -191,6 +213,7 @@ pub fn catch_up() {
 }
 
 fn settle(take other: Draft) {
+  if other.round.setting != @setting { choir.stop() }
   @settled = other
   save()
 }

@@ -53,6 +53,10 @@ view Help(on.close) {
       </li>
     </ol>
     <p>
+      <strong>"Move a guest. "</strong>
+      "At a table that you laid, or a friend's, press the guest's beat beside “Move a guest” and choose another, or use Tab, Enter and the arrow keys. Guests keep their order, and your melody stays as it is. A pin that can't be part of a round at the new seats comes out, and Undo puts everything back."
+    </p>
+    <p>
       "While the table has the focus, ← and → choose a beat, ↑ and ↓ or 1 to 8 set its note, and Delete rubs it out."
     </p>
     <shortcuts.Sheet commands={commands.all}/>

@@ -17,9 +17,11 @@
 @keyframes open-mouth-again { from { scale: 1 0.2; } }
 @keyframes rise { from { translate: 0 12px; opacity: 0.3; } }
 
-.guest-list { display: flex; flex-wrap: wrap; gap: 0.35rem; }
+.guest-list, .seat-pickers { display: flex; flex-wrap: wrap; gap: 0.35rem; align-items: center; }
+.seat-pickers > span { margin-inline-end: 0.25rem; font-size: 0.85rem; }
+.seat-pickers .portrait { margin-inline-start: -0.3rem; }
 
-button {
+.guest-list button {
   display: inline-flex;
   gap: 0.3rem;
   align-items: center;
@@ -29,6 +31,6 @@ button {
   font-size: 0.85rem;
 }
 
-button:hover { background: rgb(255 255 255 / 0.08); }
-button[aria-pressed="false"] { border-style: dashed; opacity: 0.65; }
+.guest-list button:hover { background: rgb(255 255 255 / 0.08); }
+.guest-list button[aria-pressed="false"] { border-style: dashed; opacity: 0.65; }
 .portrait { width: 1.6rem; height: 1.6rem; }

@@ -1,8 +1,10 @@
 // The singers in their seats, and the hand that sweeps the table as they sing.
 import icons { Icon }
+import widgets/menus
 import ../drawing/geometry { Spot, cloth_radius, degrees, on_spoke, ring_radius }
 import ../drawing/thread
 import ../rules/guests { Guest }
+import ../rules/tables
 import ../state/choir
 import ../state/game
 import ./faces { Face, Mood }
@@ -70,10 +72,35 @@ pub view GuestList() {
         style.border-color={guest.color}
         on.click={choir.toggle_hushed(singer)}
       >
-        <svg class="portrait" viewBox="-48 -52 96 96" aria-hidden="true"><Face guest={guest}/></svg>
+        <Portrait guest={guest}/>
         if delay == 0 { {guest.label} } else { "{guest.label} +{delay}" }
         if is_hushed { <Icon name={icons.volume_x}/> }
       </button>
     }
   </div>
+}
+
+// A plain select would move the guest to each seat that the arrow keys passed.
+pub view SeatPickers() {
+  if tables.origin_of(game.table.name) is none { return }
+
+  <div class="seat-pickers" role="group" aria-label="Move a guest">
+    <span>"Move a guest"</span>
+    for singer, delay in game.setting.delays key singer {
+      if singer == 0 { continue }
+      guest = Guest.all[singer]
+      <menus.Select class="small" aria-label="{guest.label} comes in on">
+        view label() { <Portrait guest={guest}/>"Beat {delay + 1}" }
+        for seat in game.setting.seats_for(singer) {
+          <menus.Option selected={seat == delay} on.click={game.move_guest(singer, seat)}>
+            "Beat {seat + 1}"
+          </menus.Option>
+        }
+      </menus.Select>
+    }
+  </div>
+}
+
+view Portrait(guest: Guest) {
+  <svg class="portrait" viewBox="-48 -52 96 96" aria-hidden="true"><Face guest={guest}/></svg>
 }

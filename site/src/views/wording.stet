@@ -27,6 +27,12 @@ pub fn knot_notes(round: Round, knot: Knot) -> Text {
   "beat {first + 1} ({note_name(round, first)}) {link} beat {second + 1} ({note_name(round, second)})"
 }
 
+pub fn pins_taken_out(places: [Int]) -> Text {
+  beats = places.map(place => "{place + 1}").join(", ")
+  pins = if places.size == 1 { "pin on beat" } else { "pins on beats" }
+  "No round was found for these seats with every pin, so the {pins} {beats} came out. Undo takes back the move."
+}
+
 pub fn verdict(gaps: Int, knots: Int) -> Text {
   match (gaps, knots) {
     (0, 0) => "It's a round!"
