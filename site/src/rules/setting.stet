@@ -43,6 +43,10 @@ pub fn Setting.with_seat(self, singer: Int, seat: Int) -> Setting {
   Setting { ..self, delays }
 }
 
+pub fn Setting.is_same_but_for_seats(self, other: Setting) -> Bool {
+  @beats == other.beats and @harmony == other.harmony and @singers() == other.singers()
+}
+
 // The last beat is followed by the first.
 pub fn Setting.after(self, beat: Int) -> Int {
   if beat + 1 == @beats { 0 } else { beat + 1 }

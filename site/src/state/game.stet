@@ -22,6 +22,10 @@ pub var history = History<Draft>.new()
 var settled = draft_for(@table)
 var stroke: Stroke? = none
 
+// Whether the saves have no such table, as when another tab has removed it. A new table that takes
+// its name mustn't then be mistaken for a guest's move.
+var is_gone = false
+
 // The place in the melody that the keyboard works on.
 pub var selected: Int? = none
 
@@ -199,9 +203,13 @@ pub fn redo() {
 // Takes in what another tab has done at this table, as one more step that can be undone. Otherwise
 // the next save here would wipe it out.
 pub fn catch_up() {
+  was_gone = replace(edit @is_gone, saves.draft_at(@table.name) is none)
   saved = saves.draft_at(@table.name) else return
   if saved == @settled { return }
   if saved.round.setting == @setting {
+    @history.record(@settled)
+  } else if saved.round.setting.is_same_but_for_seats(@setting) and not was_gone {
+    choir.stop()
     @history.record(@settled)
   } else {
     abandon_stroke()
@@ -218,4 +226,7 @@ fn settle(take other: Draft) {
   save()
 }
 
-fn save() { saves.save(@table.name, @settled) }
+fn save() {
+  @is_gone = false
+  saves.save(@table.name, @settled)
+}
