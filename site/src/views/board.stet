@@ -6,7 +6,7 @@ import ../rules/tables
 import ../state/choir
 import ../state/game
 import ./candle { Candle }
-import ./cloth { Cloth }
+import ./cloth { Cloth, RingNames }
 import ./cursor { Guide, press_key }
 import ./help { Invitation }
 import ./melody { Beads, Rests, Threads }
@@ -72,11 +72,12 @@ pub view Board() {
       press_key(event)
     }
   >
-    <Cloth beats={game.beats} scale={game.setting.harmony.scale}/>
+    <Cloth beats={game.beats}/>
     <Candle is_lit={game.passes}/>
     if game.is_blank and game.draft.puzzle == tables.all[0].puzzle { <Invitation/> }
     <Rests/>
     <Threads/>
+    <RingNames beats={game.beats} scale={game.setting.harmony.scale}/>
     <Tangles/>
     if (@hovered else game.selected) is some(place) and place < game.beats {
       <Guide place={place}/>

@@ -6,17 +6,12 @@
 .spoke { stroke: #c9b388; stroke-width: 1.4; }
 text { text-anchor: middle; dominant-baseline: central; }
 .beat-number { fill: #fbe9c6; font-size: 17px; font-weight: 600; }
-
-.ring-name {
-  fill: #7d6437;
-  stroke: #f7edd6;
-  stroke-width: 6;
-  paint-order: stroke;
-  font: italic 19px var(--font-heading);
-}
+.ring-names { fill: #5c4620; font: italic 19px var(--font-heading); }
+.halo { fill: #f7edd6; stroke: #f7edd6; stroke-width: 12; stroke-linejoin: round; }
 
 /* On a phone, either way up, the table is drawn at about a third of its size. */
 @media (width < 40rem), (height < 32rem) {
   .beat-number { stroke: #5e3719; stroke-width: 7; stroke-linejoin: round; paint-order: stroke; font-size: 34px; }
-  .ring-name { fill: #5c4620; font: 600 35px var(--font-sans); }
+  .ring-names { font: 600 35px var(--font-sans); }
+  .halo { stroke-width: 15; }
 }

@@ -2,7 +2,7 @@
 import ../drawing/geometry { Spot, cloth_radius, on_spoke, ring_gap, ring_radius, table_radius }
 import ../rules/scale { Scale, pitches }
 
-pub view Cloth(beats: Int, scale: Scale) {
+pub view Cloth(beats: Int) {
   <defs>
     <radialGradient id="linen">
       <stop offset="0.2" stop-color="#fffaec"/>
@@ -23,9 +23,19 @@ pub view Cloth(beats: Int, scale: Scale) {
     <circle class="ring" r={ring_radius(pitch)}/>
   }
   for beat in 0..beats { <Spoke beat={beat} beats={beats}/> }
-  for pitch in pitches {
-    at = Spot { beat: -0.5, radius: ring_radius(pitch) }.point(beats)
-    <text class="ring-name" x={at.x} y={at.y}>{scale.syllable(pitch).name}</text>
+}
+
+// These go over the threads. All the halos come first, so that none covers a neighboring name.
+pub view RingNames(beats: Int, scale: Scale) {
+  for is_halo in [true, false] {
+    <g class="ring-names" aria-hidden={is_halo}>
+      for pitch in pitches {
+        at = Spot { beat: -0.5, radius: ring_radius(pitch) }.point(beats)
+        <text class={if is_halo { "halo" } else { "ring-name" }} x={at.x} y={at.y}>
+          {scale.syllable(pitch).name}
+        </text>
+      }
+    </g>
   }
 }
 

@@ -13,7 +13,7 @@ path { fill: none; stroke-linecap: round; stroke-linejoin: round; }
 .required circle { fill: var(--brass); stroke: #8a5f12; }
 .required .collar { fill: #fff3c9; stroke-width: 4; stroke-dasharray: 3.5 2.15; }
 .required text { fill: #3d2905; }
-.hold circle { fill: #fffaec; stroke: var(--ink); stroke-width: 4; }
+.hold path { fill: var(--ink); stroke: #fffaec; stroke-width: 3; }
 
 .rest .shade { stroke: rgb(52 64 110 / 0.18); stroke-width: 26; }
 .rest .sign { fill: var(--ink); stroke: #fffaec; stroke-width: 2.5; paint-order: stroke; }

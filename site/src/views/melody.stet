@@ -56,7 +56,8 @@ pub view Beads() {
     >
       if is_required { <circle class="collar" r="18"/> }
       if is_hold {
-        <circle r="8"/>
+        // It's a dark diamond, since the guide's marks are white and round.
+        <path d="M 0 -14 L 14 0 L 0 14 L -14 0 Z"/>
       } else {
         <circle r="14"/>
         <text>{game.setting.harmony.scale.syllable(pitch).name}</text>

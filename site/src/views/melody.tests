@@ -85,3 +85,17 @@ test "every thread runs level and thick through a hold, and breaks at a rest" {
     expect tab.count(css("{voice_of(singer)} > circle")) == 5
   }
 }
+
+test "a hold's bead isn't round, as the guide's marks on its spoke are" {
+  tab = open_round(round_from([0, 4], "hold do do do do do do do")) else panic("it has no table")
+  tab.click("Next beat")
+  expect tab.count(css(".guide circle")) > 0 and tab.count(css(".hold circle")) == 0
+  expect points_in(attribute_of(tab, ".hold path", "d")).size == 4
+}
+
+test "the rings' names are drawn over every thread, each on a halo" {
+  tab = open_round(crowded_scribble()) else panic("it has no table")
+  names = tab.texts(css(".leader ~ g:has(> .halo) + g > .ring-name"))
+  expect names.join(" ") == "la ti do re mi fa sol la" and tab.count(css(".halo")) == 8
+  expect tab.count(css(".ring-names ~ .voice")) == 0
+}
