@@ -4,7 +4,7 @@ Draw one melody round a table, so that it harmonizes with the delayed copies of 
 
 Each spoke is a beat, and each ring is a note. Draw a loop through the brass pins, which are the required notes, and give it a rhythm with holds and rests. Each guest's thread follows yours from their own seat, and a knot appears wherever two voices clash or one leaps too far. Untie them all, and the candle lights and the guests sing your round, in voices that the page synthesizes.
 
-There are ten tables, from two singers to six, and you can lay more of your own. You can ask for a hint or for new required notes, work by keyboard, see a finished round as sheet music, and send it as a link. "How to play" has the details.
+There are ten tables, from two singers to six, and you can lay more of your own, where the guests can change seats. You can ask for a hint or for new required notes, work by keyboard, see a finished round as sheet music, and send it as a link. "How to play" has the details.
 
     stet run --watch     # serves the page
     stet test            # some tests need Chromium
@@ -13,6 +13,10 @@ There are ten tables, from two singers to six, and you can lay more of your own.
     stet release         # writes the site to site/dist, which works in any folder
 
 It's written in Stet, whose pages are experimental. It has only been tried in Chromium.
+
+## A question for the owner
+
+A guest's new seat can leave no round that has all the pins. Should the pins that don't fit come out, or should the move be refused? They come out, since the ticket has every seat offered and taken, and doesn't list the pins among what stays. "Moving a guest", below, has the details.
 
 ## The rules that it keeps
 
@@ -35,8 +39,8 @@ The proofs are about the rules' own functions, when they return. None covers wha
 
 **The required notes always come from a round that passes.**
 
-- *Proved:* Every puzzle holds a whole passing round, whether it was built in, composed, saved or read from a link. The player's melody is for that round's table, and always starts its notes at the required places.
-- *Checked on every call:* That holds because each round goes before the judge as it's made into a puzzle, and is refused just when it doesn't pass, or a required beat doesn't start a note. The composer and the reading of codes aren't proved themselves.
+- *Proved:* Every puzzle holds a whole passing round, whether it was built in, composed, saved, read from a link or left by a guest's move. The player's melody is for that round's table, and always starts its notes at the required places.
+- *Checked on every call:* That holds because each round goes before the judge as it's made into a puzzle, and is refused just when it doesn't pass, or a required beat doesn't start a note. The composer, the search for a round at new seats and the reading of codes aren't proved themselves.
 - *Only tested:* That the composer finds a round, for the table that was asked for. At a very tight table of your own, that may stay on one pitch. If unisons clash it may find none, and then it says so and lays nothing.
 
 **Hints lead to a round.**
@@ -44,6 +48,11 @@ The proofs are about the rules' own functions, when they return. None covers wha
 - *Proved:* There's a hint for every melody that doesn't pass. Each changes what's written on one beat, never a required one, to what a passing round has there, and brings the melody nearer to that round. A note that it moves takes its holds along. It leaves the beats, the seats, the intervals and the pins as they were.
 - *Checked on every call:* Whatever the search proposes goes before the judge too.
 - *Only tested:* That the search returns, that hints keep much of your tune, and that they keep your rhythm where they can. The search has a limit, so it could miss a way to do that.
+
+**Moving a guest never changes the melody, and one Undo puts the table back.**
+
+- *Proved:* A guest is offered just the beats between the singers on either side, or up to the last beat, and the leader none. A move changes that guest's seat and no other, and leaves every note, hold, rest and undrawn beat, the scale, the intervals and the widest leap. It adds no pin. If the player's melody passes at the new seats, or the puzzle's own round does, the move is made and every pin stays. A move is never refused unless unisons clash, and a refused one changes nothing.
+- *Only tested:* That in other cases a pin comes out, or a move is refused, only when it has to be. That's compared with trying every melody of four beats. The search has a limit, so at a large, tight table it could miss a round. Also that the page's lists make those moves, and all that a move does to Undo, other tabs, the singing and who's hushed.
 
 Strokes, undo, saving and links are only tested, and so is that a link stays in the site's folder. The voices' loudness has been measured, but nobody has listened to them yet.
 
@@ -67,13 +76,13 @@ At a table that you laid, or a friend's, you can choose the beat on which each g
 - The leader stays on beat 1. A guest is offered each beat between the singers on either side, or up to the last beat for the last guest. So everyone keeps their order, face and voice, and a hushed guest stays hushed.
 - A move never changes a note, a hold, a rest or an undrawn beat. The place card, the scale, the intervals and the widest leap stay too.
 - A move is one step of Undo, which puts the table back exactly, in any tab that's open at it. Choosing the guest's own seat does nothing.
-- A move, or undoing or redoing one, stops any singing. If a move completes a round, the singing then starts from the top.
+- A move, or undoing or redoing one, stops any singing. If a move completes a round, the singing then starts from the top. A move from one round to another doesn't start it.
 - Saves and links keep the new seats.
 
 The required notes have to come from a round that passes at the new seats too, which the ticket didn't speak of. So:
 
-- The pins all stay if a round is found there that has them all.
-- Otherwise the guest still moves, and the pins that don't fit come out. Their notes stay, as ordinary ones, and the page says which they are. Undo puts those pins back, but moving the guest back doesn't.
+- The pins all stay if a round is found there that has them all, even one that needs rests.
+- Otherwise the guest still moves, and the pins that don't fit come out. Those that clash with the fewest others are kept first. Their notes stay, as ordinary ones, and the page says which they are. Undo puts those pins back, but moving the guest back doesn't.
 - If no round at all is found there, the guest stays put, and the page says why. That can only happen where unisons clash.
 
 ## What was decided where the brief was silent
@@ -82,12 +91,13 @@ The required notes have to come from a round that passes at the new seats too, w
 - Each table has its own intervals and its own widest leap. A tritone is always too far to leap.
 - Two notes that clash at several places round the table count as one knot. The other places get smaller echoes. With more than eight knots, only a knot that's singled out has them, or else the selected beat's knots.
 - A hushed guest's knots still count.
+- A hold's bead is a dark diamond. The rings' names are drawn over the threads, and under the knots and beads.
 - Only Escape or an interrupted touch abandons a stroke. Any other change in mid-stroke keeps what has been drawn so far.
 - Each voice sings the melody three times, and the singing starts by itself when you complete a round.
 - Notes are synthesized a beat ahead, and kept. On a slow device, a beat can still come late while the melody or who's hushed is being changed, with its voices together.
 - If a note is moved in mid-note, or its singer is no longer hushed, they start its syllable on the next beat and sing what's left of it.
 - Up or Down on a hold starts a new note, a ring away from the held one if there's room. On a rest, as on an undrawn beat, it starts level with the beat before.
-- A hint would rather move any number of notes than change one beat's rhythm. It makes up no holds or rests, and nor does the composer. It may bring one back from a friend's round, or from the melody that an earlier hint was for.
+- A hint would rather move any number of notes than change one beat's rhythm. It makes up no holds or rests, and nor does the composer. It may bring one back from a friend's round, or from the melody that an earlier hint was for, or give a rest that a guest's new seat calls for.
 - A note that's tied over the join has its syllable where it starts, at the end of the sheet.
 - Every table is open from the start, and stays marked once it's solved.
 - The browser keeps each table's melody. Two tabs at the same table show the same melody, and either can undo what the other did.
@@ -100,7 +110,7 @@ The required notes have to come from a round that passes at the new seats too, w
 
 | In site/src | |
 |-|-|
-| rules/ | Scales, intervals, melodies, the judge, puzzles, the composer and hints. Nearly all the claims are here. |
+| rules/ | Scales, intervals, melodies, the judge, puzzles, the composer, hints and changes of seat. Nearly all the claims are here. |
 | drawing/ | The table's geometry, how a stroke becomes notes, and how notes are put in bars |
 | sound/ | The cues for each beat, with their claims, the voices, and the port that plays them |
 | state/ | The game, the conductor, saves and links |
@@ -108,4 +118,4 @@ The required notes have to come from a round that passes at the new seats too, w
 
 The scripts in test/ drive the built site in Chromium, for what a page test can't reach: the sound beyond that port, and a site that's served from a folder.
 
-It uses Stet's look, icons, data_table, undo, dialog, toasts, tooltips and shortcuts. The place cards aren't widgets/tabs, whose arrow keys select each tab that they pass, because changing tables stops the song and clears Undo. The choice of scale is a plain select and not widgets/menus, since its options need no markup. A refused Hold or Rest isn't explained in a toast, because on a phone that covers those buttons.
+It uses Stet's look, icons, data_table, undo, dialog, menus, toasts, tooltips and shortcuts. The place cards aren't widgets/tabs, whose arrow keys select each tab that they pass, because changing tables stops the song and clears Undo. The choice of scale is a plain select and not widgets/menus, since its options need no markup. A guest's seat is chosen with widgets/menus, because a plain select would move them to each seat that the arrow keys passed. A refused Hold or Rest isn't explained in a toast, because on a phone that covers those buttons.
