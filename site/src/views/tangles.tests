@@ -103,7 +103,7 @@ test "at a table of six, each knot lights its two notes, and is tied wherever th
     // The table has the knots in the same order as the list.
     line = "{moment.interval} clashes: {first} against {second}"
     number = 1 + (lines.find(line) else panic("it isn't listed"))
-    knot = ".leader" + " + .knot".repeat(number)
+    knot = ".ring-names" + " + .knot".repeat(number)
     for place in moment.places() {
       glow = center_of(tab, "{knot} > .culprit[data-beat='{place + 1}']")
       bead = points_in(attribute_of(tab, ".bead[data-beat='{place + 1}']", "transform"))
