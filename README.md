@@ -20,39 +20,41 @@ A guest's new seat can leave no round that has all the pins. Should the pins tha
 
 ## The rules that it keeps
 
-The proofs are about the rules' own functions, when they return. None covers what's drawn or what the browser plays, and none rules out a panic.
+The proofs cover the code that works out each rule, whenever it gives an answer. None covers the controls that call that code, what's drawn or what the browser plays, and none rules out a panic.
+
+Below, the *judge* is the code that decides whether a round passes. Each table also keeps a *hidden round*, which the pins come from and the hints lead to.
 
 **Each hold continues a note of four beats at most, and at most a quarter of the beats are rests.**
 
 - *Proved:* That's so of every melody, however it came about. An edit to a beat that isn't required is refused just when it would break that rule, and then nothing changes. Otherwise it changes its one beat, and a rest or a rubbing out also leaves the holds after it undrawn.
-- *Only tested:* That the keys, buttons and strokes make those edits, and the reason that's shown for a refusal.
+- *Only tested:* That the keys, buttons and strokes make just those edits, and the reason that's shown for a refusal.
 
 **Every voice sings exactly the same notes, lengths and rests, shifted by a whole number of beats.**
 
-- *Proved:* Each singer's part is the melody three times over, starting at their delay, with silence before and after. Those are the notes that are judged. A singer goes on with a note just where the melody has a hold, except as they enter. A performance's length takes in everyone's part, and ends on the last singer's last beat. The cues for a beat have one tone for each singer who has a note and isn't hushed, with that singer's own pitch and syllable, and no others. Each says whether it's held, and for how much longer.
-- *Only tested:* That the conductor sends those cues for every beat, on time. That each guest's sound has a piano's pitch, on every note of every scale. That in the built site six voices start together, a beat after the last, at several tempos and on a slow device. That a held note is one unbroken sound there, and that a change in mid-note is heard on the next beat. That the sheet music has the same notes, lengths and rests. That each thread is the leader's line, turned to its singer's seat.
+- *Proved:* Each singer's part is the melody three times over, starting at their delay, with silence before and after. Those are the notes that are judged. A singer holds a note just where the melody has a hold, except that one who enters on a hold starts the note. A performance cuts nobody off, and ends on the last singer's last beat. On each beat, every singer who has a note and isn't hushed gets one cue, and nobody else gets any. It gives their own pitch and syllable, whether the note is held, and for how much longer.
+- *Only tested:* That those cues are sent to the speakers for every beat, on time. That each guest's sound has a piano's pitch, on every note of every scale. That in the built site six voices start together, a beat after the last, at several tempos and on a slow device. That a held note is one unbroken sound there, and that a change in mid-note is heard on the next beat. That the sheet music has the same notes, lengths and rests. That each thread is the leader's line, turned to its singer's seat.
 
 **Clashes are judged by the displayed table of intervals, including across the loop's join.**
 
-- *Proved:* A round passes if, and only if, every beat has a note, a hold or a rest, no two singers ever sing an interval that the table's rules call a clash, and nobody leaps too far from one beat to the next, even from the last to the first. Each interval is named rightly, given the scale's semitones. Every clash and every leap that's too far is in a knot, and nothing else is. A knot names its two notes and their interval, and the same clash or leap never makes two knots.
-- *Only tested:* The scales' semitones. That each ruling in the table on the screen is the one that the knots and the candle go by. Where the knots are drawn, and which pitches the guide offers, which are both checked against a separate plain model.
+- *Proved:* A round passes if, and only if, every beat has a note, a hold or a rest, no two singers ever sing an interval that the table's rules call a clash, and nobody leaps too far from one beat to the next, even from the last to the first. An interval goes by how many rings apart its notes are, except that six semitones make a tritone. Every clash or leap that the judge finds is in a knot, and never makes two. A knot names its two notes and their interval, which is always one that the table forbids.
+- *Only tested:* That the judge finds every clash and leap in a melody that doesn't pass yet, such as a half-drawn one. The scales' semitones, and the intervals' names. That the table of intervals on the screen is the one that the knots and the candle go by. Where the knots are drawn, and which pitches the guide offers.
 
 **The required notes always come from a round that passes.**
 
-- *Proved:* Every puzzle holds a whole passing round, whether it was built in, composed, saved, read from a link or left by a guest's move. The player's melody is for that round's table, and always starts its notes at the required places.
-- *Checked on every call:* That holds because each round goes before the judge as it's made into a puzzle, and is refused just when it doesn't pass, or a required beat doesn't start a note. The composer, the search for a round at new seats and the reading of codes aren't proved themselves.
+- *Proved:* Every table's hidden round passes, whether it was built in, composed, saved, read from a link or left by a guest's move. The player's melody has the same seats and intervals as that round, and starts the same note on every pin.
+- *Checked on every call:* The composer, the search for a round at new seats and the reading of saves and links aren't proved themselves. Each round that they offer goes before the judge, and is refused just when it doesn't pass, or a required beat doesn't start a note.
 - *Only tested:* That the composer finds a round, for the table that was asked for. At a very tight table of your own, that may stay on one pitch. If unisons clash it may find none, and then it says so and lays nothing.
 
 **Hints lead to a round.**
 
-- *Proved:* There's a hint for every melody that doesn't pass. Each changes what's written on one beat, never a required one, to what a passing round has there, and brings the melody nearer to that round. A note that it moves takes its holds along. It leaves the beats, the seats, the intervals and the pins as they were.
-- *Checked on every call:* Whatever the search proposes goes before the judge too.
+- *Proved:* There's a hint for every melody that doesn't pass. Each changes one beat, never a required one, to what the hidden round has there, and leaves less to change, so hint after hint always ends in a round. A note that it moves takes its holds along. It leaves the beats, the seats, the intervals and the pins as they were.
+- *Checked on every call:* A hint first searches for a hidden round that's more like your tune. Whatever it finds goes before the judge too.
 - *Only tested:* That the search returns, that hints keep much of your tune, and that they keep your rhythm where they can. The search has a limit, so it could miss a way to do that.
 
 **Moving a guest never changes the melody, and one Undo puts the table back.**
 
-- *Proved:* A guest is offered just the beats between the singers on either side, or up to the last beat, and the leader none. A move changes that guest's seat and no other, and leaves every note, hold, rest and undrawn beat, the scale, the intervals and the widest leap. It adds no pin. If the player's melody passes at the new seats, or the puzzle's own round does, the move is made and every pin stays. A move is never refused unless unisons clash, and a refused one changes nothing.
-- *Only tested:* That in other cases a pin comes out, or a move is refused, only when it has to be. That's compared with trying every melody of four beats. The search has a limit, so at a large, tight table it could miss a round. Also that the page's lists make those moves, and all that a move does to Undo, other tabs, the singing and who's hushed.
+- *Proved:* A guest is offered just the beats between the singers on either side, or up to the last beat, and the leader none. A move changes that guest's seat and no other, and leaves every note, hold, rest and undrawn beat, the scale, the intervals and the widest leap. It adds no pin. If the player's melody or the hidden round passes at the new seats, the move is made and every pin stays. A move can only be refused at a table that counts unisons as clashes, and then nothing changes.
+- *Only tested:* That one Undo puts the table back, and what a move does to other tabs, the singing and who's hushed. That in other cases a pin comes out only if it doesn't fit with those that stay, and a move is refused only if no round passes there. The search has a limit, so at a large, tight table it could miss a round. The pins that come out may not be the fewest possible.
 
 Strokes, undo, saving and links are only tested, and so is that a link stays in the site's folder. The voices' loudness has been measured, but nobody has listened to them yet.
 
