@@ -12,22 +12,29 @@ import subprocess
 import sys
 import tempfile
 import threading
+import time
 
 FOLDER = "songs/rounds"
 
 
 class QuietHandler(http.server.SimpleHTTPRequestHandler):
+    def do_GET(self):
+        if self.path.endswith(".js"):
+            time.sleep(self.server.script_delay)
+        super().do_GET()
+
     def log_message(self, *_):
         pass
 
 
 @contextlib.contextmanager
-def serve(site):
+def serve(site, script_delay=0):
     """Gives the site's address. There's nothing above its folder."""
     with tempfile.TemporaryDirectory() as top:
         shutil.copytree(site, f"{top}/{FOLDER}")
         handler = functools.partial(QuietHandler, directory=top)
         with http.server.ThreadingHTTPServer(("127.0.0.1", 0), handler) as server:
+            server.script_delay = script_delay
             threading.Thread(target=server.serve_forever, daemon=True).start()
             yield f"http://127.0.0.1:{server.server_port}/{FOLDER}/"
             server.shutdown()
@@ -100,26 +107,20 @@ class Browser:
             self.unread.append(json.loads(text))
 
 
-class Tab:
-    """A page with storage of its own, whose clock moves only in `wait`."""
+class LiveTab:
+    """A blank page on the real clock. Those in one context share their storage."""
 
-    def __init__(self, browser, address, first_script=""):
+    def __init__(self, browser, context):
         self.browser = browser
-        context = browser.call("Target.createBrowserContext")
         target = browser.call("Target.createTarget", url="about:blank", **context)
         self.session = browser.call("Target.attachToTarget", flatten=True, **target)["sessionId"]
         self.call("Page.enable")
-        self.call("Page.addScriptToEvaluateOnNewDocument", source=first_script)
-        self.call("Page.navigate", url=address)
-        browser.receive(sessionId=self.session, method="Page.loadEventFired")
-        self.wait(1)
 
     def call(self, method, **params):
         return self.browser.call(method, self.session, **params)
 
-    def wait(self, seconds):
-        self.call("Emulation.setVirtualTimePolicy", policy="advance", budget=1000 * seconds)
-        self.browser.receive(sessionId=self.session, method="Emulation.virtualTimeBudgetExpired")
+    def finish_loading(self):
+        self.browser.receive(sessionId=self.session, method="Page.loadEventFired")
 
     def evaluate(self, code):
         reply = self.call(
@@ -131,3 +132,22 @@ class Tab:
     def click(self, label):
         buttons = "[...document.querySelectorAll('button')]"
         self.evaluate(f"{buttons}.find(it => it.textContent.trim() == {json.dumps(label)}).click()")
+
+    def texts(self, selector):
+        elements = f"[...document.querySelectorAll({json.dumps(selector)})]"
+        return self.evaluate(f"{elements}.map(it => it.textContent)")
+
+
+class Tab(LiveTab):
+    """A page with storage of its own, whose clock moves only in `wait`."""
+
+    def __init__(self, browser, address, first_script=""):
+        super().__init__(browser, browser.call("Target.createBrowserContext"))
+        self.call("Page.addScriptToEvaluateOnNewDocument", source=first_script)
+        self.call("Page.navigate", url=address)
+        self.finish_loading()
+        self.wait(1)
+
+    def wait(self, seconds):
+        self.call("Emulation.setVirtualTimePolicy", policy="advance", budget=1000 * seconds)
+        self.browser.receive(sessionId=self.session, method="Emulation.virtualTimeBudgetExpired")
