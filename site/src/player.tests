@@ -128,3 +128,8 @@ pub fn move_guest(tab: BrowserTab, guest: Str, beat: Int) {
   tab.click("{guest} comes in on")
   tab.click(role(:option, "Beat {beat}"))
 }
+
+// Everything that the browser has saved.
+pub fn saves_of(tab: BrowserTab) -> Map<Text, Text?> {
+  Map.of(tab.stored_keys(:local), key => (copy key, tab.stored(:local, key)))
+}

@@ -1,0 +1,107 @@
+// Tabs that act at the same moment, before either has heard of the other's save.
+import test_tabs { BrowserTab, css, open_blank_tab, open_tab }
+import ../player { Ears, melody, saves_of }
+import ../sound/speakers { Speakers }
+
+with test_tabs, Speakers = Ears {}
+
+const earlier_link = "/#major-0.2-168-4-e424"
+const link = "/#major-0.2-168-4-a020"
+
+// Takes these steps in two browsers that start alike, and then gives each the other's saves. Where
+// both wrote the same key, the second wins.
+fn at_once(first: BrowserTab, second: BrowserTab, steps: fn()) {
+  before = saves_of(first)
+  expect saves_of(second) == before
+  steps()
+
+  var after = copy before
+  for written in [saves_of(first), saves_of(second)] {
+    for key in before.keys() + written.keys() {
+      if written.get(key) != before.get(key) { after[key] = written.get(key) else none }
+    }
+  }
+
+  for key, text in after {
+    for tab in [first, second] { tab.store(:local, key, text) }
+  }
+}
+
+fn two_tabs(address: Str) -> (BrowserTab, BrowserTab) {
+  first = open_tab(address)
+  second = open_blank_tab(browser: "another")
+  for key, text in saves_of(first) { second.store(:local, key, text) }
+  second.visit("/")
+  (first, second)
+}
+
+fn cards(tab: BrowserTab) -> List<Text> {
+  List.filled_by(tab.count(css(".place-card")) - 10, index => {
+    tab.name_of(css(".place-card:nth-of-type({index + 11})"))
+  })
+}
+
+fn added_melodies(tab: BrowserTab) -> List<Text> {
+  cards(tab).map(card => {
+    tab.click(card)
+    melody(tab)
+  })
+}
+
+type Deed = open_another | open_the_same | lay_own | draw | change_tables | remove
+
+fn carry_out(tab: BrowserTab, deed: Deed) {
+  match deed {
+    :open_another => tab.visit("/#minor-0.2.4-168-4-a02244")
+    :open_the_same => tab.visit(link)
+    :lay_own => for label in ["Lay your own", "Lay the table"] { tab.click(label) }
+    :draw => for key in ["left", "3"] { tab.press_in(css("#board"), key) }
+    :change_tables => tab.click("Late for Lunch")
+    :remove => for label in ["Remove this table", "Remove"] { tab.click(label) }
+  }
+}
+
+test "a link that's opened while another tab does anything ends as if they had taken turns" {
+  set_time_limit(120s)
+  (deed, is_link_last) = (Deed.all[each(0..Deed.all.size)], each(false, true))
+  (opener, other) = two_tabs(earlier_link)
+  (first, second) = if is_link_last { (other, opener) } else { (opener, other) }
+  var shown = ""
+  at_once(first, second, () => {
+    opener.visit(link)
+    carry_out(other, deed)
+    shown = melody(other)
+  })
+
+  expect melody(opener) == "do do mi do" and melody(other) == shown
+  expect (opener.texts(css("h2")) == other.texts(css("h2"))) == (deed == :open_the_same)
+
+  kept: List<Text> = match deed {
+    :open_another | :lay_own => ["sol sol mi sol", shown]
+    :open_the_same | :change_tables => ["sol sol mi sol"]
+    :draw => ["sol sol mi mi"]
+    :remove => []
+  }
+
+  for tab in [opener, other] {
+    tab.reload()
+    expect added_melodies(tab).sorted() == (kept + ["do do mi do"]).sorted()
+  }
+}
+
+test "a tab that was left at a removed table can't spoil the friend's round that takes its name" {
+  (opener, left_behind) = two_tabs(earlier_link)
+  at_once(opener, left_behind, () => carry_out(left_behind, :draw))
+  at_once(opener, left_behind, () => carry_out(opener, :remove))
+  if each(false, true) {
+    at_once(opener, left_behind, () => opener.visit(link))
+    left_behind.press("ctrl+z")
+  } else {
+    at_once(opener, left_behind, () => {
+      opener.visit(link)
+      left_behind.press("ctrl+z")
+    })
+  }
+
+  expect added_melodies(left_behind).has("do do mi do")
+}
