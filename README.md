@@ -102,8 +102,10 @@ The required notes have to come from a round that passes at the new seats too, w
 - A hint would rather move any number of notes than change one beat's rhythm. It makes up no holds or rests, and nor does the composer. It may bring one back from a friend's round, or from the melody that an earlier hint was for, or give a rest that a guest's new seat calls for.
 - A note that's tied over the join has its syllable where it starts, at the end of the sheet.
 - Every table is open from the start, and stays marked once it's solved.
-- The browser keeps each table's melody. Two tabs at the same table show the same melody, and either can undo what the other did.
+- The browser keeps each table's melody, apart from every other's. Two tabs at the same table show the same melody, and either can undo what the other did.
 - Each table that you lay, and each friend's link, gets a place card of its own, until you remove it. A link that's opened again goes back to its table, or gets another if you've changed that one. A friend's table is marked as solved from the start, since it arrives with their round on it.
+- A friend's round that you've opened is kept until you change or remove it, whatever other tabs are doing. Links that are opened at the same moment each get a place card, and either may have the lower number.
+- A tab that's left at a removed table moves to any new one that takes its name, with nothing to undo.
 - Undo doesn't outlast a reload or a change of table. Until then, it can bring back a melody after "Clear the table" or "New required notes".
 - Saves needn't outlast a browser that's killed, which can lose up to a minute's worth.
 - A table may be laid whose only known round stays on one pitch.
@@ -118,6 +120,6 @@ The required notes have to come from a round that passes at the new seats too, w
 | state/ | The game, the conductor, saves and links |
 | views/ | What's on the screen |
 
-The scripts in test/ drive the built site in Chromium, for what a page test can't reach: the sound beyond that port, and a site that's served from a folder.
+The scripts in test/ drive the built site in Chromium, for what a page test can't reach: the sound beyond that port, a site that's served from a folder, and tabs that load together.
 
-It uses Stet's look, icons, data_table, undo, dialog, menus, toasts, tooltips and shortcuts. The place cards aren't widgets/tabs, whose arrow keys select each tab that they pass, because changing tables stops the song and clears Undo. The choice of scale is a plain select and not widgets/menus, since its options need no markup. A guest's seat is chosen with widgets/menus, because a plain select would move them to each seat that the arrow keys passed. A refused Hold or Rest isn't explained in a toast, because on a phone that covers those buttons.
+It uses Stet's look, icons, data_table, undo, dialog, menus, toasts, tooltips and shortcuts. The place cards aren't widgets/tabs, whose arrow keys select each tab that they pass, because changing tables stops the song and clears Undo. The choice of scale is a plain select and not widgets/menus, since its options need no markup. A guest's seat is chosen with widgets/menus, because a plain select would move them to each seat that the arrow keys passed. A refused Hold or Rest isn't explained in a toast, because on a phone that covers those buttons. Tables are saved under their own keys in `Storage`, and not in storage.records, which loads after the page is first drawn and asks before a tab is closed in mid-save.

@@ -6,7 +6,10 @@ import ./round { Round }
 import ./scale { Pitch }
 import ./setting { Setting }
 
-pub data Table { name: Text, welcome: Text, puzzle: Puzzle }
+pub data Table { name: Text, welcome: Text, puzzle: Puzzle, added_as: Text? = none }
+
+// What it's saved under. An added table's name won't do, since two tabs may choose the same one.
+pub fn Table.id(self) -> Text { @added_as else @name }
 
 const no_doubling: Set<Interval> = Set.of([:unison, :second, :seventh, :tritone])
 
@@ -94,15 +97,21 @@ pub table Origin | title: Str {
 }
 
 // Each has a place of its own, so the second and later ones are numbered.
-pub fn Origin.table_name(self, number: Int) -> Text {
-  if number == 1 { @title } else { "{@title} {number}" }
+pub fn Origin.free_name(self, taken: Set<Text>) -> Text {
+  var name: Text = @title, number = 1
+  while taken.has(name) {
+    number += 1
+    name = "{@title} {number}"
+  }
+
+  name
 }
 
 pub fn origin_of(name: Str) -> Origin? {
   Origin.all.first_where(origin => name.starts_with(origin.title))
 }
 
-pub fn added(origin: Origin, name: Str, take puzzle: Puzzle) -> Table {
+pub fn added(origin: Origin, id: Str, name: Str, take puzzle: Puzzle) -> Table {
   welcome = match origin {
     :friend =>
       "Someone drew this for you. Hear it sung, or clear the table and find your own way round."
@@ -110,7 +119,7 @@ pub fn added(origin: Origin, name: Str, take puzzle: Puzzle) -> Table {
       "You chose the guests and the rules. At least one round passes here, and there may be many."
   }
 
-  Table { name, welcome, puzzle }
+  Table { name, welcome, puzzle, added_as: id }
 }
 
 // In `tune`, a required note is marked with "!". This runs as the page is built, so a table whose

@@ -1,6 +1,6 @@
 // Long evenings, in which nothing that a player draws may be lost.
 import test_tabs { BrowserTab, css, open_tab }
-import ../player { Ears, draw_and_hold, melody }
+import ../player { Ears, draw_and_hold, melody, saves_of }
 import ../sound/speakers { Speakers }
 
 with test_tabs, Speakers = Ears {}
@@ -77,7 +77,7 @@ test "a tab that slept through another's work catches up when it's shown" {
   (asleep, elsewhere) = (open_tab("/"), open_tab("/", browser: "another"))
   for label in ["New required notes", "Hint"] { elsewhere.click(label) }
   asleep.hide()
-  asleep.store(:local, "evening", elsewhere.stored(:local, "evening"), is_heard: false)
+  for key, text in saves_of(elsewhere) { asleep.store(:local, key, text, is_heard: false) }
   asleep.show()
   expect melody(asleep) == melody(elsewhere)
 }

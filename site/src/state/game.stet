@@ -22,10 +22,6 @@ pub var history = History<Draft>.new()
 var settled = draft_for(@table)
 var stroke: Stroke? = none
 
-// Whether the saves have no such table, as when another tab has removed it. A new table that takes
-// its name mustn't then be mistaken for a guest's move.
-var is_gone = false
-
 // The place in the melody that the keyboard works on.
 pub var selected: Int? = none
 
@@ -49,10 +45,10 @@ fn with_stroke(take drawn: Draft, latest: Stroke?) -> Draft {
   drawn
 }
 
-fn draft_for(chosen: Table) -> Draft { saves.draft_at(chosen.name) else Draft(chosen.puzzle) }
+fn draft_for(chosen: Table) -> Draft { saves.draft_at(chosen.id()) else Draft(chosen.puzzle) }
 
 pub fn sit_at(chosen: Table) {
-  if chosen.name == @table.name { return }
+  if chosen.id() == @table.id() { return }
   stand_up()
   sit_down(chosen, draft_for(chosen))
 }
@@ -63,9 +59,9 @@ pub fn lay(origin: Origin, laid: Draft) {
   sit_down(saves.find_place(origin, laid), laid)
 }
 
-pub fn remove_table(name: Str) {
-  if name == @table.name { sit_at(tables.all[0]) }
-  saves.forget(name)
+pub fn remove_table(id: Str) {
+  if id == @table.id() { sit_at(tables.all[0]) }
+  saves.forget(id)
 }
 
 fn stand_up() {
@@ -203,21 +199,21 @@ pub fn redo() {
 // Takes in what another tab has done at this table, as one more step that can be undone. Otherwise
 // the next save here would wipe it out.
 pub fn catch_up() {
-  was_gone = replace(edit @is_gone, saves.draft_at(@table.name) is none)
-  saved = saves.draft_at(@table.name) else return
-  if saved == @settled { return }
-  if saved.round.setting == @setting {
-    @history.record(@settled)
-  } else if saved.round.setting.is_same_but_for_seats(@setting) and not was_gone {
-    choir.stop()
-    @history.record(@settled)
-  } else {
+  latest = saves.latest_of(@table) else return
+  saved = saves.draft_at(latest.id()) else return
+  if latest.id() != @table.id() or not saved.round.setting.is_same_but_for_seats(@setting) {
     abandon_stroke()
     stand_up()
     @history.clear()
+  } else if saved != @settled {
+    if saved.round.setting != @setting { choir.stop() }
+    @history.record(@settled)
   }
 
+  is_renumbered = latest.name != @table.name
+  @table = latest
   @settled = saved
+  if is_renumbered { save() }
 }
 
 fn settle(take other: Draft) {
@@ -226,7 +222,4 @@ fn settle(take other: Draft) {
   save()
 }
 
-fn save() {
-  @is_gone = false
-  saves.save(@table.name, @settled)
-}
+fn save() { saves.save(@table, @settled) }

@@ -1,5 +1,5 @@
 import test_tabs { css, open_tab }
-import ../player { melody, solve_by_hints, verdict }
+import ../player { melody, saves_of, solve_by_hints, verdict }
 
 with test_tabs
 
@@ -39,6 +39,14 @@ test "a link that's opened again goes back to its table, if that hasn't been dra
   expect tab.texts(css("h2")) == ["A Friend's Round"] and tab.count(css(".place-card")) == 12
 }
 
+test "it still goes back once an earlier friend's table has been removed" {
+  tab = open_tab("/#major-0.2-168-4-a020")
+  tab.visit("/#minor-0.2.4-168-4-a02244")
+  for label in ["A Friend's Round, solved", "Remove this table", "Remove"] { tab.click(label) }
+  tab.visit("/#minor-0.2.4-168-4-a02244")
+  expect tab.texts(css("h2")) == ["A Friend's Round 2"] and tab.count(css(".place-card")) == 11
+}
+
 test "a link that's cut short, or whose round clashes or has a forbidden rhythm, is refused" {
   tab = open_tab(each("/#major-0.4-16", "/#major-0.2-168-4-a010", "/#major-0.2-168-4-art0"))
   expect tab.is_visible("That link doesn't hold a round. It may have been cut short.")
@@ -47,7 +55,8 @@ test "a link that's cut short, or whose round clashes or has a forbidden rhythm,
 
 test "if a link names one interval a thousand times, the padding isn't kept" {
   tab = open_tab("/#major-0.2-{"1".repeat(1000)}-4-a020")
-  expect tab.stored(:local, "evening") is some(saved) and saved.contains(`"major-0.2-1-4-a020"`)
+  saved = saves_of(tab).map((key, text) => "{key} {text else ""}").join(" ")
+  expect saved.contains(`"major-0.2-1-4-a020"`) and not saved.contains("11")
 }
 
 test "opening a link, good or bad, takes its code off the address and leaves the rest" {

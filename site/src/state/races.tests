@@ -8,22 +8,27 @@ with test_tabs, Speakers = Ears {}
 const earlier_link = "/#major-0.2-168-4-e424"
 const link = "/#major-0.2-168-4-a020"
 
-// Takes these steps in two browsers that start alike, and then gives each the other's saves. Where
-// both wrote the same key, the second wins.
+// Takes these steps in two browsers that start alike, and then gives each the other's saves, and
+// any that are made on hearing of those. Where both wrote the same key, the second wins.
 fn at_once(first: BrowserTab, second: BrowserTab, steps: fn()) {
-  before = saves_of(first)
-  expect saves_of(second) == before
+  var agreed = saves_of(first)
+  expect saves_of(second) == agreed
   steps()
 
-  var after = copy before
-  for written in [saves_of(first), saves_of(second)] {
-    for key in before.keys() + written.keys() {
-      if written.get(key) != before.get(key) { after[key] = written.get(key) else none }
+  while saves_of(first) != saves_of(second) {
+    (by_first, by_second) = (saves_of(first), saves_of(second))
+    for key in Set.of(by_first.keys() + by_second.keys()) {
+      (one, other) = (by_first.get(key) else none, by_second.get(key) else none)
+      if one == other {
+        agreed[key] = one
+      } else if other == (agreed.get(key) else none) {
+        agreed[key] = one
+        second.store(:local, key, one)
+      } else {
+        agreed[key] = other
+        first.store(:local, key, other)
+      }
     }
-  }
-
-  for key, text in after {
-    for tab in [first, second] { tab.store(:local, key, text) }
   }
 }
 
@@ -104,4 +109,17 @@ test "a tab that was left at a removed table can't spoil the friend's round that
   }
 
   expect added_melodies(left_behind).has("do do mi do")
+}
+
+test "two rounds that arrived together keep their numbers when one is removed" {
+  (first, second) = two_tabs("/")
+  at_once(first, second, () => {
+    carry_out(first, :open_the_same)
+    carry_out(second, :open_another)
+  })
+
+  at_once(first, second, () => carry_out(first, :remove))
+  second.reload()
+  expect cards(second) == ["A Friend's Round 2, solved"]
+  expect added_melodies(second) == ["la la do do mi mi"]
 }

@@ -1,15 +1,21 @@
-// What the browser remembers between visits.
+// What the browser remembers between visits. Its storage has no lock, so when two tabs write one
+// key at once, one write is lost. Each table therefore has a key of its own.
 import json { Json }
 import storage
+import widgets/toasts
 import ../rules/draft { Draft }
 import ../rules/puzzle_code
 import ../rules/scale { Pitch }
 import ../rules/tables { Origin, Table }
 import ./game
 
+const key_prefix = "table/"
+
 // The puzzle is kept as its code, so that it goes before the judge again when it's read.
 // `notes` has the pitch that's heard on each beat, and `holds` and `rests` are places.
-data Sitting is Json {
+data Sitting {
+  // In older saves, a table's id is its name.
+  name: Text? = none,
   puzzle: Text,
   notes: List<Pitch?>,
   holds: List<Int> = [],
@@ -17,34 +23,104 @@ data Sitting is Json {
   is_solved: Bool,
 }
 
-// Tables are known by their names.
+Sitting is Json { is_saved = true }
+
+// Older saves have all their tables here. One that has since been given a key is read from there.
 data Evening is Json { last_table: Text = "", sittings: Map<Text, Sitting> = Map() }
 
-live evening = storage.slot("evening", Evening {}, on.outside_change: game.catch_up())
+live evening =
+  storage.slot("evening", Evening {}, shows_notice: false, on.outside_change: game.catch_up())
+
+live other_tabs = storage.watch(key_prefix, on.outside_change: catch_up())
+
+// These go by the tables' ids. `unsaved` has what the browser had no room for.
+var stored = read_stored()
+var unsaved = Map<Text, Sitting>()
+live sittings = overlay(overlay(@evening.value.sittings, @stored), @unsaved)
+
+fn overlay(take under: Map<Text, Sitting>, over: Map<Text, Sitting>) -> Map<Text, Sitting> {
+  for id, sitting in over { under[id] = sitting }
+  under
+}
+
+fn read_stored() -> Map<Text, Sitting> {
+  var found = Map<Text, Sitting>()
+  for key in Storage.keys(:local) {
+    id = key.strip_prefix(key_prefix) else continue
+    found[id] = json.try_decode<Sitting>(Storage.get(:local, key) else continue) else continue
+  }
+
+  found
+}
+
+fn catch_up() {
+  (before, after) = (copy @stored, read_stored())
+  @stored = after
+  @unsaved.retain((id, _) => after.get(id) == before.get(id))
+  game.catch_up()
+}
 
 // A tab that's frozen in the background doesn't hear of other tabs' saves.
 task read_on_waking {
   loop {
     await Window.wait_for(["visibilitychange"])
     @evening.read_again()
+    catch_up()
   }
 }
 
-// The tables that have been added to the usual ones.
-pub live added_tables = @evening.value.sittings.keys().filter_map(name => {
-  tables.added(try tables.origin_of(name), name, (try draft_at(name)).puzzle)
-})
+task warn_while_unsaved {
+  run while not @unsaved.is_empty() or @evening.has_failed
 
-pub fn last_table() -> Table {
-  name = @evening.value.last_table
-  (tables.all + @added_tables).first_where(table => table.name == name) else tables.all[0]
+  warning = "Your changes couldn't be saved on this device."
+  _ = await toasts.show_with_button(warning, "OK", kind: :error, duration: 0s)
+}
+
+// An added table's id is a serial number and the code that it was laid with. So tabs that lay
+// tables at the same moment only choose the same id for the same puzzle.
+fn new_id(draft: Draft) -> Text {
+  serial = 1 + (@sittings.keys().map(id => serial_of(id)).max() else 0)
+  "{serial}/{puzzle_code.write(draft.puzzle)}"
+}
+
+fn serial_of(id: Str) -> Int { id.cut('/').0.to_int() else 0 }
+
+live names = Set.of(@sittings.map((id, sitting) => sitting.name else id))
+
+// The tables that have been added to the usual ones, oldest first.
+pub live added_tables = list_added()
+
+// Tables that were laid at the same moment may have the same name, so the later ones get another.
+fn list_added() -> List<Table> {
+  var added = List<Table>(), taken = copy @names
+  for id in @sittings.keys().sorted_by(id => serial_of(id)) {
+    var name = @sittings[id].name else id
+    origin = tables.origin_of(name) else continue
+    draft = draft_at(id) else continue
+    if added.any(table => table.name == name) { name = origin.free_name(taken) }
+    taken.add(name)
+    added.push(tables.added(origin, id, name, draft.puzzle))
+  }
+
+  added
+}
+
+fn table_with(id: Str) -> Table? {
+  (tables.all + @added_tables).first_where(table => table.id() == id)
+}
+
+pub fn last_table() -> Table { table_with(@evening.value.last_table) else tables.all[0] }
+
+// A table as it's listed now. If it has been removed, that's any that has taken its name.
+pub fn latest_of(table: Table) -> Table? {
+  table_with(table.id()) else @added_tables.first_where(other => other.name == table.name)
 }
 
 // Whether a round has ever passed at this table.
-pub fn is_solved(table: Str) -> Bool { @evening.value.sittings.get(table)?.is_solved else false }
+pub fn is_solved(id: Str) -> Bool { @sittings.get(id)?.is_solved else false }
 
-pub fn draft_at(table: Str) -> Draft? {
-  sitting = try @evening.value.sittings.get(table)
+pub fn draft_at(id: Str) -> Draft? {
+  sitting = try @sittings.get(id)
   var draft = Draft(try puzzle_code.read(sitting.puzzle))
   if sitting.notes.size != draft.round.setting.beats { return none }
   for place, note in sitting.notes { draft.draw(place, note) }
@@ -61,30 +137,39 @@ pub fn draft_at(table: Str) -> Draft? {
 // Finds a place where a draft won't be saved over anything else. A link that's opened twice gets
 // the same place, unless that has been drawn on.
 pub fn find_place(origin: Origin, draft: Draft) -> Table {
-  var number = 1
-  loop {
-    name = origin.table_name(number)
-    if not @evening.value.sittings.has(name) or draft_at(name) == draft {
-      return tables.added(origin, name, draft.puzzle)
-    }
-
-    number += 1
+  for table in @added_tables {
+    if tables.origin_of(table.name) == origin and draft_at(table.id()) == draft { return table }
   }
+
+  taken = Set.of(@names.keys() + @added_tables.map(table => copy table.name))
+  tables.added(origin, new_id(draft), origin.free_name(taken), draft.puzzle)
 }
 
-pub fn forget(table: Str) {
-  @evening.change(it => it.sittings.retain((name, _) => name != table))
+pub fn forget(id: Str) {
+  @evening.change(it => it.sittings.retain((other, _) => other != id))
+  _ = @unsaved.swap_remove(id)
+  if Storage.set(:local, key_prefix + id, none) { _ = @stored.swap_remove(id) }
 }
 
-pub fn save(table: Str, draft: Draft) {
-  (puzzle, notes, passes) =
-    (puzzle_code.write(draft.puzzle), draft.round.melody.pitches(), draft.round.passes())
-  places = draft.round.setting.places()
-  holds = places.filter(place => draft.round.sign(place) == :hold)
-  rests = places.filter(place => draft.round.sign(place) == :rest)
-  @evening.change(it => {
-    was_solved = it.sittings.get(table)?.is_solved else false
-    it.sittings[table] = Sitting { puzzle, notes, holds, rests, is_solved: passes or was_solved }
-    it.last_table = table
-  })
+pub fn save(table: Table, draft: Draft) {
+  (id, places) = (table.id(), draft.round.setting.places())
+  @unsaved[id] = Sitting {
+    name: table.name,
+    puzzle: puzzle_code.write(draft.puzzle),
+    notes: draft.round.melody.pitches(),
+    holds: places.filter(place => draft.round.sign(place) == :hold),
+    rests: places.filter(place => draft.round.sign(place) == :rest),
+    is_solved: draft.round.passes() or is_solved(id),
+  }
+
+  store_unsaved()
+  @evening.change(it => it.last_table = id)
+}
+
+fn store_unsaved() {
+  for id, sitting in copy @unsaved {
+    if not Storage.set(:local, key_prefix + id, json.encode(sitting)) { continue }
+    @stored[id] = sitting
+    _ = @unsaved.swap_remove(id)
+  }
 }

@@ -83,3 +83,44 @@ test "a save from before there was rhythm opens as it was left" {
   tab.visit("/")
   expect melody(tab) == "do do mi - mi fa sol sol" and tab.texts(css(".solved")) == ["1"]
 }
+
+test "tables from before each had a key of its own can be changed, reopened and removed" {
+  tab = open_blank_tab()
+  old_tables = [
+    `"Your Own Table":{"puzzle":"major-0.2-168-4-e424","notes":[4,2,null,4],"is_solved":false}`,
+    `"A Friend's Round":{"puzzle":"major-0.2-168-4-a020","notes":[0,0,2,0],"is_solved":true}`,
+  ]
+  tab.store(
+    :local,
+    "evening",
+    `{"last_table":"Your Own Table","sittings":{` + old_tables.join(",") + `}}`,
+  )
+  tab.visit("/")
+  expect melody(tab) == "sol mi - sol"
+  tab.click("Clear the table")
+  for link in ["/#minor-0.2.4-168-4-a02244", "/#major-0.2-168-4-a020"] { tab.visit(link) }
+  expect tab.texts(css("h2")) == ["A Friend's Round"] and tab.count(css(".place-card")) == 13
+
+  for label in ["Remove this table", "Remove"] { tab.click(label) }
+  tab.reload()
+  expect [11, 12].map(card => tab.name_of(css(".place-card:nth-of-type({card})")))
+    == ["Your Own Table", "A Friend's Round 2, solved"]
+  tab.click("Your Own Table")
+  expect melody(tab) == "sol - - -" and tab.count(css(".place-card")) == 12
+}
+
+test "the page says when storage is full, and saves every table once there's room" {
+  warning = "Your changes couldn't be saved on this device."
+  tab = open_tab("/")
+  tab.set_storage_full(true)
+  tab.visit("/#major-0.2-168-4-a020")
+  tab.click("Tea for Two")
+  expect tab.is_visible(warning) and tab.count(css(".toast")) == 1
+
+  tab.set_storage_full(false)
+  tab.click("Hint")
+  expect not tab.is_visible(warning)
+  tab.reload()
+  tab.click("A Friend's Round, solved")
+  expect melody(tab) == "do do mi do"
+}

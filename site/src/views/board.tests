@@ -1,6 +1,7 @@
 import test_tabs { css, open_tab }
 import ../player {
   attribute_of, draw, draw_and_hold, is_at, melody, number_in, on_table, point_at, position,
+  saves_of,
 }
 
 with test_tabs
@@ -59,7 +60,7 @@ test "whatever is done in mid-stroke ends as it would if the stroke had been fin
     expect target == "New required notes" or melody(hasty) == melody(patient)
     for tab in [hasty, patient] { tab.press("ctrl+z") }
     expect melody(hasty) == melody(patient)
-    expect hasty.stored(:local, "evening") == patient.stored(:local, "evening")
+    expect saves_of(hasty) == saves_of(patient)
   }
 }
 

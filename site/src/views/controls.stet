@@ -1,7 +1,7 @@
 // The buttons beside and below the table.
 import icons { Icon }
 import widgets/dialog
-import ../rules/tables
+import ../rules/tables { Table }
 import ../state/choir
 import ../state/game
 
@@ -77,7 +77,7 @@ pub view EditBar() {
         class="ghost icon"
         aria-label="Remove this table"
         data-tip="Remove this table"
-        on.click={offer_to_remove(game.table.name)}
+        on.click={offer_to_remove(game.table)}
       >
         <Icon name={icons.trash_2}/>
       </button>
@@ -85,16 +85,16 @@ pub view EditBar() {
   </div>
 }
 
-action offer_to_remove(table: Text) {
+action offer_to_remove(table: Table) {
   skip if running
 
   detail = "Its melody goes with it, and Undo can't bring it back."
   if await dialog.confirm(
-    "Remove {table}?",
+    "Remove {table.name}?",
     detail: detail,
     accept: "Remove",
     is_destructive: true,
   ) {
-    game.remove_table(table)
+    game.remove_table(table.id())
   }
 }

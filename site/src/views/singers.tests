@@ -1,5 +1,7 @@
 import test_tabs { BrowserTab, css, open_blank_tab, open_tab, role, wait }
-import ../player { Ears, draw_and_hold, melody, move_guest, press_on, solve_by_hints, verdict }
+import ../player {
+  Ears, draw_and_hold, melody, move_guest, press_on, saves_of, solve_by_hints, verdict,
+}
 import ../sound/speakers { Speakers }
 
 with test_tabs, Speakers = Ears {}
@@ -142,12 +144,12 @@ test "the guide follows a move" {
 
 test "a pin that would clash with another comes out, and one Undo puts everything back" {
   tab = open_tab(tea_for_two)
-  saved = tab.stored(:local, "evening")
+  saved = saves_of(tab)
   move_guest(tab, "Frog", 4)
   expect melody(tab) == "do re mi do mi fa sol sol" and pins(tab) == [1, 3]
   expect tab.has_text(css(".toast"), "so the pin on beat 6 came out")
   tab.click("Undo")
-  expect pins(tab) == [1, 3, 6] and tab.stored(:local, "evening") == saved
+  expect pins(tab) == [1, 3, 6] and saves_of(tab) == saved
 
   tab.click("Redo")
   tab.reload()

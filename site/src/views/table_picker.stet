@@ -10,7 +10,7 @@ pub view TablePicker() {
 
   <nav aria-label="Tables">
     for index, table in tables.all key index { <PlaceCard table={table}>"{index + 1}"</PlaceCard> }
-    for table in saves.added_tables key table.name {
+    for table in saves.added_tables key table.id() {
       <PlaceCard table={table}>
         <Icon
           name={if tables.origin_of(table.name) == :friend { icons.mail } else { icons.house }}
@@ -25,13 +25,13 @@ pub view TablePicker() {
 }
 
 view PlaceCard(table: Table, children: view()) {
-  live is_solved = saves.is_solved(table.name)
+  live is_solved = saves.is_solved(table.id())
 
   <button
     class="plain place-card"
     class.solved={@is_solved}
     aria-label={if @is_solved { "{table.name}, solved" } else { table.name }}
-    aria-current={game.table.name == table.name}
+    aria-current={game.table.id() == table.id()}
     data-tip="{table.name}, for {table.puzzle.answer.setting.singers()} voices"
     on.click={game.sit_at(table)}
   >
