@@ -1,5 +1,5 @@
 import test_tabs { css, open_tab }
-import ../player { melody, saves_of, solve_by_hints, verdict }
+import ../player { melody, press_on, saves_of, solve_by_hints, verdict }
 
 with test_tabs
 
@@ -91,4 +91,36 @@ test "a link's rhythm is saved, and is still there to pass on after a reload" {
   tab.click("Close")
   tab.visit(address)
   expect tab.count(css(".place-card")) == 11
+}
+
+fn shared_from(address: Str) -> Text {
+  tab = open_tab(address, browser: "sender")
+  tab.click("Share")
+  "/#{tab.value("Link").cut('#').1 else ""}"
+}
+
+test "a link from Share opens whole, at the same place card as the older link to that round" {
+  older = "/#major-0.4.8-168-4-a12d45h543c3"
+  tab = open_tab(shared_from(older))
+  expect melody(tab) == "do re mi fa sol la do la sol fa mi fa"
+  expect tab.count(css(".required")) == 4
+  for beat in [1, 4, 7, 11] { expect tab.count(css(".required[data-beat='{beat}']")) == 1 }
+  press_on(tab, 7, "7")
+  expect tab.is_visible("Beat 7: high do, required")
+
+  tab.click("Tea for Two")
+  tab.visit(older)
+  expect tab.texts(css("h2")) == ["A Friend's Round"] and tab.count(css(".place-card")) == 11
+}
+
+test "a link from Share that has lost any of its end is refused, and lays no table" {
+  set_time_limit(120s)
+  link = shared_from(each("/#major-0.4.8-168-4-a12d45h543c3", "/#major-0.4-168-4-01200120234t234t"))
+  tab = open_tab("/")
+  for size in "/#".size + 1..link.size {
+    tab.visit(link[..size])
+    expect tab.texts(css("h2")) == ["Tea for Two"] and tab.count(css(".place-card")) == 10
+    expect tab.is_visible("That link doesn't hold a round. It may have been cut short.")
+    tab.click("Dismiss")
+  }
 }
