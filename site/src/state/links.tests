@@ -1,5 +1,7 @@
 import test_tabs { css, open_tab }
 import ../player { melody, press_on, saves_of, solve_by_hints, verdict }
+import ../rules/composer { compose }
+import ../rules/model { AnySetting, Press }
 
 with test_tabs
 
@@ -123,4 +125,19 @@ test "a link from Share that has lost any of its end is refused, and lays no tab
     expect tab.is_visible("That link doesn't hold a round. It may have been cut short.")
     tab.click("Dismiss")
   }
+}
+
+test "any round's link opens as that round, with its pins, and no part of it opens at all" (
+  table: AnySetting,
+  rhythm: List<Press>,
+  pins: u8,
+) {
+  var draft = Draft.solved(compose(table.setting(), pins % table.beats, 0) else return)
+  for press in rhythm { _ = draft.write(press.at % table.beats, press.sign()) }
+  while draft.take_hint() is not none {}
+
+  code = code_of(draft) else panic("hints lead to a round")
+  opened = puzzle_in(code) else panic("its link was refused")
+  expect opened.answer == draft.round and opened.required_places == draft.puzzle.required_places
+  for size in 1..code.size { expect puzzle_in(code[..size]) is none }
 }
