@@ -56,7 +56,13 @@ Below, the *judge* is the code that decides whether a round passes. Each table a
 - *Proved:* A guest is offered just the beats between the singers on either side, or up to the last beat, and the leader none. A move changes that guest's seat and no other, and leaves every note, hold, rest and undrawn beat, the scale, the intervals and the widest leap. It adds no pin. If the player's melody or the hidden round passes at the new seats, the move is made and every pin stays. A move can only be refused at a table that counts unisons as clashes, and then nothing changes.
 - *Only tested:* That one Undo puts the table back, and what a move does to other tabs, the singing and who's hushed. That in other cases a pin comes out only if it doesn't fit with those that stay, and a move is refused only if no round passes there. The search has a limit, so at a large, tight table it could miss a round. The pins that come out may not be the fewest possible.
 
-Strokes, undo, saving and links are only tested, and so is that a link stays in the site's folder. The voices' loudness has been measured, but nobody has listened to them yet.
+**A link from Share opens as exactly the round that was shared, or is refused, wherever it's cut.**
+
+- *Proved:* A whole link gives back the code that was put in it, and one that has lost part of its end gives none, so long as something is left after the `#`.
+- *Only tested:* That a code reads back as the round and pins that it was written from, and that a refused link gets a warning and lays no table.
+- Links that were sent before they began with a number, such as `#major-0.2-168-4-a020`, still open. A cut in one of those can go unnoticed, and open as a shorter round.
+
+Strokes, undo and saving are only tested, and so is that a link stays in the site's folder. The voices' loudness has been measured, but nobody has listened to them yet.
 
 ## Holds and rests
 
@@ -114,7 +120,7 @@ The required notes have to come from a round that passes at the new seats too, w
 
 | In site/src | |
 |-|-|
-| rules/ | Scales, intervals, melodies, the judge, puzzles, the composer, hints and changes of seat. Nearly all the claims are here. |
+| rules/ | Scales, intervals, melodies, the judge, puzzles, the composer, hints, changes of seat and the form of a link. Nearly all the claims are here. |
 | drawing/ | The table's geometry, how a stroke becomes notes, and how notes are put in bars |
 | sound/ | The cues for each beat, with their claims, the voices, and the port that plays them |
 | state/ | The game, the conductor, saves and links |

@@ -7,7 +7,7 @@ import sys
 sys.dont_write_bytecode = True
 import chromium
 
-CODE = "major-0.2-168-4-a020"
+CODE = "20-major-0.2-168-4-a020"
 
 with chromium.serve(os.environ["SITE"]) as site, chromium.start() as browser:
     tab = chromium.Tab(browser, f"{site}#{CODE}")

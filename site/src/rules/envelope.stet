@@ -1,9 +1,15 @@
-// How a puzzle's code is written in a link.
+// A link has a puzzle's code with its size in front, as in "20-major-0.2-168-4-a020". Part of a
+// melody may be a round too, so the code alone can't show that it has been cut short.
 
-pub fn wrap(code: Str) -> Text { code }
+pub fn wrap(code: Str) -> Text { "{code.size}-{code}" }
 
-// Returns none if the link has been cut short.
-pub fn unwrap(link: Str) -> Str? { link }
+// Returns none if the link has been cut short. Older links are just a code, which starts with the
+// name of a scale.
+pub fn unwrap(link: Str) -> Str? {
+  if not (try link.bytes.first()).is_digit() { return link }
+  (size, some(code)) = link.cut('-') else return none
+  if size.to_int() == code.size { code } else { none }
+}
 
 pub proof fn a_link_arrives_whole_or_is_refused(code: Str, arrived: Str) {
   require not arrived.is_empty() and wrap(code).starts_with(arrived)

@@ -67,7 +67,7 @@ test "opening a link, good or bad, takes its code off the address and leaves the
 }
 
 test "a link that's passed on leads to the same page, with the same round" {
-  address = "/index.html#dorian-0.1.3.4.6.7-0-7-a24f1376"
+  address = "/index.html#31-dorian-0.1.3.4.6.7-0-7-a24f1376"
   tab = open_tab(address)
   tab.click("Share")
   expect tab.value("Link").starts_with("http") and tab.value("Link").ends_with(address)
@@ -85,7 +85,7 @@ test "opening a link again doesn't lose what was drawn since the first time" {
 }
 
 test "a link's rhythm is saved, and is still there to pass on after a reload" {
-  address = "/#major-0.4-168-4-trct2d40"
+  address = "/#24-major-0.4-168-4-trct2d40"
   tab = open_tab(address)
   tab.reload()
   tab.click("Share")

@@ -46,7 +46,7 @@ test "Frog can come in sooner, and the threads, the singing, the sheet and the l
 
   tab.click("Share")
   expect tab.texts(css(".entry[data-beat='5']")) == ["2"]
-  expect tab.value("Link").ends_with("#major-0.4-168-4-01200120234t234t")
+  expect tab.value("Link").ends_with("#32-major-0.4-168-4-01200120234t234t")
 }
 
 test "a move stops the singing, is one step to undo, and starts the singing if it makes a round" {
