@@ -129,6 +129,12 @@ class LiveTab:
         assert "exceptionDetails" not in reply, reply
         return reply["result"].get("value")
 
+    def wait_for(self, condition):
+        deadline = time.monotonic() + 20
+        while not self.evaluate(condition):
+            assert time.monotonic() < deadline, f"this never came true: {condition}"
+            time.sleep(0.05)
+
     def click(self, label):
         buttons = "[...document.querySelectorAll('button')]"
         self.evaluate(f"{buttons}.find(it => it.textContent.trim() == {json.dumps(label)}).click()")

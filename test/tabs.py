@@ -12,13 +12,6 @@ ROUNDS = {"major-0.2-168-4-a020": "do do mi do", "minor-0.2.4-168-4-a02244": "la
 CARDS = """[...document.querySelectorAll(`.place-card[aria-label^="A Friend's"]`)]"""
 
 
-def wait_for(tab, condition):
-    deadline = time.monotonic() + 20
-    while not tab.evaluate(condition):
-        assert time.monotonic() < deadline, f"this never came true: {condition}"
-        time.sleep(0.05)
-
-
 def melody(tab):
     return " ".join(tab.texts(".bead"))
 
@@ -31,9 +24,9 @@ def open_both(browser, site, gap):
         time.sleep(gap)
     for tab in tabs:
         tab.finish_loading()
-        wait_for(tab, "location.hash == ''")
+        tab.wait_for("location.hash == ''")
     for tab in tabs:
-        wait_for(tab, f"{CARDS}.length == 2")
+        tab.wait_for(f"{CARDS}.length == 2")
     shown = [melody(tab) for tab in tabs]
     assert shown == list(ROUNDS.values()), f"the tabs show {shown}"
 
@@ -41,11 +34,11 @@ def open_both(browser, site, gap):
         tab.call("Page.reload")
     for tab in tabs:
         tab.finish_loading()
-        wait_for(tab, f"{CARDS}.length == 2")
+        tab.wait_for(f"{CARDS}.length == 2")
         kept = []
         for card in range(2):
             tab.evaluate(f"{CARDS}[{card}].click()")
-            wait_for(tab, f"{CARDS}[{card}].ariaCurrent == 'true'")
+            tab.wait_for(f"{CARDS}[{card}].ariaCurrent == 'true'")
             kept.append(melody(tab))
         assert sorted(kept) == list(ROUNDS.values()), f"the place cards have {kept}"
     browser.call("Target.disposeBrowserContext", **context)

@@ -1,7 +1,7 @@
-import test_tabs { css, open_tab }
+import test_tabs { BrowserTab, css, open_blank_tab, open_tab }
 import ../player {
   attribute_of, draw, draw_and_hold, is_at, melody, number_in, on_table, point_at, position,
-  saves_of,
+  saves_of, verdict,
 }
 
 with test_tabs
@@ -128,4 +128,38 @@ test "each ring is where its notes are drawn, and has its own name on it" {
     (x, y) = (number_in(attribute_of(tab, name, "x")), number_in(attribute_of(tab, name, "y")))
     expect is_at((x, y), on_table(-0.5 / 8.0, F64(ring)))
   }
+}
+
+fn open_on_a_phone() -> BrowserTab {
+  tab = open_blank_tab()
+  tab.add_touch_screen()
+  tab.resize(360, 740)
+  tab.visit("/#major-0.8-168-4-01200120234t234t")
+  tab
+}
+
+fn touch(tab: BrowserTab, finger: Int, beat: Int, pitch: Int) {
+  (x, y) = position(tab, beat, pitch)
+  tab.finger_down(css("#board"), x, y, finger: finger)
+}
+
+fn slide(tab: BrowserTab, finger: Int, beat: Int, pitch: Int) {
+  (x, y) = position(tab, beat, pitch)
+  tab.finger_move(css("#board"), x, y, finger: finger)
+}
+
+test "a pinch on the table draws nothing, and a tap afterward still does" {
+  set_time_limit(120s)
+  tab = open_on_a_phone()
+  before = melody(tab)
+  touch(tab, 1, 5, 1)
+  touch(tab, 2, 13, 1)
+  slide(tab, 1, 5, 6)
+  slide(tab, 2, 13, 6)
+  for finger in [1, 2] { tab.finger_up(finger: finger) }
+  expect melody(tab) == before and verdict(tab) == "It's a round!" and tab.is_disabled("Undo")
+
+  touch(tab, 1, 5, 1)
+  tab.finger_up()
+  expect tab.texts(css(".bead[data-beat='5']")) == ["re"]
 }
