@@ -163,3 +163,52 @@ test "a pinch on the table draws nothing, and a tap afterward still does" {
   tab.finger_up()
   expect tab.texts(css(".bead[data-beat='5']")) == ["re"]
 }
+
+// On a ring, on the candle, or beside the table.
+const landings: List<(F64, F64)> = [(153.0, 0.0), (10.0, 10.0), (440.0, 440.0)]
+
+test "however two fingers come and go on the table, nothing is drawn until both have lifted" {
+  set_time_limit(120s)
+  (first, tab) = (landings[each(0..landings.size)], open_on_a_phone())
+  tab.set_frame_rate(4)
+  before = tab.texts(css(".bead"))
+  for second in landings {
+    for (has_drawn, lifted) in [(false, 1), (false, 2), (true, 1), (true, 2)] {
+      tab.finger_down(css("#board"), first.0, first.1)
+      if has_drawn { slide(tab, 1, 6, 5) }
+      tab.finger_down(css("#board"), -second.0, -second.1, finger: 2)
+      expect tab.texts(css(".bead")) == before
+
+      // One lifts, the other moves on, and the first comes back.
+      tab.finger_up(finger: lifted)
+      slide(tab, 3 - lifted, 9, 6)
+      touch(tab, lifted, 2, 7)
+      tab.finger_up(finger: 3 - lifted)
+      slide(tab, lifted, 3, 7)
+      tab.finger_up(finger: lifted)
+      expect tab.texts(css(".bead")) == before and tab.is_disabled("Undo")
+    }
+  }
+
+  touch(tab, 1, 1, 2)
+  slide(tab, 1, 2, 2)
+  tab.finger_up()
+  expect melody(tab).starts_with("mi mi mi do do re")
+}
+
+test "a pinch with one finger off the table draws nothing, whichever lands first" {
+  set_time_limit(120s)
+  tab = open_on_a_phone()
+  before = melody(tab)
+  for finger in each([1, 2], [2, 1]) {
+    if finger == 1 {
+      touch(tab, 1, 9, 1)
+    } else {
+      tab.finger_down(css("h2"), 150.0, 10.0, finger: 2)
+    }
+  }
+
+  slide(tab, 1, 9, 7)
+  for finger in [1, 2] { tab.finger_up(finger: finger) }
+  expect melody(tab) == before and tab.is_disabled("Undo")
+}
