@@ -62,7 +62,7 @@ Below, the *judge* is the code that decides whether a round passes. Each table a
 - *Only tested:* That a code reads back as the round and pins that it was written from, and that a refused link gets a warning and lays no table.
 - Links that were sent before they began with a number, such as `#major-0.2-168-4-a020`, still open. A cut in one of those can go unnoticed, and open as a shorter round.
 
-Strokes, undo and saving are only tested, and so is that a link stays in the site's folder. The voices' loudness has been measured, but nobody has listened to them yet.
+Strokes, zooming, undo and saving are only tested, and so is that a link stays in the site's folder. The voices' loudness has been measured, but nobody has listened to them yet.
 
 ## Holds and rests
 
@@ -100,7 +100,8 @@ The required notes have to come from a round that passes at the new seats too, w
 - Two notes that clash at several places round the table count as one knot. The other places get smaller echoes. With more than eight knots, only a knot that's singled out has them, or else the selected beat's knots.
 - A hushed guest's knots still count.
 - A hold's bead is a dark diamond. The rings' names are drawn over the threads, and under the knots and beads.
-- Only Escape or an interrupted touch abandons a stroke. Any other change in mid-stroke keeps what has been drawn so far.
+- Only Escape, an interrupted touch or a second finger on the table abandons a stroke. Any other change in mid-stroke keeps what has been drawn so far.
+- A pinch zooms the page, and zooming never changes the melody. A finger that lands while another is on the screen draws nothing.
 - Each voice sings the melody three times, and the singing starts by itself when you complete a round.
 - Notes are synthesized a beat ahead, and kept. On a slow device, a beat can still come late while the melody or who's hushed is being changed, with its voices together.
 - If a note is moved in mid-note, or its singer is no longer hushed, they start its syllable on the next beat and sing what's left of it.
@@ -126,6 +127,6 @@ The required notes have to come from a round that passes at the new seats too, w
 | state/ | The game, the conductor, saves and links |
 | views/ | What's on the screen |
 
-The scripts in test/ drive the built site in Chromium, for what a page test can't reach: the sound beyond that port, a site that's served from a folder, and tabs that load together.
+The scripts in test/ drive the built site in Chromium, for what a page test can't reach: the sound beyond that port, a site that's served from a folder, a pinch's zoom, and tabs that load together.
 
-It uses Stet's look, icons, data_table, undo, dialog, menus, toasts, tooltips and shortcuts. The place cards aren't widgets/tabs, whose arrow keys select each tab that they pass, because changing tables stops the song and clears Undo. The choice of scale is a plain select and not widgets/menus, since its options need no markup. A guest's seat is chosen with widgets/menus, because a plain select would move them to each seat that the arrow keys passed. A refused Hold or Rest isn't explained in a toast, because on a phone that covers those buttons. Tables are saved under their own keys in `Storage`, and not in storage.records, which loads after the page is first drawn and asks before a tab is closed in mid-save.
+It uses Stet's look, icons, data_table, undo, dialog, menus, toasts, tooltips and shortcuts. The place cards aren't widgets/tabs, whose arrow keys select each tab that they pass, because changing tables stops the song and clears Undo. The choice of scale is a plain select and not widgets/menus, since its options need no markup. A guest's seat is chosen with widgets/menus, because a plain select would move them to each seat that the arrow keys passed. A refused Hold or Rest isn't explained in a toast, because on a phone that covers those buttons. The table isn't in extra/zoomable, which would take one finger's drag and the arrow keys, and the browser's own zoom serves. Tables are saved under their own keys in `Storage`, and not in storage.records, which loads after the page is first drawn and asks before a tab is closed in mid-save.

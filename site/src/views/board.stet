@@ -1,4 +1,5 @@
 // The picture of the table, with everything on it and everyone round it.
+import browser
 import page
 import ../drawing/geometry { Point, Spot, picture_size }
 import ../drawing/stroke { can_start_at }
@@ -28,7 +29,18 @@ fn spot_of(event: PointerEvent) -> Spot {
   Point { x, y }.spot(game.beats)
 }
 
+// Whether another finger was already on the screen. That's so until they've all lifted.
+fn is_extra_finger(event: PointerEvent) -> Bool {
+  event.touch and browser.event_of(event.handle)?.as<browser.PointerEvent>()?.is_primary == false
+}
+
 fn press(event: PointerEvent) {
+  // Two fingers are for zooming.
+  if is_extra_finger(event) {
+    game.abandon_stroke()
+    return
+  }
+
   is_second_pointer = @drawing_pointer is some(id) and id != event.id
   if is_second_pointer or event.button != 0 or not can_start_at(spot_of(event)) { return }
   @drawing_pointer = event.id

@@ -92,13 +92,10 @@ test "a press in the middle, off the table or on a required note draws nothing" 
   expect melody(tab) == "do - mi - - fa - -" and tab.is_disabled("Undo")
 }
 
-test "a second finger is ignored, and an interrupted touch leaves no mark" {
+test "an interrupted touch leaves no mark" {
   tab = open_tab("/")
   (x, y) = position(tab, 2, 3)
   tab.finger_down(css("#board"), x, y)
-  tab.finger_down(css("#board"), -x, y, finger: 2)
-  tab.finger_move(css("#board"), -250.0, 0.0, finger: 2)
-  tab.finger_up(finger: 2)
   expect melody(tab) == "do fa mi - - fa - -"
   tab.cancel_touch()
   expect melody(tab) == "do - mi - - fa - -"
