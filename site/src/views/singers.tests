@@ -177,6 +177,33 @@ test "by keyboard, a guest goes straight to the chosen seat, past one that would
   expect guests(tab) == ["You", "Frog +4"] and tab.is_disabled("Undo")
 }
 
+test "after a move, S, T, R and H do their jobs, and Enter still opens the list" {
+  tab = open_tab("/#major-0.4-168-4-r1c02d44")
+  for _ in 0..4 { tab.press_in(css("#board"), "right") }
+  if each(true, false) {
+    move_guest(tab, "Frog", 3)
+  } else {
+    tab.focus("Frog comes in on")
+    for key in ["enter", "up", "up", "enter"] { tab.press(key) }
+  }
+
+  for (key, button, beat_four, said) in [
+    ("s", "Stop", "do", "2 knots to untie"),
+    ("s", "Sing it", "do", "2 knots to untie"),
+    ("t", "Sing it", "hold", "3 knots to untie"),
+    ("r", "Sing it", "rest", "1 knot to untie"),
+  ] {
+    tab.press(key)
+    expect tab.count(role(:option)) == 0 and tab.is_visible(button)
+    expect melody(tab) == "rest re mi {beat_four} mi fa sol sol" and verdict(tab) == said
+  }
+
+  tab.press("h")
+  expect tab.count(role(:option)) == 0 and verdict(tab) == "It's a round!"
+  tab.press("enter")
+  expect tab.count(role(:option)) == 7
+}
+
 test "a guest can be moved by touch, to the last of 24 beats on a phone" {
   set_time_limit(120s)
   tab = open_blank_tab()
