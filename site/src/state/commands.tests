@@ -1,4 +1,4 @@
-// Writing holds and rests.
+// Writing holds and rests, and the other shortcuts.
 import test_tabs { BrowserTab, css, open_blank_tab, open_tab }
 import ../player { Ears, draw, melody, press_on, type_melody, verdict }
 import ../sound/speakers { Speakers }
@@ -105,4 +105,38 @@ test "a finger can write a hold and a rest on a phone, and is told when it can't
 
   expect melody(tab) == "do hold mi rest - fa - -"
   expect tab.is_visible("A required beat always starts a note.")
+}
+
+test "each shortcut does its job from every stop that Tab makes" {
+  set_time_limit(240s)
+  tab = open_tab("/#major-0.2-168-4-a020")
+  tab.set_frame_rate(1)
+
+  // With a gap, no key completes a round, which would start the singing.
+  press_on(tab, 4, "delete")
+  press_on(tab, 2, "7")
+  tab.focus("How to play")
+  before = tab.texts(css(".bead"))
+
+  // The list of knots is the last stop.
+  for _ in 0..60 {
+    is_last = tab.is_focused(css(".knot-list li:first-child"))
+    for key in ["t", "r"] {
+      tab.press(key)
+      expect tab.texts(css(".note-bar p"))
+        == [if key == "t" { "Beat 2: do, held" } else { "Beat 2: rest" }]
+    }
+
+    for key in ["ctrl+z", "ctrl+z", "s"] { tab.press(key) }
+    expect tab.is_visible("Stop") and tab.texts(css(".bead")) == before
+    tab.press("s")
+    expect tab.is_visible("Sing it")
+    tab.press("h")
+    expect tab.texts(css(".bead")) != before
+    tab.press("ctrl+z")
+    if is_last { return }
+    tab.press("tab")
+  }
+
+  panic("Tab never reached the knots")
 }
