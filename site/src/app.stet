@@ -22,7 +22,7 @@ const config = site.Config { base: "./" }
 with Speakers = BrowserSpeakers {}
 
 view Page() {
-  <div class="room dark" on.keydown={commands.press(event)}>
+  <div class="room dark" on.keydown={_ = commands.press(event)}>
     <header><h1>"A Round for the Table"</h1><HelpButton/><TablePicker/></header>
     <main>
       <hgroup class="welcome"><h2>{game.table.name}</h2><p>{game.table.welcome}</p></hgroup>

@@ -16,8 +16,9 @@ pub const all: List<Command<Deed>> = [
 
 var listener = Listener()
 
-pub fn press(event: KeyEvent) {
-  match @listener.press(event, all) else return {
+// Returns whether the key was a shortcut.
+pub fn press(event: KeyEvent) -> Bool {
+  match @listener.press(event, all) else return false {
     :hold => game.write_selected(:hold)
     :rest => game.write_selected(:rest)
     :sing => choir.start_or_stop()
@@ -25,4 +26,6 @@ pub fn press(event: KeyEvent) {
     :undo => game.undo()
     :redo => game.redo()
   }
+
+  true
 }

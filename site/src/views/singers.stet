@@ -1,4 +1,5 @@
 // The singers in their seats, and the hand that sweeps the table as they sing.
+import browser
 import icons { Icon }
 import widgets/menus
 import ../drawing/geometry { Spot, cloth_radius, degrees, on_spoke, ring_radius }
@@ -6,6 +7,7 @@ import ../drawing/thread
 import ../rules/guests { Guest }
 import ../rules/tables
 import ../state/choir
+import ../state/commands
 import ../state/game
 import ./faces { Face, Mood }
 
@@ -84,7 +86,12 @@ pub view GuestList() {
 pub view SeatPickers() {
   if tables.origin_of(game.table.name) is none { return }
 
-  <div class="seat-pickers" role="group" aria-label="Move a guest">
+  <div
+    class="seat-pickers"
+    role="group"
+    aria-label="Move a guest"
+    on.mount={keep_shortcuts(element)}
+  >
     <span>"Move a guest"</span>
     for singer, delay in game.setting.delays key singer {
       if singer == 0 { continue }
@@ -99,6 +106,28 @@ pub view SeatPickers() {
       </menus.Select>
     }
   </div>
+}
+
+// A closed list takes any letter as the start of an option's name, so the shortcuts have to hear
+// the key before it does.
+fn keep_shortcuts(pickers: HTMLElement) {
+  pickers.on_keydown(event => {
+    if event.target_element?.matches("[aria-expanded=false]") != true { return }
+    key = KeyEvent {
+      key: event.key,
+      code: event.code,
+      shift: event.shift_key,
+      ctrl: event.ctrl_key,
+      alt: event.alt_key,
+      meta: event.meta_key,
+      repeat: event.repeat,
+    }
+
+    if commands.press(key) {
+      event.prevent_default()
+      event.stop_propagation()
+    }
+  }, capture: true)
 }
 
 view Portrait(guest: Guest) {
