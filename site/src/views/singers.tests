@@ -305,3 +305,14 @@ test "a new table with a removed one's name isn't taken for a move that can be u
   move_guest(other, "Frog", 6)
   expect guests(left_behind) == ["You", "Frog +5"] and left_behind.is_enabled("Undo")
 }
+
+test "hints give no rests that were only needed at a seat that the guest has left" {
+  tab = open_tab("/#minor-0.3.5-168-2-e6h644c4")
+  tab.click("Clear the table")
+  move_guest(tab, "Fox", 5)
+  if each(false, true) { tab.reload() }
+  move_guest(tab, "Fox", 6)
+  solve_by_hints(tab)
+  expect verdict(tab) == "It's a round!" and pins(tab) == [1, 3, 7]
+  expect not melody(tab).contains("rest")
+}
