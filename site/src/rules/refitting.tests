@@ -2,9 +2,9 @@ import ./composer { compose }
 import ./draft { Draft }
 import ./harmony { Harmony }
 import ./melody { Sign }
-import ./model { AnySetting, Press, signs_of, sounds_right }
+import ./model { AnySetting, Press, signs_of, sounds_right, sour_moments }
 import ./puzzle_code
-import ./scale { Pitch }
+import ./scale { Pitch, pitches }
 
 fn solved(code: Str) -> Draft {
   Draft.solved(puzzle_code.read(code) else panic("it doesn't pass"))
@@ -98,4 +98,81 @@ test "on four beats, a pin comes out only if no melody at all has it with those 
   }
 
   expect losses > 0
+}
+
+// Whether notes alone can fill a melody's gaps, by the plain model.
+fn can_do_without_rests(round: Round) -> Bool {
+  if not sour_moments(round).is_empty() { return false }
+  gap = round.melody.signs.find(:undrawn) else return true
+  pitches.any(pitch => {
+    var trial = copy round
+    _ = trial.melody.write(gap, :note(pitch))
+    can_do_without_rests(trial)
+  })
+}
+
+// Takes hints to the end, and returns whether any gave a rest.
+fn hints_give_a_rest(edit draft: Draft) -> Bool {
+  var has_rested = false
+  while draft.take_hint() is some(place) {
+    if draft.round.sign(place) == :rest { has_rested = true }
+  }
+
+  has_rested
+}
+
+// What a player does after a move. None of it writes a rest.
+type Sequel = nothing | clear | rub_out_rests | hold_everything
+
+fn carry_on(edit draft: Draft, sequel: Sequel) {
+  for place in draft.round.setting.places() {
+    match sequel {
+      :nothing => {}
+      :clear => draft.draw(place, none)
+      :rub_out_rests => if draft.round.sign(place) == :rest { draft.draw(place, none) }
+      :hold_everything => _ = draft.write(place, :hold)
+    }
+  }
+}
+
+test "wherever a guest has been, hints give a rest only where the pins can't do without" {
+  set_time_limit(120s)
+  start = each(
+    Draft(solved("minor-0.3.5-168-2-e6h644c4").puzzle),
+    solved("minor-0.3.5-168-2-e6h644c4"),
+    Draft(solved("major-0.2.5-168-2-4f422a20c").puzzle),
+    solved("major-0.2.5-168-2-c35f7575d"),
+  )
+  seats = start.round.setting.seats_for(2)
+
+  var times_needed = 0
+  for first in seats {
+    for has_hinted in [false, true] {
+      var moved = copy start
+      expect moved.move_guest(2, first)
+      if has_hinted { _ = hints_give_a_rest(edit moved) }
+
+      for second in seats {
+        var settled = copy moved
+        expect settled.move_guest(2, second)
+        are_needed = not can_do_without_rests(settled.puzzle.opening())
+        if are_needed { times_needed += 1 }
+        for sequel in Sequel.all {
+          var draft = copy settled
+          carry_on(edit draft, sequel)
+          expect not hints_give_a_rest(edit draft) or are_needed
+          expect sounds_right(draft.round)
+        }
+      }
+    }
+  }
+
+  expect times_needed > 0
+}
+
+test "hints still bring back a friend's rest, after a guest has gone and come back" {
+  var draft = Draft(solved("major-0.8-168-4-01200120234r234r").puzzle)
+  for seat in [4, 8] { expect draft.move_guest(1, seat) }
+  expect hints_give_a_rest(edit draft)
+  expect draft.round == solved("major-0.8-168-4-01200120234r234r").round
 }
