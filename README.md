@@ -49,7 +49,7 @@ Below, the *judge* is the code that decides whether a round passes. Each table a
 
 - *Proved:* There's a hint for every melody that doesn't pass. Each changes one beat, never a required one, to what the hidden round has there, and leaves less to change, so hint after hint always ends in a round. A note that it moves takes its holds along. It leaves the beats, the seats, the intervals and the pins as they were.
 - *Checked on every call:* A hint first searches for a hidden round that's more like your tune. Whatever it finds goes before the judge too.
-- *Only tested:* That the search returns, that hints keep much of your tune, and that they keep your rhythm where they can. The search has a limit, so it could miss a way to do that.
+- *Only tested:* That the search returns, that hints keep much of your tune, that they keep your rhythm where they can, and that they make up a rest only where the pins need one. The search has a limit, so it could miss a way to do those.
 
 **Moving a guest never changes the melody, and one Undo puts the table back.**
 
@@ -106,7 +106,8 @@ The required notes have to come from a round that passes at the new seats too, w
 - Notes are synthesized a beat ahead, and kept. On a slow device, a beat can still come late while the melody or who's hushed is being changed, with its voices together.
 - If a note is moved in mid-note, or its singer is no longer hushed, they start its syllable on the next beat and sing what's left of it.
 - Up or Down on a hold starts a new note, a ring away from the held one if there's room. On a rest, as on an undrawn beat, it starts level with the beat before.
-- A hint would rather move any number of notes than change one beat's rhythm. It makes up no holds or rests, and nor does the composer. It may bring one back from a friend's round, or from the melody that an earlier hint was for, or give a rest that a guest's new seat calls for.
+- A hint would rather move any number of notes than change one beat's rhythm. It may bring back a hold or a rest from a friend's round, or from the melody that an earlier hint was for. It gives a rest that nobody wrote only where no round with the pins is found without rests, at the present seats. It makes up no holds, and the composer makes up neither.
+- An older save doesn't say who wrote a rest that's only in its hidden round, so at an added table hints take it that nobody did.
 - A note that's tied over the join has its syllable where it starts, at the end of the sheet.
 - Every table is open from the start, and stays marked once it's solved.
 - The browser keeps each table's melody, apart from every other's. Two tabs at the same table show the same melody, and either can undo what the other did.

@@ -2,7 +2,7 @@
 import ./melody { Melody, Refusal, Sign }
 import ./mending { mend }
 import ./puzzle { Puzzle }
-import ./refitting { refit }
+import ./refitting { refit, without_rests }
 import ./round { Round, a_copy_passes_too, one_pitch_passes }
 import ./scale { Pitch, pitches }
 import ./steps { open_steps, step_toward }
@@ -10,7 +10,15 @@ import ./steps { open_steps, step_toward }
 // Changing the rhythm of one beat counts for more than changing every pitch of the longest loop.
 const cost_of_rhythm = 25
 
-pub type Draft { pub readonly puzzle: Puzzle, pub readonly round: Round }
+// And giving a rest that nobody wrote counts for more than changing the rhythm of every beat.
+const cost_of_made_up_rest = cost_of_rhythm * cost_of_rhythm
+
+pub type Draft {
+  pub readonly puzzle: Puzzle,
+  pub readonly round: Round,
+  // The places where a guest's move has ever put a rest in the answer that nobody wrote.
+  pub readonly made_up_rests: Set<Int> = Set(),
+}
   // However it's drawn over, it has all the required notes.
   claim @puzzle.admits(@round)
 
@@ -23,10 +31,10 @@ pub proof fn required_notes_come_from_a_passing_round(draft: Draft, place: Int) 
   claim draft.round.sign(place) is :note(_) and draft.round.sign(place) == answer.sign(place)
 }
 
-pub fn Draft.new(take puzzle: Puzzle) -> Draft {
+pub fn Draft.new(take puzzle: Puzzle, take made_up_rests: Set<Int> = Set()) -> Draft {
   claim result.puzzle == puzzle and result.round == puzzle.opening()
 
-  Draft { round: puzzle.opening(), puzzle }
+  Draft { round: puzzle.opening(), puzzle, made_up_rests }
 }
 
 pub fn Draft.solved(take puzzle: Puzzle) -> Draft {
@@ -99,8 +107,12 @@ pub fn Draft.move_guest(edit self, singer: Int, seat: Int) -> Bool {
   moved = Round { ..@round, setting: @round.setting.with_seat(singer, seat) }
   answer = answer_for(@puzzle, moved)
   pins = @puzzle.required_places.filter(place => answer.sign(place) == moved.sign(place))
+  new_rests = moved.setting.places().filter(place => {
+    is_new_rest(moved, answer, place) and is_new_rest(@puzzle.answer, answer, place)
+  })
+
   puzzle = Puzzle.from_round(answer, pins) else return false
-  self = Draft { puzzle, round: moved }
+  self = Draft { puzzle, round: moved, made_up_rests: Set.of(@made_up_rests.keys() + new_rests) }
   true
 }
 
@@ -131,7 +143,7 @@ pub fn Draft.take_hint(edit self) -> Int? {
   claim (result is none) == old @round.is_harmonious()
 
   // So taking hint after hint always ends in a round that passes.
-  claim result is none or distance(@round, @puzzle.answer) < old distance(@round, @puzzle.answer)
+  claim result is none or @left_to_change() < old @left_to_change()
   claim every place in 0..@round.setting.beats {
     place == result or @round.sign(place) == old @round.sign(place)
   }
@@ -160,38 +172,59 @@ pub fn Draft.take_hint(edit self) -> Int? {
   prove not places.is_empty()
   place = places.first_where(place => @round.sign(place) != :undrawn) else places[0]
   @round.melody = step_toward(@round.melody, goal, place) else panic("this step is open")
-  proof one_note_nearer(old @round, @round, @puzzle.answer, place)
+  proof one_note_nearer(old @round, @round, @puzzle.answer, @made_up_rests, place)
   place
 }
 
 // The puzzle's answer follows the player's own ideas, so that a hint undoes as little as it can.
+// A made-up rest may have been for seats that have changed since, so it first tries to do without.
 fn Draft.adopt_nearer_answer(edit self) {
   claim @round == old @round and @puzzle.required_places == old @puzzle.required_places
-  claim distance(@round, @puzzle.answer) <= old distance(@round, @puzzle.answer)
+  claim @made_up_rests == old @made_up_rests and @left_to_change() <= old @left_to_change()
 
-  found = mend(@puzzle, @round.melody)
-  if distance(@round, found) >= distance(@round, @puzzle.answer) { return }
+  would_make_up_a_rest = @round.setting.places().any(place => {
+    @made_up_rests.has(place) and is_new_rest(@round, @puzzle.answer, place)
+  })
+
+  if would_make_up_a_rest and without_rests(@puzzle) is some(found) { @adopt_if_nearer(found) }
+  @adopt_if_nearer(mend(@puzzle, @round.melody))
+}
+
+fn Draft.adopt_if_nearer(edit self, take found: Round) {
+  claim @round == old @round and @puzzle.required_places == old @puzzle.required_places
+  claim @made_up_rests == old @made_up_rests and @left_to_change() <= old @left_to_change()
+
+  if distance(@round, found, @made_up_rests) >= @left_to_change() { return }
   puzzle = Puzzle.from_round(found, @puzzle.required_places) else return
   if puzzle.admits(@round) { @puzzle = puzzle }
 }
 
-// How much of a melody has to change, to make it into the goal.
-fn distance(round: Round, goal: Round) -> Int {
-  require round.setting == goal.setting
-  claim 0 <= result <= cost_of_rhythm * round.setting.beats
-  claim (result == 0) == (round.melody.signs == goal.melody.signs)
-
-  round.setting.places().sum(place => cost_of_change(round.sign(place), goal.sign(place)))
+fn is_new_rest(from: Round, to: Round, place: Int) -> Bool {
+  to.sign(place) == :rest and from.sign(place) != :rest
 }
 
-fn cost_of_change(from: Sign, to: Sign) -> Int {
+fn Draft.left_to_change(self) -> Int { distance(@round, @puzzle.answer, @made_up_rests) }
+
+// How much of a melody has to change, to make it into the goal.
+fn distance(round: Round, goal: Round, made_up_rests: Set<Int>) -> Int {
+  require round.setting == goal.setting
+  claim 0 <= result <= cost_of_made_up_rest * round.setting.beats
+  claim (result == 0) == (round.melody.signs == goal.melody.signs)
+
+  round.setting.places().sum(place => {
+    cost_of_change(round.sign(place), goal.sign(place), made_up_rests.has(place))
+  })
+}
+
+fn cost_of_change(from: Sign, to: Sign, is_rest_made_up: Bool) -> Int {
   if from == to { return 0 }
+  if to == :rest and is_rest_made_up { return cost_of_made_up_rest }
   if from == :undrawn or from.is_timed_like(to) { 1 } else { cost_of_rhythm }
 }
 
-proof fn one_note_nearer(before: Round, after: Round, goal: Round, place: Int) {
+proof fn one_note_nearer(before: Round, after: Round, goal: Round, made_up: Set<Int>, place: Int) {
   require before.setting == after.setting == goal.setting and 0 <= place < goal.setting.beats
   require after.melody.signs == before.melody.signs.with_item_at(place, goal.sign(place))
   require before.sign(place) != goal.sign(place)
-  claim distance(after, goal) < distance(before, goal)
+  claim distance(after, goal, made_up) < distance(before, goal, made_up)
 }

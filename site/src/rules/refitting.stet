@@ -35,23 +35,32 @@ pub fn refit(puzzle: Puzzle, setting: Setting) -> Melody? {
   melody
 }
 
-// It's like the old answer, and has rests only if it can't be found without. A hold would never
-// help, since it's judged as a note.
+// A round at the puzzle's own seats that has all its pins, and no rests.
+pub fn without_rests(puzzle: Puzzle) -> Round? {
+  wishes = wishes_through(puzzle, puzzle.required_places, false)
+  nearest_round(puzzle.answer.setting, wishes, 0, steps_for_every_pin)
+}
+
+// It has rests only if it can't be found without.
 fn melody_through(puzzle: Puzzle, pins: [Int], setting: Setting, steps: Int) -> Melody? {
   for may_rest in [false, true] {
-    wishes = List.filled_by(setting.beats, place => {
-      pitch = puzzle.answer.melody.pitch(place) else (top_pitch / 2)
-      if pins.has(place) {
-        Wish.must(pitch)
-      } else if may_rest {
-        Wish.near_or_rest(pitch)
-      } else {
-        Wish.near(pitch)
-      }
-    })
-
+    wishes = wishes_through(puzzle, pins, may_rest)
     if nearest_round(setting, wishes, 0, steps) is some(round) { return round.melody }
   }
 
   none
+}
+
+// Asks for a melody like the old answer. A hold would never help, since it's judged as a note.
+fn wishes_through(puzzle: Puzzle, pins: [Int], may_rest: Bool) -> List<Wish> {
+  List.filled_by(puzzle.answer.setting.beats, place => {
+    pitch = puzzle.answer.melody.pitch(place) else (top_pitch / 2)
+    if pins.has(place) {
+      Wish.must(pitch)
+    } else if may_rest {
+      Wish.near_or_rest(pitch)
+    } else {
+      Wish.near(pitch)
+    }
+  })
 }

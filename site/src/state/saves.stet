@@ -4,6 +4,7 @@ import json { Json }
 import storage
 import widgets/toasts
 import ../rules/draft { Draft }
+import ../rules/puzzle { Puzzle }
 import ../rules/puzzle_code
 import ../rules/scale { Pitch }
 import ../rules/tables { Origin, Table }
@@ -20,6 +21,7 @@ data Sitting {
   notes: List<Pitch?>,
   holds: List<Int> = [],
   rests: List<Int> = [],
+  made_up_rests: List<Int>? = none,
   is_solved: Bool,
 }
 
@@ -121,7 +123,9 @@ pub fn is_solved(id: Str) -> Bool { @sittings.get(id)?.is_solved else false }
 
 pub fn draft_at(id: Str) -> Draft? {
   sitting = try @sittings.get(id)
-  var draft = Draft(try puzzle_code.read(sitting.puzzle))
+  puzzle = try puzzle_code.read(sitting.puzzle)
+  made_up = sitting.made_up_rests else doubtful_rests(id, puzzle, sitting)
+  var draft = Draft(puzzle, made_up_rests: Set.of(made_up))
   if sitting.notes.size != draft.round.setting.beats { return none }
   for place, note in sitting.notes { draft.draw(place, note) }
 
@@ -134,11 +138,20 @@ pub fn draft_at(id: Str) -> Draft? {
   draft
 }
 
+// An older save doesn't say who wrote the rests that only its answer has.
+fn doubtful_rests(id: Str, puzzle: Puzzle, sitting: Sitting) -> List<Int> {
+  can_guests_move = tables.origin_of(sitting.name else id) is not none
+  puzzle.answer.setting.places().filter(place => {
+    can_guests_move and puzzle.answer.sign(place) == :rest and not sitting.rests.has(place)
+  })
+}
+
 // Finds a place where a draft won't be saved over anything else. A link that's opened twice gets
 // the same place, unless that has been drawn on.
 pub fn find_place(origin: Origin, draft: Draft) -> Table {
   for table in @added_tables {
-    if tables.origin_of(table.name) == origin and draft_at(table.id()) == draft { return table }
+    if tables.origin_of(table.name) != origin or table.puzzle != draft.puzzle { continue }
+    if draft_at(table.id())?.round == draft.round { return table }
   }
 
   taken = Set.of(@names.keys() + @added_tables.map(table => copy table.name))
@@ -159,6 +172,7 @@ pub fn save(table: Table, draft: Draft) {
     notes: draft.round.melody.pitches(),
     holds: places.filter(place => draft.round.sign(place) == :hold),
     rests: places.filter(place => draft.round.sign(place) == :rest),
+    made_up_rests: draft.made_up_rests.keys(),
     is_solved: draft.round.passes() or is_solved(id),
   }
 

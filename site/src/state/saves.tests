@@ -124,3 +124,16 @@ test "the page says when storage is full, and saves every table once there's roo
   tab.click("A Friend's Round, solved")
   expect melody(tab) == "do do mi do"
 }
+
+test "an older save's hints give no needless rests either" {
+  tab = open_blank_tab()
+  sitting = `{"puzzle":"minor-0.3.5-168-2-erh77rc4","notes":[4,null,7,null,null,null,2,null],"is_solved":true}`
+  tab.store(
+    :local,
+    "evening",
+    `{"last_table":"A Friend's Round","sittings":{"A Friend's Round":` + sitting + `}}`,
+  )
+  tab.visit("/")
+  solve_by_hints(tab)
+  expect tab.texts(css("h2")) == ["A Friend's Round"] and not melody(tab).contains("rest")
+}
