@@ -316,3 +316,48 @@ test "hints give no rests that were only needed at a seat that the guest has lef
   expect verdict(tab) == "It's a round!" and pins(tab) == [1, 3, 7]
   expect not melody(tab).contains("rest")
 }
+
+const pin_notice = "No round was found for these seats with every pin, so the pin on beat 6 came out. Undo takes back the move."
+
+test "the notice about a pin goes at once with Undo, and with a hint" {
+  tab = open_tab(tea_for_two)
+  for label in ["Undo", "Hint"] {
+    move_guest(tab, "Frog", 4)
+    expect tab.is_visible(pin_notice)
+    tab.click(label)
+    expect not tab.is_visible(pin_notice)
+    expect pins(tab).has(6) == (label == "Undo")
+  }
+}
+
+test "on a phone, the notice about pins is in the window, and covers no list of seats" {
+  set_time_limit(120s)
+  tab = open_blank_tab()
+  tab.add_touch_screen()
+  tab.resize(360, 740)
+  tab.visit("/#major-0.5.8.13.16.21-168-3-abcefhgfcbcedcefebcedcba")
+  tab.tap("Bear comes in on")
+  tab.tap(role(:option, "Beat 24"))
+  wait(1s)
+
+  notice = tab.bounding_box(css(".toast, .seat-notice", showing: "came out"))
+  expect 0.0 <= notice.y and notice.y + notice.height <= 740.0
+  expect 0.0 <= notice.x and notice.x + notice.width <= 360.0
+  lists = tab.bounding_boxes(css(".seat-pickers button"))
+  expect lists.size == 5 and not lists.any(list => list.overlaps(notice))
+}
+
+test "where every round needs rests, the dice say so and change nothing, and hints find one" {
+  tab = open_tab("/#major-0.5-01345678-4-a000022222")
+  move_guest(tab, "Frog", 3)
+  (shown, saved) = (melody(tab), saves_of(tab))
+  tab.click("New required notes")
+  expect tab.texts(css(".toast")).size == 1
+  expect tab.is_visible(
+    "No new round without rests was found for this table, so nothing has changed."
+  )
+  expect melody(tab) == shown and saves_of(tab) == saved
+
+  solve_by_hints(tab)
+  expect verdict(tab) == "It's a round!" and melody(tab).contains("rest") and pins(tab) == [1]
+}
