@@ -361,3 +361,49 @@ test "where every round needs rests, the dice say so and change nothing, and hin
   solve_by_hints(tab)
   expect verdict(tab) == "It's a round!" and melody(tab).contains("rest") and pins(tab) == [1]
 }
+
+type Afterward =
+  | key(Text)
+  | button(Text)
+  | stroke
+  | another_move
+  | another_link
+  | hint_elsewhere
+  | undo_and_redo
+
+test "the notice about a pin lasts for just as long as the table is as the move left it" {
+  set_time_limit(240s)
+  afterward = each<Afterward>(
+    :key("left"),
+    :key("s"),
+    :key("1"),
+    :key("up"),
+    :key("t"),
+    :key("delete"),
+    :button("Clear the table"),
+    :button("New required notes"),
+    :button("Tea for Two"),
+    :stroke,
+    :another_move,
+    :another_link,
+    :hint_elsewhere,
+    :undo_and_redo,
+  )
+  tab = open_tab(tea_for_two)
+  press_on(tab, 4, "escape")
+  move_guest(tab, "Frog", 4)
+  left = (melody(tab), pins(tab), guests(tab))
+
+  match afterward {
+    :key(key) => tab.press_in(css("#board"), key)
+    :button(label) => tab.click(label)
+    :stroke => draw_and_hold(tab, 7, [5])
+    :another_move => move_guest(tab, "Frog", 5)
+    :another_link => tab.visit("/#major-0.2-168-4-a020")
+    :hint_elsewhere => open_tab("/").click("Hint")
+    :undo_and_redo => for label in ["Undo", "Redo"] { tab.click(label) }
+  }
+
+  is_as_left = left == (melody(tab), pins(tab), guests(tab)) and afterward != :undo_and_redo
+  expect tab.is_visible(pin_notice) == is_as_left
+}
