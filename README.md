@@ -14,10 +14,6 @@ There are ten tables, from two singers to six, and you can lay more of your own,
 
 It's written in Stet, whose pages are experimental. It has only been tried in Chromium.
 
-## A question for the owner
-
-A guest's new seat can leave no round that has all the pins. Should the pins that don't fit come out, or should the move be refused? They come out, since the ticket has every seat offered and taken, and doesn't list the pins among what stays. "Moving a guest", below, has the details.
-
 ## The rules that it keeps
 
 The proofs cover the code that works out each rule, whenever it gives an answer. None covers the controls that call that code, what's drawn or what the browser plays, and none rules out a panic.
@@ -87,10 +83,11 @@ At a table that you laid, or a friend's, you can choose the beat on which each g
 - A move, or undoing or redoing one, stops any singing. If a move completes a round, the singing then starts from the top. A move from one round to another doesn't start it.
 - Saves and links keep the new seats.
 
-The required notes have to come from a round that passes at the new seats too, which the ticket didn't speak of. So:
+The required notes have to come from a round that passes at the new seats too. So:
 
 - The pins all stay if a round is found there that has them all, even one that needs rests.
 - Otherwise the guest still moves, and the pins that don't fit come out. Those that clash with the fewest others are kept first. Their notes stay, as ordinary ones, and the page says which they are. Undo puts those pins back, but moving the guest back doesn't.
+- That notice is below the lists of seats, and the page scrolls to it if need be. It goes as soon as the melody, pins or seats change, or you leave the table.
 - If no round at all is found there, the guest stays put, and the page says why. That can only happen where unisons clash.
 
 ## What was decided where the brief was silent
@@ -116,6 +113,7 @@ The required notes have to come from a round that passes at the new seats too, w
 - A tab that's left at a removed table moves to any new one that takes its name, with nothing to undo.
 - Undo doesn't outlast a reload or a change of table. Until then, it can bring back a melody after "Clear the table" or "New required notes".
 - Saves needn't outlast a browser that's killed, which can lose up to a minute's worth.
+- "New required notes" only deals from a round without rests. If it finds none, it says so and changes nothing.
 - A table may be laid whose only known round stays on one pitch.
 
 ## The code
@@ -130,4 +128,4 @@ The required notes have to come from a round that passes at the new seats too, w
 
 The scripts in test/ drive the built site in Chromium, for what a page test can't reach: the sound beyond that port, a site that's served from a folder, a pinch's zoom, and tabs that load together.
 
-It uses Stet's look, icons, data_table, undo, dialog, menus, toasts, tooltips and shortcuts. The place cards aren't widgets/tabs, whose arrow keys select each tab that they pass, because changing tables stops the song and clears Undo. The choice of scale is a plain select and not widgets/menus, since its options need no markup. A guest's seat is chosen with widgets/menus, because a plain select would move them to each seat that the arrow keys passed. A refused Hold or Rest isn't explained in a toast, because on a phone that covers those buttons. The table isn't in extra/zoomable, which would take one finger's drag and the arrow keys, and the browser's own zoom serves. Tables are saved under their own keys in `Storage`, and not in storage.records, which loads after the page is first drawn and asks before a tab is closed in mid-save.
+It uses Stet's look, icons, data_table, undo, dialog, menus, toasts, tooltips and shortcuts. The place cards aren't widgets/tabs, whose arrow keys select each tab that they pass, because changing tables stops the song and clears Undo. The choice of scale is a plain select and not widgets/menus, since its options need no markup. A guest's seat is chosen with widgets/menus, because a plain select would move them to each seat that the arrow keys passed. A refused Hold or Rest isn't explained in a toast, because on a phone that covers those buttons. Nor are the pins that a move took out, since a toast would cover the lists of seats. The table isn't in extra/zoomable, which would take one finger's drag and the arrow keys, and the browser's own zoom serves. Tables are saved under their own keys in `Storage`, and not in storage.records, which loads after the page is first drawn and asks before a tab is closed in mid-save.

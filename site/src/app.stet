@@ -12,7 +12,7 @@ import ./views/cursor { NoteBar, RhythmBar }
 import ./views/help { HelpButton }
 import ./views/intervals { IntervalTable }
 import ./views/keepsake { ShareButton }
-import ./views/singers { GuestList, SeatPickers }
+import ./views/singers { GuestList, PinNotice, SeatPickers }
 import ./views/table_picker { NextTable, TablePicker }
 import ./views/tangles { KnotList }
 import ./views/wording
@@ -35,6 +35,7 @@ view Page() {
         <Controls/>
         <GuestList/>
         <SeatPickers/>
+        <PinNotice/>
         <IntervalTable/>
         <KnotList/>
       </div>

@@ -10,7 +10,6 @@ import ../rules/knots { knots_of }
 import ../rules/melody { Refusal, Sign }
 import ../rules/scale { Pitch, top_pitch }
 import ../rules/tables { Origin, Table }
-import ../views/wording
 import ./choir
 import ./saves
 
@@ -27,6 +26,10 @@ pub var selected: Int? = none
 
 // Why the last Hold or Rest changed nothing, until the player moves on.
 pub var refusal: Refusal? = none
+
+// The pins that the last move took out, for as long as the table is as that move left it.
+pub var freed_pins = List<Int>()
+var left_by_move: Draft? = none
 
 pub live draft = with_stroke(@settled, @stroke)
 pub live round = @draft.round
@@ -68,6 +71,7 @@ fn stand_up() {
   finish_stroke()
   choir.dismiss()
   @selected = none
+  @freed_pins = []
 }
 
 fn sit_down(chosen: Table, take found: Draft) {
@@ -79,7 +83,7 @@ fn sit_down(chosen: Table, take found: Draft) {
 // Takes new required notes from a newly composed round.
 pub fn deal_again() {
   puzzle = compose(@setting, @settled.puzzle.required_places.size, new_seed()) else {
-    toasts.show("No other round was found for this table. Trying again may find one.")
+    toasts.show("No new round without rests was found for this table, so nothing has changed.")
     return
   }
 
@@ -103,10 +107,16 @@ pub fn move_guest(singer: Int, seat: Int) {
     return
   }
 
-  freed = @settled.puzzle.required_places.filter(place => not next.puzzle.is_required(place))
-  if not freed.is_empty() { toasts.show(wording.pins_taken_out(freed), duration: 10s) }
+  @freed_pins = @settled.puzzle.required_places.filter(place => not next.puzzle.is_required(place))
+  @left_by_move = next
   choir.stop()
   change_to(next)
+}
+
+task forget_freed_pins {
+  restart on @draft
+
+  if @draft != @left_by_move { @freed_pins = [] }
 }
 
 pub fn new_seed() -> Int { Random.below(1_000_000_000) }

@@ -21,6 +21,12 @@
 .seat-pickers > span { margin-inline-end: 0.25rem; font-size: 0.85rem; }
 .seat-pickers .portrait { margin-inline-start: -0.3rem; }
 
+#pin-notice { scroll-margin: 0.75rem; }
+#pin-notice p { margin: 0; padding: 0.5rem 0.8rem; border-radius: 0.5rem; background: #fdf3dd; color: var(--ink); font-size: 0.85rem; }
+
+/* While it's empty it leaves no gap, but screen readers have to find it there. */
+#pin-notice:not(:has(p)) { position: absolute; }
+
 .guest-list button {
   display: inline-flex;
   gap: 0.3rem;

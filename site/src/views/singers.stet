@@ -10,6 +10,7 @@ import ../state/choir
 import ../state/commands
 import ../state/game
 import ./faces { Face, Mood }
+import ./wording
 
 const seat_radius = 454.0
 
@@ -105,6 +106,19 @@ pub view SeatPickers() {
         }
       </menus.Select>
     }
+  </div>
+}
+
+// It takes up room of its own, so that it can't cover the lists of seats.
+pub view PinNotice() {
+  task come_into_view {
+    restart on game.freed_pins
+
+    if not game.freed_pins.is_empty() { Window.scroll_into_view("pin-notice") }
+  }
+
+  <div id="pin-notice" role="status">
+    if not game.freed_pins.is_empty() { <p>{wording.pins_taken_out(game.freed_pins)}</p> }
   </div>
 }
 

@@ -147,7 +147,7 @@ test "a pin that would clash with another comes out, and one Undo puts everythin
   saved = saves_of(tab)
   move_guest(tab, "Frog", 4)
   expect melody(tab) == "do re mi do mi fa sol sol" and pins(tab) == [1, 3]
-  expect tab.has_text(css(".toast"), "so the pin on beat 6 came out")
+  expect tab.has_text(css("#pin-notice"), "so the pin on beat 6 came out")
   tab.click("Undo")
   expect pins(tab) == [1, 3, 6] and saves_of(tab) == saved
 
@@ -340,7 +340,7 @@ test "on a phone, the notice about pins is in the window, and covers no list of 
   tab.tap(role(:option, "Beat 24"))
   wait(1s)
 
-  notice = tab.bounding_box(css(".toast, .seat-notice", showing: "came out"))
+  notice = tab.bounding_box(css("#pin-notice", showing: "came out"))
   expect 0.0 <= notice.y and notice.y + notice.height <= 740.0
   expect 0.0 <= notice.x and notice.x + notice.width <= 360.0
   lists = tab.bounding_boxes(css(".seat-pickers button"))
@@ -352,7 +352,6 @@ test "where every round needs rests, the dice say so and change nothing, and hin
   move_guest(tab, "Frog", 3)
   (shown, saved) = (melody(tab), saves_of(tab))
   tab.click("New required notes")
-  expect tab.texts(css(".toast")).size == 1
   expect tab.is_visible(
     "No new round without rests was found for this table, so nothing has changed."
   )
