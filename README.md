@@ -56,7 +56,7 @@ Below, the *judge* is the code that decides whether a round passes. Each table a
 
 - *Proved:* A whole link gives back the code that was put in it, and one that has lost part of its end gives none, so long as something is left after the `#`.
 - *Only tested:* That a code reads back as the round and pins that it was written from, and that a refused link gets a warning and lays no table.
-- Links that were sent before they began with a number, such as `#major-0.2-168-4-a020`, still open. A cut in one of those can go unnoticed, and open as a shorter round.
+- *Not covered:* Share's links begin with a number, as in `#20-major-0.2-168-4-a020`. Older ones don't, and still open. A cut in one of those can go unnoticed, and open as a shorter round.
 
 Strokes, zooming, undo and saving are only tested, and so is that a link stays in the site's folder. The voices' loudness has been measured, but nobody has listened to them yet.
 
@@ -79,6 +79,7 @@ At a table that you laid, or a friend's, you can choose the beat on which each g
 
 - The leader stays on beat 1. A guest is offered each beat between the singers on either side, or up to the last beat for the last guest. So everyone keeps their order, face and voice, and a hushed guest stays hushed.
 - A move never changes a note, a hold, a rest or an undrawn beat. The place card, the scale, the intervals and the widest leap stay too.
+- While a list of seats is closed, S, H, T and R do their usual jobs.
 - A move is one step of Undo, which puts the table back exactly, in any tab that's open at it. Choosing the guest's own seat does nothing.
 - A move, or undoing or redoing one, stops any singing. If a move completes a round, the singing then starts from the top. A move from one round to another doesn't start it.
 - Saves and links keep the new seats.
@@ -107,7 +108,7 @@ The required notes have to come from a round that passes at the new seats too. S
 - An older save doesn't say who wrote a rest that's only in its hidden round, so at an added table hints take it that nobody did.
 - A note that's tied over the join has its syllable where it starts, at the end of the sheet.
 - Every table is open from the start, and stays marked once it's solved.
-- The browser keeps each table's melody, apart from every other's. Two tabs at the same table show the same melody, and either can undo what the other did.
+- The browser keeps each table's melody. Two tabs at the same table show the same melody, and either can undo what the other did.
 - Each table that you lay, and each friend's link, gets a place card of its own, until you remove it. A link that's opened again goes back to its table, or gets another if you've changed that one. A friend's table is marked as solved from the start, since it arrives with their round on it.
 - A friend's round that you've opened is kept until you change or remove it, whatever other tabs are doing. Links that are opened at the same moment each get a place card, and either may have the lower number.
 - A tab that's left at a removed table moves to any new one that takes its name, with nothing to undo.
@@ -128,4 +129,4 @@ The required notes have to come from a round that passes at the new seats too. S
 
 The scripts in test/ drive the built site in Chromium, for what a page test can't reach: the sound beyond that port, a site that's served from a folder, a pinch's zoom, and tabs that load together.
 
-It uses Stet's look, icons, data_table, undo, dialog, menus, toasts, tooltips and shortcuts. The place cards aren't widgets/tabs, whose arrow keys select each tab that they pass, because changing tables stops the song and clears Undo. The choice of scale is a plain select and not widgets/menus, since its options need no markup. A guest's seat is chosen with widgets/menus, because a plain select would move them to each seat that the arrow keys passed. A refused Hold or Rest isn't explained in a toast, because on a phone that covers those buttons. Nor are the pins that a move took out, since a toast would cover the lists of seats. The table isn't in extra/zoomable, which would take one finger's drag and the arrow keys, and the browser's own zoom serves. Tables are saved under their own keys in `Storage`, and not in storage.records, which loads after the page is first drawn and asks before a tab is closed in mid-save.
+It uses Stet's look, icons, data_table, undo, dialog, menus, toasts, tooltips and shortcuts. The place cards aren't widgets/tabs, whose arrow keys select each tab that they pass, because changing tables stops the song and clears Undo. The choice of scale is a plain select and not widgets/menus, since its options need no markup. A guest's seat is chosen with widgets/menus, because a plain select would move them to each seat that the arrow keys passed. A refused Hold or Rest isn't explained in a toast, because on a phone that covers those buttons. Nor is the notice about pins a toast, which would cover the lists of seats. The table isn't in extra/zoomable, which would take one finger's drag and the arrow keys. Each table is saved under its own key in `Storage`, and not in storage.records, which loads after the page is first drawn and asks before a tab is closed in mid-save.

@@ -1,6 +1,6 @@
 import test_tabs { BrowserTab, css, open_blank_tab, open_tab, role, wait }
 import ../player {
-  Ears, draw_and_hold, melody, move_guest, press_on, saves_of, solve_by_hints, verdict,
+  Ears, draw_and_hold, melody, move_guest, point_at, press_on, saves_of, solve_by_hints, verdict,
 }
 import ../sound/speakers { Speakers }
 
@@ -345,6 +345,19 @@ test "on a phone, the notice about pins is in the window, and covers no list of 
   expect 0.0 <= notice.x and notice.x + notice.width <= 360.0
   lists = tab.bounding_boxes(css(".seat-pickers button"))
   expect lists.size == 5 and not lists.any(list => list.overlaps(notice))
+}
+
+test "the table stays under the pointer when a stroke ends the notice about a pin" {
+  set_time_limit(120s)
+  tab = open_tab(tea_for_two)
+  tab.resize(1000, 520)
+  move_guest(tab, "Frog", 4)
+  tab.scroll_by(css("#pin-notice"), 0.0, 1000.0)
+  point_at(tab, 7, 6)
+  before = tab.bounding_box(css("#board"))
+  tab.pointer_down()
+  wait(1s)
+  expect not tab.is_visible(pin_notice) and tab.bounding_box(css("#board")) == before
 }
 
 test "where every round needs rests, the dice say so and change nothing, and hints find one" {
