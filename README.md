@@ -111,11 +111,18 @@ The required notes have to come from a round that passes at the new seats too. S
 - The browser keeps each table's melody. Two tabs at the same table show the same melody, and either can undo what the other did.
 - Each table that you lay, and each friend's link, gets a place card of its own, until you remove it. A link that's opened again goes back to its table, or gets another if you've changed that one. A friend's table is marked as solved from the start, since it arrives with their round on it.
 - A friend's round that you've opened is kept until you change or remove it, whatever other tabs are doing. Links that are opened at the same moment each get a place card, and either may have the lower number.
-- A tab that's left at a removed table moves to any new one that takes its name, with nothing to undo.
+- A tab that's left at a removed table goes on showing it, without a place card. A change there brings the table back in every tab.
+- If the link that laid a removed table is opened again, and the other added tables are those that were there the first time, it counts as the same table. A tab that was left there shows the link's round, and Undo brings back its own melody in both tabs. If a different table takes the name, the tab moves to that one, with nothing to undo.
 - Undo doesn't outlast a reload or a change of table. Until then, it can bring back a melody after "Clear the table" or "New required notes".
 - Saves needn't outlast a browser that's killed, which can lose up to a minute's worth.
 - "New required notes" only deals from a round without rests. If it finds none, it says so and changes nothing.
 - A table may be laid whose only known round stays on one pitch.
+
+## Limits
+
+- If the page misses the mouse button's release, it goes on drawing.
+- On a phone, the warning that nobody has moved can cover the lists of seats.
+- A pinch has been tried only with emulated touch.
 
 ## The code
 
