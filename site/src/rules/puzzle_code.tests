@@ -1,8 +1,9 @@
+import ../codes
 import ./composer { compose }
 import ./model { AnySetting, round_from, sounds_right }
 import ./tables
 
-const first_table = "major-0.4-168-4-a1c02d44"
+const first_table = codes.tea_for_two
 
 test "the first table's code is the one that old links and saves have" {
   expect write(tables.all[0].puzzle) == first_table

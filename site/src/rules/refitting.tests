@@ -1,3 +1,4 @@
+import ../codes
 import ./composer { compose }
 import ./draft { Draft }
 import ./harmony { Harmony }
@@ -53,10 +54,10 @@ test "pins stay though they need a rest that the player has drawn over" {
 // Only thirds are sweet here. Two beats' delay links these loops' beats in two odd circles, and
 // thirds can't go all the way round either, so each needs a rest.
 test "where only rests make a round, a guest can move if there are enough" {
-  var six = solved("major-0.3-01345678-4-a00222")
-  expect not six.move_guest(1, 2) and six == solved("major-0.3-01345678-4-a00222")
+  var six = solved(codes.thirds_on_six_beats)
+  expect not six.move_guest(1, 2) and six == solved(codes.thirds_on_six_beats)
 
-  var ten = solved("major-0.5-01345678-4-a000022222")
+  var ten = solved(codes.thirds_on_ten_beats)
   expect ten.move_guest(1, 2) and ten.puzzle.required_places == [0]
 }
 
@@ -138,8 +139,8 @@ fn carry_on(edit draft: Draft, sequel: Sequel) {
 test "wherever a guest has been, hints give a rest only where the pins can't do without" {
   set_time_limit(120s)
   start = each(
-    Draft(solved("minor-0.3.5-168-2-e6h644c4").puzzle),
-    solved("minor-0.3.5-168-2-e6h644c4"),
+    Draft(solved(codes.small_leaps).puzzle),
+    solved(codes.small_leaps),
     Draft(solved("major-0.2.5-168-2-4f422a20c").puzzle),
     solved("major-0.2.5-168-2-c35f7575d"),
   )
@@ -171,8 +172,8 @@ test "wherever a guest has been, hints give a rest only where the pins can't do 
 }
 
 test "hints still bring back a friend's rest, after a guest has gone and come back" {
-  var draft = Draft(solved("major-0.8-168-4-01200120234r234r").puzzle)
+  var draft = Draft(solved(codes.frere_jacques_with_rests).puzzle)
   for seat in [4, 8] { expect draft.move_guest(1, seat) }
   expect hints_give_a_rest(edit draft)
-  expect draft.round == solved("major-0.8-168-4-01200120234r234r").round
+  expect draft.round == solved(codes.frere_jacques_with_rests).round
 }

@@ -1,5 +1,6 @@
 // Writing holds and rests, and the other shortcuts.
 import test_tabs { BrowserTab, css, open_blank_tab, open_tab }
+import ../codes
 import ../player { Ears, draw, melody, press_on, type_melody, verdict }
 import ../sound/speakers { Speakers }
 
@@ -109,7 +110,7 @@ test "a finger can write a hold and a rest on a phone, and is told when it can't
 
 test "each shortcut does its job from every stop that Tab makes" {
   set_time_limit(240s)
-  tab = open_tab("/#major-0.2-168-4-a020")
+  tab = open_tab("/#{codes.duet}")
   tab.set_frame_rate(1)
 
   // With a gap, no key completes a round, which would start the singing.

@@ -1,5 +1,6 @@
 // Long evenings, in which nothing that a player draws may be lost.
 import test_tabs { BrowserTab, css, open_tab }
+import ../codes
 import ../player { Ears, draw_and_hold, melody, saves_of }
 import ../sound/speakers { Speakers }
 
@@ -10,8 +11,8 @@ type Arrival = own_table | first_link | second_link
 fn arrive(tab: BrowserTab, arrival: Arrival) {
   match arrival {
     :own_table => for label in ["Lay your own", "Lay the table"] { tab.click(label) }
-    :first_link => tab.visit("/#major-0.2-168-4-a020")
-    :second_link => tab.visit("/#minor-0.2.4-168-4-a02244")
+    :first_link => tab.visit("/#{codes.duet}")
+    :second_link => tab.visit("/#{codes.trio}")
   }
 }
 

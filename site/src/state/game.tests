@@ -1,4 +1,5 @@
 import test_tabs { BrowserTab, css, open_tab }
+import ../codes
 import ../player { melody, solve_by_hints, verdict }
 
 with test_tabs
@@ -31,7 +32,7 @@ test "new required notes, and the hints that solve them, keep the table's settin
 test "Undo can't bring another table's melody to one that has just been laid" {
   tab = open_tab("/")
   tab.click("Hint")
-  if each(true, false) { lay_own_table(tab, 6) } else { tab.visit("/#major-0.2-168-4-a020") }
+  if each(true, false) { lay_own_table(tab, 6) } else { tab.visit("/#{codes.duet}") }
   expect tab.is_disabled("Undo")
   tab.click("Tea for Two")
   expect melody(tab) == "do re mi - - fa - -"

@@ -1,4 +1,5 @@
 import test_tabs { css, open_tab }
+import ../codes
 import ../player { melody, press_on, saves_of, solve_by_hints, verdict }
 import ../rules/composer { compose }
 import ../rules/model { AnySetting, Press }
@@ -24,8 +25,8 @@ test "a friend gets the player's own round, and can clear it to try the same pin
 }
 
 test "a second link gets a table of its own, which can be left in mid-song" {
-  tab = open_tab("/#major-0.2-168-4-a020")
-  tab.visit("/#minor-0.2.4-168-4-a02244")
+  tab = open_tab("/#{codes.duet}")
+  tab.visit("/#{codes.trio}")
   for label in ["Previous beat", "Sing it", "A Friend's Round, solved"] { tab.click(label) }
   expect melody(tab) == "do do mi do" and tab.is_visible("Sing it")
 
@@ -35,17 +36,17 @@ test "a second link gets a table of its own, which can be left in mid-song" {
 }
 
 test "a link that's opened again goes back to its table, if that hasn't been drawn on" {
-  tab = open_tab("/#major-0.2-168-4-a020")
-  tab.visit("/#minor-0.2.4-168-4-a02244")
-  tab.visit("/#major-0.2-168-4-a020")
+  tab = open_tab("/#{codes.duet}")
+  tab.visit("/#{codes.trio}")
+  tab.visit("/#{codes.duet}")
   expect tab.texts(css("h2")) == ["A Friend's Round"] and tab.count(css(".place-card")) == 12
 }
 
 test "it still goes back once an earlier friend's table has been removed" {
-  tab = open_tab("/#major-0.2-168-4-a020")
-  tab.visit("/#minor-0.2.4-168-4-a02244")
+  tab = open_tab("/#{codes.duet}")
+  tab.visit("/#{codes.trio}")
   for label in ["A Friend's Round, solved", "Remove this table", "Remove"] { tab.click(label) }
-  tab.visit("/#minor-0.2.4-168-4-a02244")
+  tab.visit("/#{codes.trio}")
   expect tab.texts(css("h2")) == ["A Friend's Round 2"] and tab.count(css(".place-card")) == 11
 }
 
@@ -62,7 +63,7 @@ test "if a link names one interval a thousand times, the padding isn't kept" {
 }
 
 test "opening a link, good or bad, takes its code off the address and leaves the rest" {
-  tab = open_tab("/index.html?from=mail#{each("major-0.2-168-4-a020", "major-0.4-16")}")
+  tab = open_tab("/index.html?from=mail#{each(codes.duet, "major-0.4-16")}")
   expect tab.address() == "/index.html?from=mail"
 }
 
@@ -74,7 +75,7 @@ test "a link that's passed on leads to the same page, with the same round" {
 }
 
 test "opening a link again doesn't lose what was drawn since the first time" {
-  link = "/#major-0.4-168-4-a1c02d44"
+  link = "/#{codes.tea_for_two}"
   tab = open_tab(link)
   for label in ["Clear the table", "Previous beat", "Higher"] { tab.click(label) }
   tab.visit(link)
@@ -102,7 +103,7 @@ fn shared_from(address: Str) -> Text {
 }
 
 test "a link from Share opens whole, at the same place card as the older link to that round" {
-  older = "/#major-0.4.8-168-4-a12d45h543c3"
+  older = "/#{codes.pinned_trio}"
   tab = open_tab(shared_from(older))
   expect melody(tab) == "do re mi fa sol la do la sol fa mi fa"
   expect tab.count(css(".required")) == 4
@@ -117,7 +118,7 @@ test "a link from Share opens whole, at the same place card as the older link to
 
 test "a link from Share that has lost any of its end is refused, and lays no table" {
   set_time_limit(120s)
-  link = shared_from(each("/#major-0.4.8-168-4-a12d45h543c3", "/#major-0.4-168-4-01200120234t234t"))
+  link = shared_from(each("/#{codes.pinned_trio}", "/#major-0.4-168-4-01200120234t234t"))
   tab = open_tab("/")
   for size in "/#".size + 1..link.size {
     tab.visit(link[..size])

@@ -1,12 +1,13 @@
 // Tabs that act at the same moment, before either has heard of the other's save.
 import test_tabs { BrowserTab, css, open_blank_tab, open_tab }
+import ../codes
 import ../player { Ears, melody, saves_of }
 import ../sound/speakers { Speakers }
 
 with test_tabs, Speakers = Ears {}
 
-const earlier_link = "/#major-0.2-168-4-e424"
-const link = "/#major-0.2-168-4-a020"
+const earlier_link = "/#{codes.other_duet}"
+const link = "/#{codes.duet}"
 
 // Takes these steps in two browsers that start alike, and then gives each the other's saves, and
 // any that are made on hearing of those. Where both wrote the same key, the second wins.
@@ -57,7 +58,7 @@ type Deed = open_another | open_the_same | lay_own | draw | change_tables | remo
 
 fn carry_out(tab: BrowserTab, deed: Deed) {
   match deed {
-    :open_another => tab.visit("/#minor-0.2.4-168-4-a02244")
+    :open_another => tab.visit("/#{codes.trio}")
     :open_the_same => tab.visit(link)
     :lay_own => for label in ["Lay your own", "Lay the table"] { tab.click(label) }
     :draw => for key in ["left", "3"] { tab.press_in(css("#board"), key) }

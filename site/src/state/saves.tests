@@ -1,4 +1,5 @@
 import test_tabs { css, open_blank_tab, open_tab }
+import ../codes
 import ../player { melody, solve_by_hints }
 
 with test_tabs
@@ -98,7 +99,7 @@ test "tables from before each had a key of its own can be changed, reopened and 
   tab.visit("/")
   expect melody(tab) == "sol mi - sol"
   tab.click("Clear the table")
-  for link in ["/#minor-0.2.4-168-4-a02244", "/#major-0.2-168-4-a020"] { tab.visit(link) }
+  for link in ["/#{codes.trio}", "/#{codes.duet}"] { tab.visit(link) }
   expect tab.texts(css("h2")) == ["A Friend's Round"] and tab.count(css(".place-card")) == 13
 
   for label in ["Remove this table", "Remove"] { tab.click(label) }
@@ -113,7 +114,7 @@ test "the page says when storage is full, and saves every table once there's roo
   warning = "Your changes couldn't be saved on this device."
   tab = open_tab("/")
   tab.set_storage_full(true)
-  tab.visit("/#major-0.2-168-4-a020")
+  tab.visit("/#{codes.duet}")
   tab.click("Tea for Two")
   expect tab.is_visible(warning) and tab.count(css(".toast")) == 1
 

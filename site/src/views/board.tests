@@ -1,4 +1,5 @@
 import test_tabs { BrowserTab, css, open_blank_tab, open_tab }
+import ../codes
 import ../player {
   attribute_of, draw, draw_and_hold, is_at, melody, number_in, on_table, point_at, position,
   saves_of, verdict,
@@ -66,7 +67,7 @@ test "whatever is done in mid-stroke ends as it would if the stroke had been fin
 
 test "in any window, the table stays under the pointer while a stroke ties or unties knots" {
   set_time_limit(120s)
-  tab = open_tab("/#major-0.5.8.13.16.21-168-3-a12457652124324541243210")
+  tab = open_tab("/#{codes.midnight_feast}")
   for (width, height) in [(1280, 680), (1000, 520), (700, 1200), (390, 1000)] {
     tab.resize(width, height)
     for (from, to) in [(2, 6), (6, 2)] {
@@ -131,7 +132,7 @@ fn open_on_a_phone() -> BrowserTab {
   tab = open_blank_tab()
   tab.add_touch_screen()
   tab.resize(360, 740)
-  tab.visit("/#major-0.8-168-4-01200120234t234t")
+  tab.visit("/#{codes.frere_jacques}")
   tab
 }
 

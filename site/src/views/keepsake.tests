@@ -1,4 +1,5 @@
 import test_tabs { BrowserTab, css, open_tab }
+import ../codes
 import ../player { melody, solve_by_hints, type_melody, verdict }
 
 with test_tabs
@@ -19,7 +20,7 @@ test "the score has the melody on a treble staff, and marks where each voice com
 }
 
 test "a long round goes on to a second staff, with all six entries" {
-  tab = open_tab("/#major-0.5.8.13.16.21-168-3-a12457652124324541243210")
+  tab = open_tab("/#{codes.midnight_feast}")
   tab.click("Share")
   staves = [1, 2].map(staff => tab.texts(css("svg > g:nth-of-type({staff}) .lyric")).join(" "))
   expect staves

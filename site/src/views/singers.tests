@@ -1,13 +1,11 @@
 import test_tabs { BrowserTab, css, open_blank_tab, open_tab, role, wait }
+import ../codes
 import ../player {
   Ears, draw_and_hold, melody, move_guest, point_at, press_on, saves_of, solve_by_hints, verdict,
 }
 import ../sound/speakers { Speakers }
 
 with test_tabs, Speakers = Ears {}
-
-const frere_jacques = "/#major-0.8-168-4-01200120234t234t"
-const tea_for_two = "/#major-0.4-168-4-a1c02d44"
 
 fn guests(tab: BrowserTab) -> List<Text> { tab.texts(css(".guest-list button")) }
 
@@ -32,7 +30,7 @@ fn voices_by_beat() -> List<List<Guest>> {
 }
 
 test "Frog can come in sooner, and the threads, the singing, the sheet and the link follow" {
-  tab = open_tab(frere_jacques)
+  tab = open_tab("/#{codes.frere_jacques}")
   tab.set_frame_rate(1)
   move_guest(tab, "Frog", 5)
   expect guests(tab) == ["You", "Frog +4"] and verdict(tab) == "It's a round!"
@@ -50,7 +48,7 @@ test "Frog can come in sooner, and the threads, the singing, the sheet and the l
 }
 
 test "a move stops the singing, is one step to undo, and starts the singing if it makes a round" {
-  tab = open_tab(frere_jacques)
+  tab = open_tab("/#{codes.frere_jacques}")
   tab.click("Sing it")
   move_guest(tab, "Frog", 7)
   tied: List<Text> = [
@@ -76,7 +74,7 @@ test "a move stops the singing, is one step to undo, and starts the singing if i
 }
 
 test "a move from one round to another stops the singing, but undoing a note doesn't" {
-  tab = open_tab(frere_jacques)
+  tab = open_tab("/#{codes.frere_jacques}")
   tab.click("Sing it")
   press_on(tab, 1, "2")
   tab.click("Undo")
@@ -86,14 +84,14 @@ test "a move from one round to another stops the singing, but undoing a note doe
 }
 
 test "choosing the seat that a guest already has does nothing" {
-  tab = open_tab(frere_jacques)
+  tab = open_tab("/#{codes.frere_jacques}")
   tab.click("Sing it")
   move_guest(tab, "Frog", 9)
   expect tab.is_visible("Stop") and tab.is_disabled("Undo") and Speakers.hush.calls.is_empty()
 }
 
 test "a move that ties knots keeps the melody and pins through a reload, and hints untie them" {
-  tab = open_tab("/#major-0.4-168-4-r1c02d44")
+  tab = open_tab("/#{codes.tea_with_a_rest}")
   move_guest(tab, "Frog", 3)
   for _ in 0..2 {
     expect melody(tab) == "rest re mi do mi fa sol sol" and pins(tab) == [3, 6]
@@ -109,7 +107,7 @@ test "a move that ties knots keeps the melody and pins through a reload, and hin
 }
 
 test "guests are offered the beats between their neighbors, and stay hushed as they move" {
-  tab = open_tab("/#major-0.4.8-168-4-0123457543r3")
+  tab = open_tab("/#{codes.long_trio}")
   expect offered(tab, "Frog") == "2 3 4 5 6 7 8" and offered(tab, "Fox") == "6 7 8 9 10 11 12"
   expect tab.texts(css(".seat-pickers button")) == ["Beat 5", "Beat 9"]
   tab.click("Fox +8")
@@ -133,7 +131,7 @@ test "a move can change the sheet's time signature" {
 }
 
 test "the guide follows a move" {
-  tab = open_tab(tea_for_two)
+  tab = open_tab("/#{codes.tea_for_two}")
   press_on(tab, 2, "delete")
 
   // Beat 2 is sung against fa at first, and then against do and sol.
@@ -143,7 +141,7 @@ test "the guide follows a move" {
 }
 
 test "a pin that would clash with another comes out, and one Undo puts everything back" {
-  tab = open_tab(tea_for_two)
+  tab = open_tab("/#{codes.tea_for_two}")
   saved = saves_of(tab)
   move_guest(tab, "Frog", 4)
   expect melody(tab) == "do re mi do mi fa sol sol" and pins(tab) == [1, 3]
@@ -159,7 +157,7 @@ test "a pin that would clash with another comes out, and one Undo puts everythin
 }
 
 test "a seat with no round at all is refused, and the page says why" {
-  tab = open_tab("/#major-0.3-01345678-4-a00222")
+  tab = open_tab("/#{codes.thirds_on_six_beats}")
   tab.click("Sing it")
   move_guest(tab, "Frog", 3)
   expect tab.is_visible("No round was found with Frog on beat 3, so nobody has moved.")
@@ -168,7 +166,7 @@ test "a seat with no round at all is refused, and the page says why" {
 }
 
 test "by keyboard, a guest goes straight to the chosen seat, past one that would cost a pin" {
-  tab = open_tab(tea_for_two)
+  tab = open_tab("/#{codes.tea_for_two}")
   tab.focus("Frog comes in on")
   for key in ["enter", "up", "up", "enter"] { tab.press(key) }
   expect guests(tab) == ["You", "Frog +2"] and pins(tab) == [1, 3, 6]
@@ -178,7 +176,7 @@ test "by keyboard, a guest goes straight to the chosen seat, past one that would
 }
 
 test "after a move, S, T, R and H do their jobs, and Enter still opens the list" {
-  tab = open_tab("/#major-0.4-168-4-r1c02d44")
+  tab = open_tab("/#{codes.tea_with_a_rest}")
   for _ in 0..4 { tab.press_in(css("#board"), "right") }
   if each(true, false) {
     move_guest(tab, "Frog", 3)
@@ -216,7 +214,7 @@ test "a guest can be moved by touch, to the last of 24 beats on a phone" {
 }
 
 test "a move in mid-stroke keeps what has been drawn, as a step of its own" {
-  tab = open_tab(tea_for_two)
+  tab = open_tab("/#{codes.tea_for_two}")
   draw_and_hold(tab, 7, [5, 5])
   tab.focus("Frog comes in on")
   for key in ["enter", "home", "enter"] { tab.press(key) }
@@ -227,7 +225,7 @@ test "a move in mid-stroke keeps what has been drawn, as a step of its own" {
 }
 
 test "none of the ten tables offers to move a guest" {
-  tab = open_tab(tea_for_two)
+  tab = open_tab("/#{codes.tea_for_two}")
   expect tab.is_visible("Move a guest")
   for table in tables.all {
     tab.click(table.name)
@@ -269,7 +267,7 @@ test "a second tab shows a move, and can undo it in both" {
 }
 
 test "another tab's move stops the singing here, and leaves a hushed guest and a stroke alone" {
-  (here, there) = (open_tab(tea_for_two), open_tab("/"))
+  (here, there) = (open_tab("/#{codes.tea_for_two}"), open_tab("/"))
   for label in ["Frog +4", "Sing it"] { here.click(label) }
   draw_and_hold(here, 7, [5, 5])
   move_guest(there, "Frog", 4)
@@ -283,7 +281,7 @@ test "another tab's move stops the singing here, and leaves a hushed guest and a
 }
 
 test "an open list of seats follows when another tab moves the neighbor" {
-  (here, there) = (open_tab("/#major-0.4.8-168-4-0123457543r3"), open_tab("/"))
+  (here, there) = (open_tab("/#{codes.long_trio}"), open_tab("/"))
   here.click("Frog comes in on")
   move_guest(there, "Fox", 6)
   expect here.texts(role(:option)) == ["Beat 2", "Beat 3", "Beat 4", "Beat 5"]
@@ -307,7 +305,7 @@ test "a new table with a removed one's name isn't taken for a move that can be u
 }
 
 test "hints give no rests that were only needed at a seat that the guest has left" {
-  tab = open_tab("/#minor-0.3.5-168-2-e6h644c4")
+  tab = open_tab("/#{codes.small_leaps}")
   tab.click("Clear the table")
   move_guest(tab, "Fox", 5)
   if each(false, true) { tab.reload() }
@@ -320,7 +318,7 @@ test "hints give no rests that were only needed at a seat that the guest has lef
 const pin_notice = "No round was found for these seats with every pin, so the pin on beat 6 came out. Undo takes back the move."
 
 test "the notice about a pin goes at once with Undo, and with a hint" {
-  tab = open_tab(tea_for_two)
+  tab = open_tab("/#{codes.tea_for_two}")
   for label in ["Undo", "Hint"] {
     move_guest(tab, "Frog", 4)
     expect tab.is_visible(pin_notice)
@@ -349,7 +347,7 @@ test "on a phone, the notice about pins is in the window, and covers no list of 
 
 test "the table stays under the pointer when a stroke ends the notice about a pin" {
   set_time_limit(120s)
-  tab = open_tab(tea_for_two)
+  tab = open_tab("/#{codes.tea_for_two}")
   tab.resize(1000, 520)
   move_guest(tab, "Frog", 4)
   tab.scroll_by(css("#pin-notice"), 0.0, 1000.0)
@@ -361,7 +359,7 @@ test "the table stays under the pointer when a stroke ends the notice about a pi
 }
 
 test "where every round needs rests, the dice say so and change nothing, and hints find one" {
-  tab = open_tab("/#major-0.5-01345678-4-a000022222")
+  tab = open_tab("/#{codes.thirds_on_ten_beats}")
   move_guest(tab, "Frog", 3)
   (shown, saved) = (melody(tab), saves_of(tab))
   tab.click("New required notes")
@@ -401,7 +399,7 @@ test "the notice about a pin lasts for just as long as the table is as the move 
     :hint_elsewhere,
     :undo_and_redo,
   )
-  tab = open_tab(tea_for_two)
+  tab = open_tab("/#{codes.tea_for_two}")
   press_on(tab, 4, "escape")
   move_guest(tab, "Frog", 4)
   left = (melody(tab), pins(tab), guests(tab))
@@ -411,7 +409,7 @@ test "the notice about a pin lasts for just as long as the table is as the move 
     :button(label) => tab.click(label)
     :stroke => draw_and_hold(tab, 7, [5])
     :another_move => move_guest(tab, "Frog", 5)
-    :another_link => tab.visit("/#major-0.2-168-4-a020")
+    :another_link => tab.visit("/#{codes.duet}")
     :hint_elsewhere => open_tab("/").click("Hint")
     :undo_and_redo => for label in ["Undo", "Redo"] { tab.click(label) }
   }
