@@ -35,6 +35,14 @@ pub fn open_round(round: Round) -> BrowserTab? {
   tab
 }
 
+pub fn open_on_a_phone(address: Str, height: Int = 740) -> BrowserTab {
+  tab = open_blank_tab()
+  tab.add_touch_screen()
+  tab.resize(360, height)
+  tab.visit(address)
+  tab
+}
+
 // Beats are counted from 1, as they are on the table's rim.
 pub fn position(tab: BrowserTab, beat: Int, pitch: Int) -> (F64, F64) {
   on_table(F64(beat - 1) / F64(tab.count(css(".spoke"))), F64(pitch))
@@ -103,6 +111,8 @@ pub fn melody(tab: BrowserTab) -> Text {
 
 pub fn verdict(tab: BrowserTab) -> Text { tab.texts(css(".verdict")).join("") }
 
+pub fn knots(tab: BrowserTab) -> List<Text> { tab.texts(css(".knot-list li")) }
+
 pub fn solve_by_hints(tab: BrowserTab) {
   while tab.is_enabled("Hint") { tab.click("Hint") }
 }
@@ -128,6 +138,29 @@ pub fn move_guest(tab: BrowserTab, guest: Str, beat: Int) {
   tab.click("{guest} comes in on")
   tab.click(role(:option, "Beat {beat}"))
 }
+
+// The form starts as a copy of the present table, and `toggled` has the seats to press in it.
+pub fn lay_table(tab: BrowserTab, beats: Int? = none, pins: Int? = none, toggled: [Str] = []) {
+  tab.click("Lay your own")
+  if beats is some(count) { tab.type("Beats", "{count}") }
+  if pins is some(count) { tab.type("Required notes", "{count}") }
+  for label in toggled { tab.click(label) }
+  tab.click("Lay the table")
+}
+
+pub fn remove_this_table(tab: BrowserTab) {
+  for label in ["Remove this table", "Remove"] { tab.click(label) }
+}
+
+// The labels of the place cards that come after the ten.
+pub fn added_cards(tab: BrowserTab) -> List<Text> {
+  List.filled_by(tab.count(css(".place-card")) - 10, index => {
+    tab.name_of(css(".place-card:nth-of-type({index + 11})"))
+  })
+}
+
+// The link that the Share dialog shows, as an address that a test can open.
+pub fn shown_link(tab: BrowserTab) -> Text { "/#{tab.value("Link").cut('#').1 else ""}" }
 
 // Everything that the browser has saved.
 pub fn saves_of(tab: BrowserTab) -> Map<Text, Text?> {

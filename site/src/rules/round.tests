@@ -2,36 +2,31 @@ import ./harmony { Harmony }
 import ./model { round_from, sounds_right }
 import ./scale { Scale, pitches }
 
-fn round_of(delays: List<Int>, notes: List<Pitch?>) -> Round {
-  Round { setting: Setting { beats: notes.size, delays }, melody: Melody.plain(notes) }
-}
-
 test "the opening of Frère Jacques passes" {
-  expect round_of([0, 4], [0, 1, 2, 0, 2, 3, 4, 4]).passes()
+  expect round_from([0, 4], "do re mi do mi fa sol sol").passes()
 }
 
 test "a guest sings the leader's notes later, and not earlier" {
-  round = round_of([0, 1], [0, 2, 4, 7])
+  round = round_from([0, 1], "do mi sol do'")
   expect [0, 1, 2, 3].map(beat => round.sung(1, beat)) == [7, 0, 2, 4]
 }
 
 test "a melody with a gap has no faults, but doesn't pass" {
-  round = round_of([0, 2], [0, 0, none, 0])
+  round = round_from([0, 2], "do do - do")
   expect round.faults().is_empty() and not round.passes()
 }
 
 test "a clash is found across the join" {
-  expect round_of([0, 1], [0, none, none, 1]).faults()
-    == [Fault { beat: 0, singer: 0, kind: :clash(1) }]
+  expect round_from([0, 1], "do - - re").faults() == [Fault { beat: 0, singer: 0, kind: :clash(1) }]
 }
 
 test "a leap is found across the join, in every voice" {
-  expect round_of([0, 2], [0, 2, 4, 7]).faults()
+  expect round_from([0, 2], "do mi sol do'").faults()
     == [Fault { beat: 3, singer: 0, kind: :leap }, Fault { beat: 1, singer: 1, kind: :leap }]
 }
 
 test "two guests can clash with each other while neither clashes with the leader" {
-  round = round_of([0, 3, 4], [0, 1, none, none, none, none, none, none, none, none])
+  round = round_from([0, 3, 4], "do re - - - - - - - -")
   expect round.faults() == [Fault { beat: 4, singer: 1, kind: :clash(2) }]
 }
 

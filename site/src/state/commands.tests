@@ -1,12 +1,10 @@
 // Writing holds and rests, and the other shortcuts.
-import test_tabs { BrowserTab, css, open_blank_tab, open_tab }
+import test_tabs { css, open_tab }
 import ../codes
-import ../player { Ears, draw, melody, press_on, type_melody, verdict }
+import ../player { Ears, draw, knots, melody, open_on_a_phone, press_on, type_melody, verdict }
 import ../sound/speakers { Speakers }
 
 with test_tabs, Speakers = Ears {}
-
-fn knots(tab: BrowserTab) -> List<Text> { tab.texts(css(".knot-list li")) }
 
 test "a held beat is named in its knot, which a rest unties and one Undo brings back" {
   tab = open_tab("/")
@@ -94,10 +92,7 @@ test "a hold made in one tab goes when another rubs out its note" {
 
 test "a finger can write a hold and a rest on a phone, and is told when it can't" {
   set_time_limit(120s)
-  tab = open_blank_tab()
-  tab.add_touch_screen()
-  tab.resize(360, 740)
-  tab.visit("/")
+  tab = open_on_a_phone("/")
   for label in [
     "Next beat", "Next beat", "Hold", "Next beat", "Next beat", "Rest", "Previous beat", "Hold",
   ] {

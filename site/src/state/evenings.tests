@@ -1,7 +1,7 @@
 // Long evenings, in which nothing that a player draws may be lost.
 import test_tabs { BrowserTab, css, open_tab }
 import ../codes
-import ../player { Ears, draw_and_hold, melody, saves_of }
+import ../player { Ears, draw_and_hold, lay_table, melody, saves_of }
 import ../sound/speakers { Speakers }
 
 with test_tabs, Speakers = Ears {}
@@ -10,7 +10,7 @@ type Arrival = own_table | first_link | second_link
 
 fn arrive(tab: BrowserTab, arrival: Arrival) {
   match arrival {
-    :own_table => for label in ["Lay your own", "Lay the table"] { tab.click(label) }
+    :own_table => lay_table(tab)
     :first_link => tab.visit("/#{codes.duet}")
     :second_link => tab.visit("/#{codes.trio}")
   }

@@ -1,18 +1,12 @@
 import test_tabs { BrowserTab, css, open_tab }
 import ../codes
-import ../player { melody, solve_by_hints, verdict }
+import ../player { lay_table, melody, remove_this_table, solve_by_hints, verdict }
 
 with test_tabs
 
 // The rings, the beats, the guests and the intervals, as the page shows them.
 fn setting_shown(tab: BrowserTab) -> List<Text> {
   tab.texts(css(".ring-name, .beat-number, .guest-list button, .intervals tbody tr"))
-}
-
-fn lay_own_table(tab: BrowserTab, beats: Int) {
-  tab.click("Lay your own")
-  tab.type("Beats", "{beats}")
-  tab.click("Lay the table")
 }
 
 test "new required notes, and the hints that solve them, keep the table's setting" {
@@ -32,7 +26,7 @@ test "new required notes, and the hints that solve them, keep the table's settin
 test "Undo can't bring another table's melody to one that has just been laid" {
   tab = open_tab("/")
   tab.click("Hint")
-  if each(true, false) { lay_own_table(tab, 6) } else { tab.visit("/#{codes.duet}") }
+  if each(true, false) { lay_table(tab, beats: 6) } else { tab.visit("/#{codes.duet}") }
   expect tab.is_disabled("Undo")
   tab.click("Tea for Two")
   expect melody(tab) == "do re mi - - fa - -"
@@ -40,10 +34,10 @@ test "Undo can't bring another table's melody to one that has just been laid" {
 
 test "a second table of one's own leaves the first as it was" {
   tab = open_tab("/")
-  lay_own_table(tab, 6)
+  lay_table(tab, beats: 6)
   tab.click("Hint")
   (shown, drawn) = (setting_shown(tab), melody(tab))
-  lay_own_table(tab, 11)
+  lay_table(tab, beats: 11)
   expect tab.count(css(".spoke")) == 11
   tab.click("Your Own Table")
   tab.reload()
@@ -52,17 +46,17 @@ test "a second table of one's own leaves the first as it was" {
 
 test "a new table of one's own isn't marked as solved because the last one was" {
   tab = open_tab("/")
-  lay_own_table(tab, 6)
+  lay_table(tab, beats: 6)
   solve_by_hints(tab)
   expect tab.count(css(".solved[aria-current=true]")) == 1
-  lay_own_table(tab, 11)
+  lay_table(tab, beats: 11)
   expect tab.count(css(".solved[aria-current=true]")) == 0
 }
 
 test "only an added table can be removed, and only once the player has agreed" {
   tab = open_tab("/")
   expect not tab.is_visible("Remove this table")
-  for beats in [6, 7, 11] { lay_own_table(tab, beats) }
+  for beats in [6, 7, 11] { lay_table(tab, beats: beats) }
   for label in ["Remove this table", "Cancel", "Your Own Table 2", "Remove this table", "Remove"] {
     tab.click(label)
   }
@@ -77,12 +71,12 @@ test "only an added table can be removed, and only once the player has agreed" {
 
 test "a tab that's singing at a removed table follows when a smaller one takes its place" {
   left_behind = open_tab("/")
-  lay_own_table(left_behind, 11)
+  lay_table(left_behind, beats: 11)
   for label in ["Hint", "Previous beat", "Previous beat", "Sing it"] { left_behind.click(label) }
 
   other = open_tab("/")
-  for label in ["Remove this table", "Remove"] { other.click(label) }
-  lay_own_table(other, 6)
+  remove_this_table(other)
+  lay_table(other, beats: 6)
   expect melody(left_behind) == melody(other) and setting_shown(left_behind) == setting_shown(other)
   expect left_behind.is_visible("Sing it") and left_behind.is_disabled("Undo")
 }

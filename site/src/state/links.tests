@@ -1,6 +1,8 @@
 import test_tabs { css, open_tab }
 import ../codes
-import ../player { melody, press_on, saves_of, solve_by_hints, verdict }
+import ../player {
+  melody, press_on, remove_this_table, saves_of, shown_link, solve_by_hints, verdict,
+}
 import ../rules/composer { compose }
 import ../rules/model { AnySetting, Press }
 
@@ -14,8 +16,7 @@ test "a friend gets the player's own round, and can clear it to try the same pin
   tab.click("Copy link")
   expect tab.is_visible("Copied.") and tab.copied() == tab.value("Link")
 
-  (_, code) = tab.value("Link").cut('#')
-  friend = open_tab("/#{code else ""}", browser: "friend")
+  friend = open_tab(shown_link(tab), browser: "friend")
   expect friend.texts(css("h2")) == ["A Friend's Round"]
   expect melody(friend) == "do re mi do mi fa sol fa" and verdict(friend) == "It's a round!"
   expect friend.is_visible("Sing it") and friend.is_disabled("Undo")
@@ -45,7 +46,8 @@ test "a link that's opened again goes back to its table, if that hasn't been dra
 test "it still goes back once an earlier friend's table has been removed" {
   tab = open_tab("/#{codes.duet}")
   tab.visit("/#{codes.trio}")
-  for label in ["A Friend's Round, solved", "Remove this table", "Remove"] { tab.click(label) }
+  tab.click("A Friend's Round, solved")
+  remove_this_table(tab)
   tab.visit("/#{codes.trio}")
   expect tab.texts(css("h2")) == ["A Friend's Round 2"] and tab.count(css(".place-card")) == 11
 }
@@ -99,7 +101,7 @@ test "a link's rhythm is saved, and is still there to pass on after a reload" {
 fn shared_from(address: Str) -> Text {
   tab = open_tab(address, browser: "sender")
   tab.click("Share")
-  "/#{tab.value("Link").cut('#').1 else ""}"
+  shown_link(tab)
 }
 
 test "a link from Share opens whole, at the same place card as the older link to that round" {

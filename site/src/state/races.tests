@@ -1,7 +1,7 @@
 // Tabs that act at the same moment, before either has heard of the other's save.
 import test_tabs { BrowserTab, css, open_blank_tab, open_tab }
 import ../codes
-import ../player { Ears, melody, saves_of }
+import ../player { Ears, added_cards, lay_table, melody, remove_this_table, saves_of }
 import ../sound/speakers { Speakers }
 
 with test_tabs, Speakers = Ears {}
@@ -41,14 +41,8 @@ fn two_tabs(address: Str) -> (BrowserTab, BrowserTab) {
   (first, second)
 }
 
-fn cards(tab: BrowserTab) -> List<Text> {
-  List.filled_by(tab.count(css(".place-card")) - 10, index => {
-    tab.name_of(css(".place-card:nth-of-type({index + 11})"))
-  })
-}
-
 fn added_melodies(tab: BrowserTab) -> List<Text> {
-  cards(tab).map(card => {
+  added_cards(tab).map(card => {
     tab.click(card)
     melody(tab)
   })
@@ -60,10 +54,10 @@ fn carry_out(tab: BrowserTab, deed: Deed) {
   match deed {
     :open_another => tab.visit("/#{codes.trio}")
     :open_the_same => tab.visit(link)
-    :lay_own => for label in ["Lay your own", "Lay the table"] { tab.click(label) }
+    :lay_own => lay_table(tab)
     :draw => for key in ["left", "3"] { tab.press_in(css("#board"), key) }
     :change_tables => tab.click("Late for Lunch")
-    :remove => for label in ["Remove this table", "Remove"] { tab.click(label) }
+    :remove => remove_this_table(tab)
   }
 }
 
@@ -121,6 +115,6 @@ test "two rounds that arrived together keep their numbers when one is removed" {
 
   at_once(first, second, () => carry_out(first, :remove))
   second.reload()
-  expect cards(second) == ["A Friend's Round 2, solved"]
+  expect added_cards(second) == ["A Friend's Round 2, solved"]
   expect added_melodies(second) == ["la la do do mi mi"]
 }

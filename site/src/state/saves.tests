@@ -1,6 +1,6 @@
 import test_tabs { css, open_blank_tab, open_tab }
 import ../codes
-import ../player { melody, solve_by_hints }
+import ../player { added_cards, melody, remove_this_table, solve_by_hints }
 
 with test_tabs
 
@@ -102,10 +102,9 @@ test "tables from before each had a key of its own can be changed, reopened and 
   for link in ["/#{codes.trio}", "/#{codes.duet}"] { tab.visit(link) }
   expect tab.texts(css("h2")) == ["A Friend's Round"] and tab.count(css(".place-card")) == 13
 
-  for label in ["Remove this table", "Remove"] { tab.click(label) }
+  remove_this_table(tab)
   tab.reload()
-  expect [11, 12].map(card => tab.name_of(css(".place-card:nth-of-type({card})")))
-    == ["Your Own Table", "A Friend's Round 2, solved"]
+  expect added_cards(tab) == ["Your Own Table", "A Friend's Round 2, solved"]
   tab.click("Your Own Table")
   expect melody(tab) == "sol - - -" and tab.count(css(".place-card")) == 12
 }

@@ -1,8 +1,8 @@
-import test_tabs { BrowserTab, css, open_blank_tab, open_tab }
+import test_tabs { BrowserTab, css, open_tab }
 import ../codes
 import ../player {
-  attribute_of, draw, draw_and_hold, is_at, melody, number_in, on_table, point_at, position,
-  saves_of, verdict,
+  attribute_of, draw, draw_and_hold, is_at, melody, number_in, on_table, open_on_a_phone, point_at,
+  position, saves_of, verdict,
 }
 
 with test_tabs
@@ -128,14 +128,6 @@ test "each ring is where its notes are drawn, and has its own name on it" {
   }
 }
 
-fn open_on_a_phone() -> BrowserTab {
-  tab = open_blank_tab()
-  tab.add_touch_screen()
-  tab.resize(360, 740)
-  tab.visit("/#{codes.frere_jacques}")
-  tab
-}
-
 fn touch(tab: BrowserTab, finger: Int, beat: Int, pitch: Int) {
   (x, y) = position(tab, beat, pitch)
   tab.finger_down(css("#board"), x, y, finger: finger)
@@ -148,7 +140,7 @@ fn slide(tab: BrowserTab, finger: Int, beat: Int, pitch: Int) {
 
 test "a pinch on the table draws nothing, and a tap afterward still does" {
   set_time_limit(120s)
-  tab = open_on_a_phone()
+  tab = open_on_a_phone("/#{codes.frere_jacques}")
   before = melody(tab)
   touch(tab, 1, 5, 1)
   touch(tab, 2, 13, 1)
@@ -167,7 +159,7 @@ const landings: List<(F64, F64)> = [(153.0, 0.0), (10.0, 10.0), (440.0, 440.0)]
 
 test "however two fingers come and go on the table, nothing is drawn until both have lifted" {
   set_time_limit(120s)
-  (first, tab) = (landings[each(0..landings.size)], open_on_a_phone())
+  (first, tab) = (landings[each(0..landings.size)], open_on_a_phone("/#{codes.frere_jacques}"))
   tab.set_frame_rate(4)
   before = tab.texts(css(".bead"))
   for second in landings {
@@ -196,7 +188,7 @@ test "however two fingers come and go on the table, nothing is drawn until both 
 
 test "a pinch with one finger off the table draws nothing, whichever lands first" {
   set_time_limit(120s)
-  tab = open_on_a_phone()
+  tab = open_on_a_phone("/#{codes.frere_jacques}")
   before = melody(tab)
   for finger in each([1, 2], [2, 1]) {
     if finger == 1 {

@@ -1,6 +1,6 @@
 import test_tabs { BrowserTab, css, open_tab }
 import ../codes
-import ../player { melody, solve_by_hints, type_melody, verdict }
+import ../player { lay_table, melody, shown_link, solve_by_hints, type_melody, verdict }
 
 with test_tabs
 
@@ -62,10 +62,7 @@ fn has(tab: BrowserTab, beat: Int, part: Str) -> Bool {
 test "Frère Jacques can be written, is printed in four bars, and lasts through a reload and a link" {
   set_time_limit(120s)
   tab = open_tab("/")
-  tab.click("Lay your own")
-  tab.type("Beats", "16")
-  tab.type("Required notes", "0")
-  for label in ["Beat 5", "Beat 9", "Lay the table"] { tab.click(label) }
+  lay_table(tab, beats: 16, pins: 0, toggled: ["Beat 5", "Beat 9"])
   tune = "do re mi do do re mi do mi fa sol hold mi fa sol hold"
   type_melody(tab, tune)
   tab.reload()
@@ -73,8 +70,7 @@ test "Frère Jacques can be written, is printed in four bars, and lasts through 
 
   tab.click("Share")
   expect sheet(tab) == "4/4 do1 re1 mi1 do1 | do1 re1 mi1 do1 | mi1 fa1 sol2 | mi1 fa1 sol2"
-  (_, code) = tab.value("Link").cut('#')
-  expect melody(open_tab("/#{code else ""}", browser: "friend")) == tune
+  expect melody(open_tab(shown_link(tab), browser: "friend")) == tune
 }
 
 test "the sheet has each note's length, and ties over bar lines, staves and the join" {

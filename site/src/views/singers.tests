@@ -1,15 +1,14 @@
-import test_tabs { BrowserTab, css, open_blank_tab, open_tab, role, wait }
+import test_tabs { BrowserTab, css, open_tab, role, wait }
 import ../codes
 import ../player {
-  Ears, draw_and_hold, melody, move_guest, point_at, press_on, saves_of, solve_by_hints, verdict,
+  Ears, draw_and_hold, knots, lay_table, melody, move_guest, open_on_a_phone, point_at, press_on,
+  remove_this_table, saves_of, solve_by_hints, verdict,
 }
 import ../sound/speakers { Speakers }
 
 with test_tabs, Speakers = Ears {}
 
 fn guests(tab: BrowserTab) -> List<Text> { tab.texts(css(".guest-list button")) }
-
-fn knots(tab: BrowserTab) -> List<Text> { tab.texts(css(".knot-list li")) }
 
 fn pins(tab: BrowserTab) -> List<Int> {
   List
@@ -204,10 +203,7 @@ test "after a move, S, T, R and H do their jobs, and Enter still opens the list"
 
 test "a guest can be moved by touch, to the last of 24 beats on a phone" {
   set_time_limit(120s)
-  tab = open_blank_tab()
-  tab.add_touch_screen()
-  tab.resize(360, 640)
-  tab.visit("/#major-0.1.2.3.4.5-168-4-{"0".repeat(24)}")
+  tab = open_on_a_phone("/#major-0.1.2.3.4.5-168-4-{"0".repeat(24)}", height: 640)
   tab.tap("Bear comes in on")
   tab.tap(role(:option, "Beat 24"))
   expect guests(tab)[5] == "Bear +23" and not tab.overflows_horizontally(css("html"))
@@ -239,16 +235,9 @@ test "How to play says how to move a guest" {
   expect tab.has_text(css("dialog"), "press the guest's beat beside “Move a guest”")
 }
 
-fn lay_eight_beats(tab: BrowserTab, toggled: [Str]) {
-  tab.click("Lay your own")
-  tab.type("Required notes", "0")
-  for label in toggled { tab.click(label) }
-  tab.click("Lay the table")
-}
-
 test "a second tab shows a move, and can undo it in both" {
   first = open_tab("/")
-  lay_eight_beats(first, [])
+  lay_table(first, pins: 0)
   second = open_tab("/")
   press_on(first, 1, "1")
   press_on(first, 2, "2")
@@ -291,13 +280,13 @@ test "an open list of seats follows when another tab moves the neighbor" {
 
 test "a new table with a removed one's name isn't taken for a move that can be undone" {
   left_behind = open_tab("/")
-  lay_eight_beats(left_behind, each([], ["Beat 7", "Beat 8"]))
+  lay_table(left_behind, pins: 0, toggled: each([], ["Beat 7", "Beat 8"]))
   press_on(left_behind, 1, "1")
   left_behind.click("Frog comes in on")
 
   other = open_tab("/")
-  for label in ["Remove this table", "Remove"] { other.click(label) }
-  lay_eight_beats(other, ["Beat 5", "Beat 3"])
+  remove_this_table(other)
+  lay_table(other, pins: 0, toggled: ["Beat 5", "Beat 3"])
   expect guests(left_behind) == ["You", "Frog +2"] and left_behind.is_disabled("Undo")
 
   move_guest(other, "Frog", 6)
@@ -330,10 +319,7 @@ test "the notice about a pin goes at once with Undo, and with a hint" {
 
 test "on a phone, the notice about pins is in the window, and covers no list of seats" {
   set_time_limit(120s)
-  tab = open_blank_tab()
-  tab.add_touch_screen()
-  tab.resize(360, 740)
-  tab.visit("/#major-0.5.8.13.16.21-168-3-abcefhgfcbcedcefebcedcba")
+  tab = open_on_a_phone("/#major-0.5.8.13.16.21-168-3-abcefhgfcbcedcefebcedcba")
   tab.tap("Bear comes in on")
   tab.tap(role(:option, "Beat 24"))
   wait(1s)

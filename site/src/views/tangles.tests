@@ -1,6 +1,6 @@
 import test_tabs { BrowserTab, css, open_tab }
 import ../player {
-  attribute_of, center_of, draw, is_at, on_table, open_round, points_in, press_on, verdict,
+  attribute_of, center_of, draw, is_at, knots, on_table, open_round, points_in, press_on, verdict,
 }
 import ../rules/model { crowded_scribble, round_from, sour_moments }
 
@@ -11,7 +11,7 @@ test "a clash is knotted between the two voices, and echoed where it's heard aga
   expect verdict(tab) == "5 notes to draw"
   draw(tab, 5, [1])
   expect verdict(tab) == "4 notes to draw, 1 knot to untie"
-  expect tab.texts(css(".knot-list li")) == ["Second clashes: beat 1 (do) against beat 5 (re)"]
+  expect knots(tab) == ["Second clashes: beat 1 (do) against beat 5 (re)"]
   expect tab.attribute(css(":not(.echo) > .mark"), "transform") == "translate(0.0 -136.0)"
   expect tab.attribute(css(".echo > .mark"), "transform") == "translate(0.0 136.0)"
   expect tab.count(css(".culprit[data-beat='1'], .culprit[data-beat='5']")) == 2
@@ -22,7 +22,7 @@ test "a leap across the join keeps the candle from lighting, until it's mended" 
   tab = open_tab("/")
   draw(tab, 1, [0, 1, 2, 2, 2, 3, 4, 5])
   expect verdict(tab) == "1 knot to untie" and tab.count(css(".flame")) == 0
-  expect tab.texts(css(".knot-list li")) == ["Sixth is too far: beat 8 (la) to beat 1 (do)"]
+  expect knots(tab) == ["Sixth is too far: beat 8 (la) to beat 1 (do)"]
   expect tab.attribute(css(":not(.echo) > .mark"), "transform") == "translate(-78.1 -188.5)"
   expect tab.attribute(css(".echo > .mark"), "transform") == "translate(78.1 188.5)"
   expect tab.texts(css(".broken")) == ["too far"]
@@ -91,7 +91,7 @@ test "at a table of six, each knot lights its two notes, and is tied wherever th
   expect echoes == 2 * (moments.size - causes.size)
 
   names = ["la", "ti", "fa", "do", "-", "re", "high la", "sol", "mi", "do", "ti", "re", "sol"]
-  lines = tab.texts(css(".knot-list li")).map(line => line.lower_ascii())
+  lines = knots(tab).map(line => line.lower_ascii())
   for moment in moments {
     [first, second] =
       moment.places().map(place => "beat {place + 1} ({names[place]})") else panic("there are two")
