@@ -1,6 +1,9 @@
 import test_tabs { BrowserTab, css, open_tab }
 import ../codes
-import ../player { lay_table, melody, remove_this_table, solve_by_hints, verdict }
+import ../player {
+  added_cards, attribute_of, lay_table, melody, press_on, remove_this_table, solve_by_hints,
+  verdict,
+}
 
 with test_tabs
 
@@ -79,4 +82,58 @@ test "a tab that's singing at a removed table follows when a smaller one takes i
   lay_table(other, beats: 6)
   expect melody(left_behind) == melody(other) and setting_shown(left_behind) == setting_shown(other)
   expect left_behind.is_visible("Sing it") and left_behind.is_disabled("Undo")
+}
+
+// An icon has no name on the page, so each is known by a stroke of its outline.
+const house = "M15 21v-8a1 1 0 0 0-1-1h-4a1 1 0 0 0-1 1v8"
+const envelope = "M22 7l-8.991 5.727a2 2 0 0 1-2.009 0L2 7"
+
+fn picture_on(tab: BrowserTab, card: Str) -> Text {
+  attribute_of(tab, ".place-card[aria-label=\"{card}\"] path", "d")
+}
+
+test "a new table takes the first free name and the last place, and shows where it came from" {
+  tab = open_tab("/")
+  for beats in [6, 7, 11] { lay_table(tab, beats: beats) }
+  tab.click("Your Own Table 2")
+  remove_this_table(tab)
+  lay_table(tab, beats: 9)
+  tab.reload()
+  expect tab.texts(css("h2")) == ["Your Own Table 2"] and tab.count(css(".spoke")) == 9
+  expect added_cards(tab) == ["Your Own Table", "Your Own Table 3", "Your Own Table 2"]
+  for card in added_cards(tab) {
+    tab.click(card)
+    expect tab.texts(css(".welcome p"))[0].starts_with("You chose the guests")
+    expect picture_on(tab, card).contains(house)
+  }
+
+  tab.visit("/#{codes.duet}")
+  expect tab.texts(css(".welcome p"))[0].starts_with("Someone drew this for you")
+  expect picture_on(tab, "A Friend's Round, solved").contains(envelope)
+}
+
+// The first tab has changed a friend's round, and the second has then removed its table.
+fn tabs_after_a_removal() -> (BrowserTab, BrowserTab) {
+  first = open_tab("/#{codes.duet}")
+  press_on(first, 2, "3")
+  second = open_tab("/")
+  remove_this_table(second)
+  expect melody(first) == "do mi mi do" and first.count(css(".place-card")) == 10
+  (first, second)
+}
+
+test "a change in a tab that was left at a removed table brings the table back" {
+  (first, second) = tabs_after_a_removal()
+  press_on(first, 4, "3")
+  expect added_cards(second) == ["A Friend's Round, solved"]
+  second.click("A Friend's Round, solved")
+  expect melody(second) == "do mi mi mi"
+}
+
+test "when the same link lays a removed table again, a tab that was left there can undo that" {
+  (first, second) = tabs_after_a_removal()
+  second.visit("/#{codes.duet}")
+  expect melody(first) == "do do mi do" and first.is_enabled("Undo")
+  first.click("Undo")
+  for tab in [first, second] { expect melody(tab) == "do mi mi do" }
 }

@@ -58,6 +58,14 @@ test "a link that's cut short, or whose round clashes or has a forbidden rhythm,
   expect tab.texts(css("h2")) == ["Tea for Two"]
 }
 
+test "a link that's longer than it says, or is whole but clashes, is refused" {
+  tab = open_tab(each("/#19-{codes.duet}", "/#20-{codes.duet}0", "/#20-major-0.2-168-4-a010"))
+  expect tab.is_visible("That link doesn't hold a round. It may have been cut short.")
+  expect tab.texts(css("h2")) == ["Tea for Two"] and tab.count(css(".place-card")) == 10
+  tab.visit("/#21-{codes.duet}0")
+  expect melody(tab) == "do do mi do do"
+}
+
 test "if a link names one interval a thousand times, the padding isn't kept" {
   tab = open_tab("/#major-0.2-{"1".repeat(1000)}-4-a020")
   saved = saves_of(tab).map((key, text) => "{key} {text else ""}").join(" ")

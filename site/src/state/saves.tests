@@ -1,6 +1,6 @@
 import test_tabs { css, open_blank_tab, open_tab }
 import ../codes
-import ../player { added_cards, melody, remove_this_table, solve_by_hints }
+import ../player { added_cards, melody, remove_this_table, solve_by_hints, type_melody }
 
 with test_tabs
 
@@ -136,4 +136,53 @@ test "an older save's hints give no needless rests either" {
   tab.visit("/")
   solve_by_hints(tab)
   expect tab.texts(css("h2")) == ["A Friend's Round"] and not melody(tab).contains("rest")
+}
+
+test "a friend's rests come back by hints, after the table is cleared and reloaded" {
+  tab = open_tab("/#{codes.frere_jacques_with_rests}")
+  tab.click("Clear the table")
+  tab.reload()
+  solve_by_hints(tab)
+  expect melody(tab) == "do re mi do do re mi do mi fa sol rest mi fa sol rest"
+}
+
+test "a save that can't be read loses only its own table" {
+  tab = open_tab("/#{codes.duet}")
+  tab.visit("/#{codes.trio}")
+  tab.store(:local, "table/1/{codes.duet}", "oops")
+  tab.reload()
+  expect tab.count(css(".place-card")) == 11 and tab.texts(css("h2")) == ["A Friend's Round 2"]
+  expect melody(tab) == "la la do do mi mi"
+}
+
+test "a table is stored in just this form" {
+  tab = open_tab("/#{codes.duet}")
+  type_melody(tab, "do hold rest -")
+  expect tab.stored_keys(:local).sorted() == ["evening", "table/1/major-0.2-168-4-a020"]
+  expect tab.stored(:local, "evening") == `{"last_table":"1/major-0.2-168-4-a020","sittings":{}}`
+  expect tab.stored(:local, "table/1/major-0.2-168-4-a020")
+    == `{"name":"A Friend's Round","puzzle":"major-0.2-168-4-a020","notes":[0,0,null,null],"holds":[1],"rests":[2],"made_up_rests":[],"is_solved":true}`
+}
+
+test "an older save keeps its holds and rests, under a key of its own or not" {
+  tab = open_blank_tab()
+  sitting = `{"puzzle":"major-0.4-168-4-01202344","notes":[2,0,null,5,5,null,7,2],"holds":[0,4],"rests":[2],"is_solved":false}`
+  if each(true, false) {
+    tab.store(:local, "table/Tea for Two", sitting)
+  } else {
+    tab.store(:local, "evening", `{"sittings":{"Tea for Two":` + sitting + `}}`)
+  }
+
+  tab.visit("/")
+  expect melody(tab) == "hold do rest la hold - do mi"
+}
+
+test "an older save's rests come back by hints only at one of the ten tables, where none is made up" {
+  (name, has_rests) = each(("Tea for Two", true), ("A Friend's Round", false))
+  tab = open_blank_tab()
+  sitting = `{"puzzle":"major-0.2-168-4-a0r0","notes":[0,null,null,null],"is_solved":true}`
+  tab.store(:local, "evening", "\{\"last_table\":\"{name}\",\"sittings\":\{\"{name}\":{sitting}}}")
+  tab.visit("/")
+  solve_by_hints(tab)
+  expect tab.texts(css("h2")) == [name] and melody(tab).contains("rest") == has_rests
 }

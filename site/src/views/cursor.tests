@@ -1,5 +1,5 @@
 import test_tabs { BrowserTab, css, open_tab }
-import ../player { melody, point_at, verdict }
+import ../player { melody, point_at, press_on, verdict }
 
 with test_tabs
 
@@ -58,4 +58,13 @@ test "Escape abandons a stroke, though the pointer goes on moving" {
   point_at(tab, 5, 5)
   tab.pointer_up()
   expect melody(tab) == "do - mi - - fa - -"
+}
+
+test "Up starts a note on a hold that has no room above, and on fa after a beat with no pitch" {
+  tab = open_tab("/#major-0.2--7-7t0r")
+  press_on(tab, 2, "up")
+  expect melody(tab) == "do do do rest" and tab.is_visible("Beat 2: high do")
+  press_on(tab, 3, "delete")
+  press_on(tab, 4, "up")
+  expect melody(tab) == "do do - fa"
 }

@@ -403,3 +403,35 @@ test "the notice about a pin lasts for just as long as the table is as the move 
   is_as_left = left == (melody(tab), pins(tab), guests(tab)) and afterward != :undo_and_redo
   expect tab.is_visible(pin_notice) == is_as_left
 }
+
+test "a reload ends the notice about a pin, and the dice then deal as many pins as are left" {
+  tab = open_tab("/#{codes.tea_for_two}")
+  move_guest(tab, "Frog", 4)
+  tab.reload()
+  expect pins(tab).size == 2 and not tab.is_visible(pin_notice)
+  tab.click("New required notes")
+  expect verdict(tab) == "6 notes to draw" and pins(tab).size == 2
+  expect guests(tab) == ["You", "Frog +3"]
+}
+
+test "the notice names each pin that came out" {
+  tab = open_tab("/#major-0.4-168-4-abcacdee")
+  move_guest(tab, "Frog", 2)
+  expect tab.is_visible(
+    "No round was found for these seats with every pin, so the pins on beats 2, 6 came out. Undo takes back the move."
+  )
+}
+
+test "the notice about a pin doesn't follow to another table that looks just the same" {
+  tab = open_tab("/")
+  for _ in 0..2 {
+    tab.visit("/#{codes.tea_for_two}")
+    move_guest(tab, "Frog", 4)
+    expect tab.is_visible(pin_notice)
+  }
+
+  for card in ["A Friend's Round, solved", "A Friend's Round 2, solved"] {
+    tab.click(card)
+    expect not tab.is_visible(pin_notice)
+  }
+}
