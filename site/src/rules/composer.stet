@@ -1,7 +1,6 @@
 // Composes new puzzles. It hums a few tunes at random, bends each until it works as a round, and
 // keeps the most tuneful.
 import random { Rng }
-import ./melody { Melody }
 import ./puzzle { Puzzle }
 import ./round { Round }
 import ./scale { Pitch, pitches }
@@ -25,8 +24,7 @@ pub fn compose(setting: Setting, required_count: Int, seed: Int) -> Puzzle? {
 
   // At the tightest tables no tune can be bent to fit, but one that stays on a pitch may still
   // pass.
-  round = rounds.max_by(tunefulness)
-    else Round { setting, melody: Melody.plain(List.filled(setting.beats, some(pitches[0]))) }
+  round = rounds.max_by(tunefulness) else Round.on_one_pitch(setting)
   Puzzle.from_round(round, choose_required(round, required_count, edit rng))
 }
 

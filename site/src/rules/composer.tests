@@ -1,4 +1,5 @@
 import ./harmony { Harmony, Interval }
+import ./melody { Melody }
 import ./model { AnySetting, round_from, sounds_right }
 
 test "a composed puzzle is for the setting that was asked for, and can be solved" (

@@ -1,10 +1,10 @@
 // The player's melody, as it stands.
-import ./melody { Melody, Refusal, Sign }
-import ./mending { mend }
+import ./melody { Refusal, Sign }
+import ./mending { mend, without_rests }
 import ./puzzle { Puzzle }
-import ./refitting { refit, without_rests }
-import ./round { Round, a_copy_passes_too, one_pitch_passes }
-import ./scale { Pitch, pitches }
+import ./refitting { refit }
+import ./round { Round, a_copy_passes_too }
+import ./scale { Pitch }
 import ./steps { open_steps, step_toward }
 
 // Changing the rhythm of one beat counts for more than changing every pitch of the longest loop.
@@ -128,13 +128,7 @@ fn answer_for(puzzle: Puzzle, moved: Round) -> Round {
     return Round { ..moved, melody }
   }
 
-  level = Round {
-    ..moved,
-    melody: Melody.plain(List.filled(moved.setting.beats, some(pitches[0]))),
-  }
-
-  proof one_pitch_passes(level, pitches[0])
-  level
+  Round.on_one_pitch(moved.setting)
 }
 
 // Changes one beat to what it is in the nearest passing round that can be found, and returns its

@@ -1,18 +1,24 @@
-// Proposes a round that's like the player's melody, in its rhythm first and then in its pitches.
-// Nothing here is proved, since the proposal goes before the judge.
+// Proposes rounds for hints to lead to. Nothing here is proved, since each goes before the judge.
 import ./melody { Melody }
 import ./puzzle { Puzzle }
 import ./round { Round }
-import ./scale { top_pitch }
+import ./scale { middle_pitch }
 import ./search { Wish, nearest_round }
 
 const steps_for_a_hint = 4000
 const steps_for_a_rhythm = 1000
 
+// A round that's like the player's melody, in its rhythm first and then in its pitches.
 pub fn mend(puzzle: Puzzle, drawn: Melody) -> Round {
   if nearest_in_rhythm(puzzle, drawn, drawn) is some(round) { return round }
   workable = workable_rhythm(puzzle, drawn)
   nearest_in_rhythm(puzzle, drawn, workable.melody) else workable
+}
+
+// A round that has all the pins, and no rests.
+pub fn without_rests(puzzle: Puzzle) -> Round? {
+  pins_alone = puzzle.opening().melody
+  nearest_in_rhythm(puzzle, pins_alone, pins_alone)
 }
 
 fn nearest_in_rhythm(puzzle: Puzzle, drawn: Melody, rhythm: Melody) -> Round? {
@@ -49,7 +55,6 @@ fn wishes_for(puzzle: Puzzle, drawn: Melody, rhythm: Melody) -> List<Wish> {
     (:hold, _) => Wish.hold
     (:rest, _) => Wish.rest
     (_, :note(pitch)) => if puzzle.is_required(place) { Wish.must(pitch) } else { Wish.keep(pitch) }
-    else =>
-      Wish.near(drawn.pitch(place) else puzzle.answer.melody.pitch(place) else (top_pitch / 2))
+    else => Wish.near(drawn.pitch(place) else puzzle.answer.melody.pitch(place) else middle_pitch)
   })
 }

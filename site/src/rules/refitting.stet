@@ -4,7 +4,7 @@ import ./knots { knots_of }
 import ./melody { Melody }
 import ./puzzle { Puzzle }
 import ./round { Round }
-import ./scale { top_pitch }
+import ./scale { middle_pitch }
 import ./search { Wish, nearest_round }
 import ./setting { Setting }
 
@@ -35,12 +35,6 @@ pub fn refit(puzzle: Puzzle, setting: Setting) -> Melody? {
   melody
 }
 
-// A round at the puzzle's own seats that has all its pins, and no rests.
-pub fn without_rests(puzzle: Puzzle) -> Round? {
-  wishes = wishes_through(puzzle, puzzle.required_places, false)
-  nearest_round(puzzle.answer.setting, wishes, 0, steps_for_every_pin)
-}
-
 // It has rests only if it can't be found without.
 fn melody_through(puzzle: Puzzle, pins: [Int], setting: Setting, steps: Int) -> Melody? {
   for may_rest in [false, true] {
@@ -54,7 +48,7 @@ fn melody_through(puzzle: Puzzle, pins: [Int], setting: Setting, steps: Int) -> 
 // Asks for a melody like the old answer. A hold would never help, since it's judged as a note.
 fn wishes_through(puzzle: Puzzle, pins: [Int], may_rest: Bool) -> List<Wish> {
   List.filled_by(puzzle.answer.setting.beats, place => {
-    pitch = puzzle.answer.melody.pitch(place) else (top_pitch / 2)
+    pitch = puzzle.answer.melody.pitch(place) else middle_pitch
     if pins.has(place) {
       Wish.must(pitch)
     } else if may_rest {

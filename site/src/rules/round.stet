@@ -1,7 +1,7 @@
 // A melody at a table, and the judge of whether it works as a round.
 import ./harmony { Interval }
 import ./melody { Melody, Sign }
-import ./scale { Pitch }
+import ./scale { Pitch, pitches }
 import ./setting { Setting }
 
 // There's only one melody, which every singer reads.
@@ -10,6 +10,16 @@ pub data Round { setting: Setting, melody: Melody } where melody.signs.size == s
 // On some beat, a singer clashes with a later singer, or sets off on a leap that's too far.
 pub data Fault { beat: Int, singer: Int, kind: FaultKind }
 pub type FaultKind = clash(other: Int) | leap
+
+// The last resort at a tight table, since it has no leaps and no interval but the unison.
+pub fn Round.on_one_pitch(take setting: Setting) -> Round {
+  claim result.setting == setting
+  claim result.is_harmonious() or setting.harmony.clashes.has(:unison)
+
+  round = Round { melody: Melody.plain(List.filled(setting.beats, some(pitches[0]))), setting }
+  proof one_pitch_passes(round, pitches[0])
+  round
+}
 
 pub fn Round.sign(self, place: Int) -> Sign { @melody.signs[place] }
 
@@ -213,7 +223,7 @@ pub proof fn a_copy_passes_too(round: Round, same: Round) {
 }
 
 // Wherever the guests sit, only a ban on unisons can fail a melody that stays on one pitch.
-pub proof fn one_pitch_passes(round: Round, pitch: Pitch) {
+proof fn one_pitch_passes(round: Round, pitch: Pitch) {
   require every sign in round.melody.signs { sign == :note(pitch) }
   claim round.is_harmonious() or round.setting.harmony.clashes.has(:unison)
 }

@@ -5,6 +5,9 @@ pub const top_pitch = 7
 // A ring's number, from the innermost and lowest to the outermost, which is an octave above it.
 pub type Pitch = Int where 0 <= it <= top_pitch
 
+// Where a note starts when there's nothing to go by.
+pub const middle_pitch: Pitch = top_pitch / 2
+
 pub const pitches: List<Pitch> = [0, 1, 2, 3, 4, 5, 6, 7]
 
 // `semitones` is how far the note is above do.

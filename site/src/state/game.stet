@@ -8,7 +8,7 @@ import ../rules/draft { Draft }
 import ../rules/guests { Guest }
 import ../rules/knots { knots_of }
 import ../rules/melody { Refusal, Sign }
-import ../rules/scale { Pitch, top_pitch }
+import ../rules/scale { Pitch, middle_pitch, top_pitch }
 import ../rules/tables { Origin, Table }
 import ./choir
 import ./saves
@@ -167,7 +167,7 @@ task forget_refusal {
 // starts level with the beat before.
 pub fn nudge(rings: Int) {
   place = @selected else return
-  before = @round.melody.pitch((place - 1).floor_mod(@beats)) else (top_pitch / 2)
+  before = @round.melody.pitch((place - 1).floor_mod(@beats)) else middle_pitch
   pitch = if @round.melody.pitch(place) is some(note) { note + rings } else { before }
   set_selected(pitch.clamp(0, top_pitch))
 }
