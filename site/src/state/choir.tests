@@ -177,8 +177,8 @@ fn sounds_of(guest: Guest) -> List<(Int, Text, Int)> {
 }
 
 // The leader's sounds in a whole performance, which the guest has to make too.
-fn perform(code: Str, delay: Int) -> List<(Int, Text, Int)> {
-  tab = open_tab("/#major-0.{delay}-168-4-{code}")
+fn perform(tune: Str, delay: Int) -> List<(Int, Text, Int)> {
+  tab = open_tab("/#major-0.{delay}-168-4-{tune}")
   tab.set_frame_rate(1)
   tab.click("Sing it")
   wait(30s)

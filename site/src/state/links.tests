@@ -72,7 +72,7 @@ test "if a link names one interval a thousand times, the padding isn't kept" {
   expect saved.contains(`"major-0.2-1-4-a020"`) and not saved.contains("11")
 }
 
-test "opening a link, good or bad, takes its code off the address and leaves the rest" {
+test "opening a link, good or bad, takes its fragment off the address and leaves the rest" {
   tab = open_tab("/index.html?from=mail#{each(codes.duet, "major-0.4-16")}")
   expect tab.address() == "/index.html?from=mail"
 }
@@ -147,8 +147,8 @@ test "any round's link opens as that round, with its pins, and no part of it ope
   for press in rhythm { _ = draft.write(press.at % table.beats, press.sign()) }
   while draft.take_hint() is not none {}
 
-  code = code_of(draft) else panic("hints lead to a round")
-  opened = puzzle_in(code) else panic("its link was refused")
+  fragment = fragment_of(draft) else panic("hints lead to a round")
+  opened = puzzle_in(fragment) else panic("its link was refused")
   expect opened.answer == draft.round and opened.required_places == draft.puzzle.required_places
-  for size in 1..code.size { expect puzzle_in(code[..size]) is none }
+  for size in 1..fragment.size { expect puzzle_in(fragment[..size]) is none }
 }

@@ -9,13 +9,13 @@ pub view ShareButton() {
   var is_open = false
 
   <button on.click={@is_open = true}><Icon name={icons.music}/>"Share"</button>
-  if @is_open and links.code_of(game.draft) is some(code) {
-    <Keepsake key={code} code={code} on.close={@is_open = false}/>
+  if @is_open and links.fragment_of(game.draft) is some(fragment) {
+    <Keepsake key={fragment} fragment={fragment} on.close={@is_open = false}/>
   }
 }
 
-view Keepsake(code: Str, on.close) {
-  var link = links.link_to(code)
+view Keepsake(fragment: Str, on.close) {
+  var link = links.link_to(fragment)
   var notice = ""
 
   action copy_link() {

@@ -74,7 +74,7 @@ test "Frère Jacques can be written, is printed in four bars, and lasts through 
 }
 
 test "the sheet has each note's length, and ties over bar lines, staves and the join" {
-  (code, expected) = each(
+  (ending, expected) = each(
     ("0.3-168-4-t12230", "3/4 ~ 1 re1 mi1 | mi1 fa1 do1 ~"),
     ("0.4-168-4-a1c02d44", "4/4 do1 re1 mi1 do1 | mi1 fa1 sol1 sol1"),
     ("0.3.4--7-0ttt2r", "4/4 do4 | mi1 rest"),
@@ -83,7 +83,7 @@ test "the sheet has each note's length, and ties over bar lines, staves and the 
     ("0.3--7-0ttr123ttt4t5", "4/4 do3 rest | re1 mi1 fa2 ~ | ~ 2 sol2 | la1"),
     ("0.2--7-tt10t", "4/4 ~ 2 re1 do1 ~ | 1 ~"),
   )
-  tab = open_tab("/#major-{code}")
+  tab = open_tab("/#major-{ending}")
   tab.click("Share")
   expect sheet(tab) == expected
 }

@@ -23,8 +23,8 @@ pub fn knot_title(knot: Knot) -> Text {
 
 pub fn knot_notes(round: Round, knot: Knot) -> Text {
   (first, second) = (knot.cause.first, knot.cause.second)
-  link = if knot.cause.kind == :clash { "against" } else { "to" }
-  "beat {first + 1} ({note_name(round, first)}) {link} beat {second + 1} ({note_name(round, second)})"
+  joiner = if knot.cause.kind == :clash { "against" } else { "to" }
+  "beat {first + 1} ({note_name(round, first)}) {joiner} beat {second + 1} ({note_name(round, second)})"
 }
 
 pub fn pins_taken_out(places: [Int]) -> Text {
