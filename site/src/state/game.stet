@@ -9,7 +9,7 @@ import ../rules/guests { Guest }
 import ../rules/knots { knots_of }
 import ../rules/melody { Refusal, Sign }
 import ../rules/scale { Pitch, middle_pitch, top_pitch }
-import ../rules/tables { Origin, Table }
+import ../rules/tables { Origin, Table, TableId }
 import ./choir
 import ./saves
 
@@ -48,10 +48,10 @@ fn with_stroke(take drawn: Draft, latest: Stroke?) -> Draft {
   drawn
 }
 
-fn draft_for(chosen: Table) -> Draft { saves.draft_at(chosen.id()) else Draft(chosen.puzzle) }
+fn draft_for(chosen: Table) -> Draft { saves.draft_at(chosen.id) else Draft(chosen.puzzle) }
 
 pub fn sit_at(chosen: Table) {
-  if chosen.id() == @table.id() { return }
+  if chosen.id == @table.id { return }
   stand_up()
   sit_down(chosen, draft_for(chosen))
 }
@@ -62,8 +62,8 @@ pub fn lay(origin: Origin, laid: Draft) {
   sit_down(saves.find_place(origin, laid), laid)
 }
 
-pub fn remove_table(id: Str) {
-  if id == @table.id() { sit_at(tables.all[0]) }
+pub fn remove_table(id: TableId) {
+  if id == @table.id { sit_at(tables.all[0]) }
   saves.forget(id)
 }
 
@@ -210,8 +210,8 @@ pub fn redo() {
 // the next save here would wipe it out.
 pub fn catch_up() {
   latest = saves.latest_of(@table) else return
-  saved = saves.draft_at(latest.id()) else return
-  if latest.id() != @table.id() or not saved.round.setting.is_same_but_for_seats(@setting) {
+  saved = saves.draft_at(latest.id) else return
+  if latest.id != @table.id or not saved.round.setting.is_same_but_for_seats(@setting) {
     abandon_stroke()
     stand_up()
     @history.clear()

@@ -7,7 +7,7 @@ import ../rules/draft { Draft }
 import ../rules/puzzle { Puzzle }
 import ../rules/puzzle_code
 import ../rules/scale { Pitch }
-import ../rules/tables { Origin, Table }
+import ../rules/tables { Origin, Table, TableId }
 import ./game
 
 const key_prefix = "table/"
@@ -78,14 +78,13 @@ task warn_while_unsaved {
   _ = await toasts.show_with_button(warning, "OK", kind: :error, duration: 0s)
 }
 
-// An added table's id is a serial number and the code that it was laid with. So tabs that lay
-// tables at the same moment only choose the same id for the same puzzle.
-fn new_id(draft: Draft) -> Text {
-  serial = 1 + (@sittings.keys().map(id => serial_of(id)).max() else 0)
-  "{serial}/{puzzle_code.write(draft.puzzle)}"
-}
+// These are oldest first.
+live ids = @sittings.keys().map(key => TableId.from_key(key)).sorted_by(id => id.serial)
 
-fn serial_of(id: Str) -> Int { id.cut('/').0.to_int() else 0 }
+// A save has no field for its table's origin, so that's read from the name.
+fn origin_of(name: Str) -> Origin? {
+  Origin.all.first_where(origin => name.starts_with(origin.title))
+}
 
 live names = Set.of(@sittings.map((id, sitting) => sitting.name else id))
 
@@ -95,9 +94,9 @@ pub live added_tables = list_added()
 // Tables that were laid at the same moment may have the same name, so the later ones get another.
 fn list_added() -> List<Table> {
   var added = List<Table>(), taken = copy @names
-  for id in @sittings.keys().sorted_by(id => serial_of(id)) {
-    var name = @sittings[id].name else id
-    origin = tables.origin_of(name) else continue
+  for id in @ids {
+    var name = @sittings[id.key].name else id.key
+    origin = origin_of(name) else continue
     draft = draft_at(id) else continue
     if added.any(table => table.name == name) { name = origin.free_name(taken) }
     taken.add(name)
@@ -107,24 +106,24 @@ fn list_added() -> List<Table> {
   added
 }
 
-fn table_with(id: Str) -> Table? {
-  (tables.all + @added_tables).first_where(table => table.id() == id)
+fn table_with(key: Str) -> Table? {
+  (tables.all + @added_tables).first_where(table => table.id.key == key)
 }
 
 pub fn last_table() -> Table { table_with(@evening.value.last_table) else tables.all[0] }
 
 // A table as it's listed now. If it has been removed, that's any that has taken its name.
 pub fn latest_of(table: Table) -> Table? {
-  table_with(table.id()) else @added_tables.first_where(other => other.name == table.name)
+  table_with(table.id.key) else @added_tables.first_where(other => other.name == table.name)
 }
 
 // Whether a round has ever passed at this table.
-pub fn is_solved(id: Str) -> Bool { @sittings.get(id)?.is_solved else false }
+pub fn is_solved(id: TableId) -> Bool { @sittings.get(id.key)?.is_solved else false }
 
-pub fn draft_at(id: Str) -> Draft? {
-  sitting = try @sittings.get(id)
+pub fn draft_at(id: TableId) -> Draft? {
+  sitting = try @sittings.get(id.key)
   puzzle = try puzzle_code.read(sitting.puzzle)
-  made_up = sitting.made_up_rests else doubtful_rests(id, puzzle, sitting)
+  made_up = sitting.made_up_rests else doubtful_rests(id.key, puzzle, sitting)
   var draft = Draft(puzzle, made_up_rests: Set.of(made_up))
   if sitting.notes.size != draft.round.setting.beats { return none }
   for place, note in sitting.notes { draft.draw(place, note) }
@@ -140,7 +139,7 @@ pub fn draft_at(id: Str) -> Draft? {
 
 // An older save doesn't say who wrote the rests that only its answer has.
 fn doubtful_rests(id: Str, puzzle: Puzzle, sitting: Sitting) -> List<Int> {
-  can_guests_move = tables.origin_of(sitting.name else id) is not none
+  can_guests_move = origin_of(sitting.name else id) is not none
   puzzle.answer.setting.places().filter(place => {
     can_guests_move and puzzle.answer.sign(place) == :rest and not sitting.rests.has(place)
   })
@@ -150,22 +149,24 @@ fn doubtful_rests(id: Str, puzzle: Puzzle, sitting: Sitting) -> List<Int> {
 // the same place, unless that has been drawn on.
 pub fn find_place(origin: Origin, draft: Draft) -> Table {
   for table in @added_tables {
-    if tables.origin_of(table.name) != origin or table.puzzle != draft.puzzle { continue }
-    if draft_at(table.id())?.round == draft.round { return table }
+    if table.origin != origin or table.puzzle != draft.puzzle { continue }
+    if draft_at(table.id)?.round == draft.round { return table }
   }
 
   taken = Set.of(@names.keys() + @added_tables.map(table => copy table.name))
-  tables.added(origin, new_id(draft), origin.free_name(taken), draft.puzzle)
+  id = TableId.numbered(1 + (@ids.last()?.serial else 0), draft.puzzle)
+  tables.added(origin, id, origin.free_name(taken), draft.puzzle)
 }
 
-pub fn forget(id: Str) {
+pub fn forget(table: TableId) {
+  id = table.key
   @evening.change(it => it.sittings.retain((other, _) => other != id))
   _ = @unsaved.swap_remove(id)
   if Storage.set(:local, key_prefix + id, none) { _ = @stored.swap_remove(id) }
 }
 
 pub fn save(table: Table, draft: Draft) {
-  (id, places) = (table.id(), draft.round.setting.places())
+  (id, places) = (table.id.key, draft.round.setting.places())
   @unsaved[id] = Sitting {
     name: table.name,
     puzzle: puzzle_code.write(draft.puzzle),
@@ -173,7 +174,7 @@ pub fn save(table: Table, draft: Draft) {
     holds: places.filter(place => draft.round.sign(place) == :hold),
     rests: places.filter(place => draft.round.sign(place) == :rest),
     made_up_rests: draft.made_up_rests.keys(),
-    is_solved: draft.round.passes() or is_solved(id),
+    is_solved: draft.round.passes() or is_solved(table.id),
   }
 
   store_unsaved()

@@ -72,7 +72,7 @@ pub view EditBar() {
     >
       <Icon name={icons.dices}/>
     </button>
-    if tables.origin_of(game.table.name) is not none {
+    if game.table.is_added() {
       <button
         class="ghost icon"
         aria-label="Remove this table"
@@ -95,6 +95,6 @@ action offer_to_remove(table: Table) {
     accept: "Remove",
     is_destructive: true,
   ) {
-    game.remove_table(table.id())
+    game.remove_table(table.id)
   }
 }

@@ -5,7 +5,6 @@ import widgets/menus
 import ../drawing/geometry { Spot, cloth_radius, degrees, on_spoke, ring_radius }
 import ../drawing/thread
 import ../rules/guests { Guest }
-import ../rules/tables
 import ../state/choir
 import ../state/commands
 import ../state/game
@@ -85,7 +84,7 @@ pub view GuestList() {
 
 // A plain select would move the guest to each seat that the arrow keys passed.
 pub view SeatPickers() {
-  if tables.origin_of(game.table.name) is none { return }
+  if not game.table.is_added() { return }
 
   <div
     class="seat-pickers"

@@ -4,6 +4,7 @@ import ../player {
   Ears, draw_and_hold, knots, lay_table, melody, move_guest, open_on_a_phone, point_at, press_on,
   remove_this_table, saves_of, solve_by_hints, verdict,
 }
+import ../rules/tables
 import ../sound/speakers { Speakers }
 
 with test_tabs, Speakers = Ears {}

@@ -10,11 +10,9 @@ pub view TablePicker() {
 
   <nav aria-label="Tables">
     for index, table in tables.all key index { <PlaceCard table={table}>"{index + 1}"</PlaceCard> }
-    for table in saves.added_tables key table.id() {
+    for table in saves.added_tables key table.id.key {
       <PlaceCard table={table}>
-        <Icon
-          name={if tables.origin_of(table.name) == :friend { icons.mail } else { icons.house }}
-        />
+        <Icon name={if table.origin == :friend { icons.mail } else { icons.house }}/>
       </PlaceCard>
     }
     <button class="ghost small" aria-label="Lay your own" on.click={@is_planning = true}>
@@ -25,13 +23,13 @@ pub view TablePicker() {
 }
 
 view PlaceCard(table: Table, children: view()) {
-  live is_solved = saves.is_solved(table.id())
+  live is_solved = saves.is_solved(table.id)
 
   <button
     class="plain place-card"
     class.solved={@is_solved}
     aria-label={if @is_solved { "{table.name}, solved" } else { table.name }}
-    aria-current={game.table.id() == table.id()}
+    aria-current={game.table.id == table.id}
     data-tip="{table.name}, for {table.puzzle.answer.setting.singers()} voices"
     on.click={game.sit_at(table)}
   >
