@@ -11,9 +11,10 @@ import ../rules/melody { Refusal, Sign }
 import ../rules/scale { Pitch, middle_pitch, top_pitch }
 import ../rules/tables { Origin, Table, TableId }
 import ./choir
+import ./place_cards
 import ./saves
 
-pub var table = saves.last_table()
+pub var table = place_cards.last_table()
 pub var history = History<Draft>.new()
 
 // A stroke is kept apart until it ends, so that it's one step to undo, and can be abandoned.
@@ -59,7 +60,7 @@ pub fn sit_at(chosen: Table) {
 // Adds a table for a draft from elsewhere.
 pub fn lay(origin: Origin, laid: Draft) {
   stand_up()
-  sit_down(saves.find_place(origin, laid), laid)
+  sit_down(place_cards.table_for(origin, laid), laid)
 }
 
 pub fn remove_table(id: TableId) {
@@ -209,7 +210,7 @@ pub fn redo() {
 // Takes in what another tab has done at this table, as one more step that can be undone. Otherwise
 // the next save here would wipe it out.
 pub fn catch_up() {
-  latest = saves.latest_of(@table) else return
+  latest = place_cards.latest_of(@table) else return
   saved = saves.draft_at(latest.id) else return
   if latest.id != @table.id or not saved.round.setting.is_same_but_for_seats(@setting) {
     abandon_stroke()

@@ -2,6 +2,7 @@
 import icons { Icon }
 import ../rules/tables { Table }
 import ../state/game
+import ../state/place_cards
 import ../state/saves
 import ./planner { Planner }
 
@@ -10,7 +11,7 @@ pub view TablePicker() {
 
   <nav aria-label="Tables">
     for index, table in tables.all key index { <PlaceCard table={table}>"{index + 1}"</PlaceCard> }
-    for table in saves.added_tables key table.id.key {
+    for table in place_cards.added_tables key table.id.key {
       <PlaceCard table={table}>
         <Icon name={if table.origin == :friend { icons.mail } else { icons.house }}/>
       </PlaceCard>
