@@ -3,11 +3,11 @@ import json
 import math { tau }
 import test_tabs { BrowserTab, css, open_blank_tab, role }
 import ./rules/composer { compose }
-import ./rules/melody { Sign }
 import ./rules/model { signs_of }
 import ./rules/puzzle_code
 import ./rules/round { Round }
 import ./sound/speakers { Cue, Speakers }
+import ./state/saved_table { SavedTable }
 
 pub data Ears {}
 
@@ -17,20 +17,26 @@ pub Ears is Speakers {
   fn hush(self) {}
 }
 
-// Opens the page on a saved melody with no pins. It's none if no round is found for its setting.
-pub fn open_round(round: Round) -> BrowserTab? {
-  code = puzzle_code.write(try compose(round.setting, 0, 0))
-  sitting = `"puzzle":"` + code + `","notes":` + json.encode(round.melody.pitches())
-  rhythm = [("holds", Sign.hold), ("rests", Sign.rest)].map(((name, sign)) => {
-    ",\"{name}\":{json.encode(round.setting.places().filter(place => round.sign(place) == sign))}"
-  })
+// Opens the page on a saved melody with no pins.
+pub fn open_round(round: Round) -> BrowserTab {
+  try_open_round(round) else panic("no round was found for its setting")
+}
+
+// A save needs a hidden round, so this is none if no round is found for the setting.
+pub fn try_open_round(round: Round) -> BrowserTab? {
+  places = round.setting.places()
+  saved = SavedTable {
+    name: "Tea for Two",
+    puzzle: puzzle_code.write(try compose(round.setting, 0, 0)),
+    notes: round.melody.pitches(),
+    holds: places.filter(place => round.sign(place) == :hold),
+    rests: places.filter(place => round.sign(place) == :rest),
+    made_up_rests: [],
+    is_solved: false,
+  }
 
   tab = open_blank_tab()
-  tab.store(
-    :local,
-    "evening",
-    `{"sittings":{"Tea for Two":{"is_solved":false,` + sitting + rhythm.join("") + `}}}`,
-  )
+  tab.store(:local, "table/{saved.name}", json.encode(saved))
   tab.visit("/")
   tab
 }

@@ -31,7 +31,6 @@ test "two voices are knotted on just the interval that the table shows as a clas
 
   for row, (heading, first, second) in examples {
     tab = open_round(Round { setting, melody: Melody.plain([none, first, none, second]) })
-      else panic("it has no table")
     (ruling, knots) = if row == forbidden { ("clash", 1) } else { ("sweet", 0) }
     line = tab.texts(css(".intervals tbody tr"))[row]
     expect line.starts_with("{heading} {ruling} ")
@@ -46,7 +45,6 @@ test "the candle lights just when the table shows the melody's leap as fine" {
   setting = Setting { beats: 4, delays: [0, 2], harmony: Harmony { clashes: Set(), widest_leap } }
   for row, (heading, first, second) in examples {
     tab = open_round(Round { setting, melody: Melody.plain([first, first, second, second]) })
-      else panic("it has no table")
     is_fine = row <= widest_leap
     expect tab.texts(css(".intervals tbody tr"))[row]
       == "{heading} sweet {if is_fine { "fine" } else { "too far" }}"

@@ -2,6 +2,7 @@ import codec
 import test_tabs { BrowserTab, css }
 import ../player {
   attribute_of, center_of, is_at, melody, number_in, on_table, open_round, points_in,
+  try_open_round,
 }
 import ../rules/model { AnySetting, crowded_scribble, pitches_heard, round_from }
 import ../rules/round { Round }
@@ -51,7 +52,7 @@ fn check_threads(tab: BrowserTab, round: Round) {
 }
 
 test "each of six threads is the leader's line, turned to start at its singer's seat" {
-  tab = open_round(crowded_scribble()) else panic("it has no table")
+  tab = open_round(crowded_scribble())
   check_threads(tab, crowded_scribble())
 
   // Reading a style takes Chromium, which would be too slow for the generated tables below.
@@ -65,12 +66,11 @@ test "the threads, seats and beads are in their places at any table" (
   notes: List<Pitch?>,
 ) {
   round = table.round(notes, [])
-  check_threads(open_round(round) else return, round)
+  check_threads(try_open_round(round) else return, round)
 }
 
 test "every thread runs level and thick through a hold, and breaks at a rest" {
   tab = open_round(round_from([0, 3, 4], "hold do rest la la - do' mi"))
-    else panic("it has no table")
   expect melody(tab) == "hold do rest la la - do mi"
   expect is_at(points_in(attribute_of(tab, ".rest .sign", "transform"))[0], on_table(0.25, 6.5))
 
@@ -87,14 +87,14 @@ test "every thread runs level and thick through a hold, and breaks at a rest" {
 }
 
 test "a hold's bead isn't round, as the guide's marks on its spoke are" {
-  tab = open_round(round_from([0, 4], "hold do do do do do do do")) else panic("it has no table")
+  tab = open_round(round_from([0, 4], "hold do do do do do do do"))
   tab.click("Next beat")
   expect tab.count(css(".guide circle")) > 0 and tab.count(css(".hold circle")) == 0
   expect points_in(attribute_of(tab, ".hold path", "d")).size == 4
 }
 
 test "the rings' names are drawn over every thread, each on a halo" {
-  tab = open_round(crowded_scribble()) else panic("it has no table")
+  tab = open_round(crowded_scribble())
   names = tab.texts(css(".leader ~ g:has(> .halo) + g > .ring-name"))
   expect names.join(" ") == "la ti do re mi fa sol la" and tab.count(css(".halo")) == 8
   expect tab.count(css(".ring-names ~ .voice")) == 0

@@ -76,7 +76,7 @@ fn marks_of(tab: BrowserTab, knot: Str) -> List<(F64, F64)> {
 test "at a table of six, each knot lights its two notes, and is tied wherever they clash" {
   set_time_limit(120s)
   (round, moments) = (crowded_scribble(), sour_moments(crowded_scribble()))
-  tab = open_round(round) else panic("it has no table")
+  tab = open_round(round)
   causes = Set.of(moments.map(moment => (moment.is_leap, moment.places())))
   expect verdict(tab) == "1 note to draw, {causes.size} knots to untie"
   expect tab.count(css(":not(.echo) > .mark")) == causes.size
@@ -118,7 +118,7 @@ test "at a table of six, each knot lights its two notes, and is tied wherever th
 
 test "Tab singles out each knot in turn, just as pointing at its line does" {
   set_time_limit(120s)
-  tab = open_round(crowded_scribble()) else panic("it has no table")
+  tab = open_round(crowded_scribble())
   tab.focus("This table's intervals")
   tabbed = List.filled_by(tab.count(css(".knot")), _ => {
     tab.press("tab")
@@ -135,7 +135,6 @@ test "Tab singles out each knot in turn, just as pointing at its line does" {
 test "past eight knots, only a singled-out knot has echoes, or else the selected beat's" {
   set_time_limit(120s)
   tab = open_round(round_from([0, 9], "do ".repeat(9) + "re ".repeat(9)))
-    else panic("it has no table")
   expect tab.count(css(".knot")) == 9 and tab.count(css(".mark")) == 9
 
   tab.click("Previous beat")
