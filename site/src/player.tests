@@ -119,6 +119,11 @@ pub fn verdict(tab: BrowserTab) -> Text { tab.texts(css(".verdict")).join("") }
 
 pub fn knots(tab: BrowserTab) -> List<Text> { tab.texts(css(".knot-list li")) }
 
+// The rings, the beats, the guests and the intervals, as the page shows them.
+pub fn setting_shown(tab: BrowserTab) -> List<Text> {
+  tab.texts(css(".ring-name, .beat-number, .guest-list button, .intervals tbody tr"))
+}
+
 pub fn solve_by_hints(tab: BrowserTab) {
   while tab.is_enabled("Hint") { tab.click("Hint") }
 }

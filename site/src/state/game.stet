@@ -11,6 +11,7 @@ import ../rules/melody { Refusal, Sign }
 import ../rules/scale { Pitch, middle_pitch, top_pitch }
 import ../rules/tables { Origin, Table, TableId }
 import ./choir
+import ./pin_notice
 import ./place_cards
 import ./saves
 
@@ -27,10 +28,6 @@ pub var selected: Int? = none
 
 // Why the last Hold or Rest changed nothing, until the player moves on.
 pub var refusal: Refusal? = none
-
-// The pins that the last move took out, for as long as the table is as that move left it.
-pub var freed_pins = List<Int>()
-var left_by_move: Draft? = none
 
 pub live draft = with_stroke(@settled, @stroke)
 pub live round = @draft.round
@@ -50,6 +47,45 @@ fn with_stroke(take drawn: Draft, latest: Stroke?) -> Draft {
 }
 
 fn draft_for(chosen: Table) -> Draft { saves.draft_at(chosen.id) else Draft(chosen.puzzle) }
+
+type UndoEffect = add_step | leave | clear
+
+// Each occasion on which the draft is replaced. What came from another tab is saved already.
+table Occasion   | undo: UndoEffect | can_start_singing: Bool | needs_saving: Bool {
+  own_edit       | :add_step        | true                    | true
+  undo_or_redo   | :leave           | false                   | true
+  chosen_table   | :clear           | false                   | true
+  edit_elsewhere | :add_step        | false                   | false
+  replaced_table | :clear           | false                   | false
+}
+
+// Only this changes `settled`. On any occasion, new seats stop the singing.
+fn replace_draft(take next: Draft, occasion: Occasion) {
+  if occasion.undo == :add_step and next == @settled { return }
+  if next.round.setting != @settled.round.setting { choir.stop() }
+  if occasion.can_start_singing and next.round.passes() and not @settled.round.passes() {
+    choir.start()
+  }
+
+  before = replace(edit @settled, next)
+  match occasion.undo {
+    :add_step => @history.record(before)
+    :leave => {}
+    :clear => @history.clear()
+  }
+
+  if occasion.needs_saving { save() }
+}
+
+fn save() { saves.save(@table, @settled) }
+
+// Makes one of the player's edits, as a step of its own after any stroke that's under way.
+fn edit_draft(change: fn(edit Draft)) {
+  finish_stroke()
+  var next = @settled
+  change(edit next)
+  replace_draft(next, :own_edit)
+}
 
 pub fn sit_at(chosen: Table) {
   if chosen.id == @table.id { return }
@@ -72,13 +108,11 @@ fn stand_up() {
   finish_stroke()
   choir.dismiss()
   @selected = none
-  @freed_pins = []
 }
 
 fn sit_down(chosen: Table, take found: Draft) {
-  @history.clear()
   @table = chosen
-  settle(found)
+  replace_draft(found, :chosen_table)
 }
 
 // Takes new required notes from a newly composed round.
@@ -91,33 +125,24 @@ pub fn deal_again() {
   finish_stroke()
   choir.stop()
   @selected = none
-  change_to(Draft(puzzle))
+  replace_draft(Draft(puzzle), :own_edit)
 }
 
 // Gives a guest one of the seats that they're offered, or tells the player why it can't.
 pub fn move_guest(singer: Int, seat: Int) {
   if seat == @setting.delays[singer] { return }
-  finish_stroke()
-  var next = @settled
-  if not next.move_guest(singer, seat) {
+  pins = copy @settled.puzzle.required_places
+  var has_moved = false
+  edit_draft(it => has_moved = it.move_guest(singer, seat))
+  if has_moved {
+    pin_notice.show(pins.filter(place => not @settled.puzzle.is_required(place)))
+  } else {
     toasts.show(
       "No round was found with {Guest.all[singer].label} on beat {seat + 1}, so nobody has moved.",
       kind: :warning,
       duration: 10s,
     )
-    return
   }
-
-  @freed_pins = @settled.puzzle.required_places.filter(place => not next.puzzle.is_required(place))
-  @left_by_move = next
-  choir.stop()
-  change_to(next)
-}
-
-task forget_freed_pins {
-  restart on @draft
-
-  if @draft != @left_by_move { @freed_pins = [] }
 }
 
 pub fn new_seed() -> Int { Random.below(1_000_000_000) }
@@ -134,7 +159,10 @@ pub fn extend_stroke(spot: Spot) {
   }
 }
 
-pub fn finish_stroke() { change_to(@draft) }
+pub fn finish_stroke() {
+  replace_draft(@draft, :own_edit)
+  @stroke = none
+}
 
 pub fn abandon_stroke() { @stroke = none }
 
@@ -143,19 +171,11 @@ pub fn select_next(direction: Int) {
   @selected = (from + direction).floor_mod(@beats)
 }
 
-pub fn set_selected(note: Pitch?) {
-  finish_stroke()
-  var next = @settled
-  next.draw(@selected else return, note)
-  change_to(next)
-}
+pub fn set_selected(note: Pitch?) { edit_draft(it => it.draw(@selected else return, note)) }
 
 // Writes a hold or a rest on the selected beat, or tells the player why it can't.
 pub fn write_selected(sign: Sign) {
-  finish_stroke()
-  var next = @settled
-  @refusal = next.write(@selected else return, sign)
-  change_to(next)
+  edit_draft(it => @refusal = it.write(@selected else return, sign))
 }
 
 task forget_refusal {
@@ -174,63 +194,37 @@ pub fn nudge(rings: Int) {
 }
 
 pub fn take_hint() {
-  finish_stroke()
-  var next = @settled
-  @selected = some(next.take_hint() else return)
-  change_to(next)
+  edit_draft(it => @selected = some(it.take_hint() else return))
 }
 
-pub fn clear() {
-  finish_stroke()
-  var next = @settled
-  next.clear()
-  change_to(next)
-}
-
-fn change_to(take next: Draft) {
-  abandon_stroke()
-  if next == @settled { return }
-  if next.round.passes() and not @settled.round.passes() { choir.start() }
-  @history.record(replace(edit @settled, next))
-  save()
-}
+pub fn clear() { edit_draft(it => it.clear()) }
 
 pub fn undo() {
   finish_stroke()
   var earlier = @settled
-  if @history.undo(edit earlier) { settle(earlier) }
+  if @history.undo(edit earlier) { replace_draft(earlier, :undo_or_redo) }
 }
 
 pub fn redo() {
   finish_stroke()
   var later = @settled
-  if @history.redo(edit later) { settle(later) }
+  if @history.redo(edit later) { replace_draft(later, :undo_or_redo) }
 }
 
 // Takes in what another tab has done at this table, as one more step that can be undone. Otherwise
-// the next save here would wipe it out.
-pub fn catch_up() {
-  latest = place_cards.latest_of(@table) else return
-  saved = saves.draft_at(latest.id) else return
-  if latest.id != @table.id or not saved.round.setting.is_same_but_for_seats(@setting) {
-    abandon_stroke()
-    stand_up()
-    @history.clear()
-  } else if saved != @settled {
-    if saved.round.setting != @setting { choir.stop() }
-    @history.record(@settled)
-  }
+// the next save here would wipe it out. A stroke that's under way carries on.
+pub fn take_in_edit(take saved: Draft) { replace_draft(saved, :edit_elsewhere) }
 
-  is_renumbered = latest.name != @table.name
-  @table = latest
-  @settled = saved
-  if is_renumbered { save() }
+// Moves to the table that another tab has laid in this one's place.
+pub fn move_to_replacement(replacement: Table, take saved: Draft) {
+  abandon_stroke()
+  stand_up()
+  @table = replacement
+  replace_draft(saved, :replaced_table)
 }
 
-fn settle(take other: Draft) {
-  if other.round.setting != @setting { choir.stop() }
-  @settled = other
+// The new name is saved, so that it outlasts the table that had the old one.
+pub fn keep_new_name(renumbered: Table) {
+  @table = renumbered
   save()
 }
-
-fn save() { saves.save(@table, @settled) }

@@ -8,6 +8,7 @@ import ../rules/guests { Guest }
 import ../state/choir
 import ../state/commands
 import ../state/game
+import ../state/pin_notice
 import ./faces { Face, Mood }
 import ./wording
 
@@ -111,13 +112,15 @@ pub view SeatPickers() {
 // It takes up room of its own, so that it can't cover the lists of seats.
 pub view PinNotice() {
   task come_into_view {
-    restart on game.freed_pins
+    restart on pin_notice.freed_pins
 
-    if not game.freed_pins.is_empty() { Window.scroll_into_view("pin-notice") }
+    if not pin_notice.freed_pins.is_empty() { Window.scroll_into_view("pin-notice") }
   }
 
   <div id="pin-notice" role="status">
-    if not game.freed_pins.is_empty() { <p>{wording.pins_taken_out(game.freed_pins)}</p> }
+    if not pin_notice.freed_pins.is_empty() {
+      <p>{wording.pins_taken_out(pin_notice.freed_pins)}</p>
+    }
   </div>
 }
 

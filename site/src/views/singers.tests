@@ -305,15 +305,15 @@ test "hints give no rests that were only needed at a seat that the guest has lef
   expect not melody(tab).contains("rest")
 }
 
-const pin_notice = "No round was found for these seats with every pin, so the pin on beat 6 came out. Undo takes back the move."
+const beat_six_came_out = "No round was found for these seats with every pin, so the pin on beat 6 came out. Undo takes back the move."
 
 test "the notice about a pin goes at once with Undo, and with a hint" {
   tab = open_tab("/#{codes.tea_for_two}")
   for label in ["Undo", "Hint"] {
     move_guest(tab, "Frog", 4)
-    expect tab.is_visible(pin_notice)
+    expect tab.is_visible(beat_six_came_out)
     tab.click(label)
-    expect not tab.is_visible(pin_notice)
+    expect not tab.is_visible(beat_six_came_out)
     expect pins(tab).has(6) == (label == "Undo")
   }
 }
@@ -342,7 +342,7 @@ test "the table stays under the pointer when a stroke ends the notice about a pi
   before = tab.bounding_box(css("#board"))
   tab.pointer_down()
   wait(1s)
-  expect not tab.is_visible(pin_notice) and tab.bounding_box(css("#board")) == before
+  expect not tab.is_visible(beat_six_came_out) and tab.bounding_box(css("#board")) == before
 }
 
 test "where every round needs rests, the dice say so and change nothing, and hints find one" {
@@ -402,14 +402,14 @@ test "the notice about a pin lasts for just as long as the table is as the move 
   }
 
   is_as_left = left == (melody(tab), pins(tab), guests(tab)) and afterward != :undo_and_redo
-  expect tab.is_visible(pin_notice) == is_as_left
+  expect tab.is_visible(beat_six_came_out) == is_as_left
 }
 
 test "a reload ends the notice about a pin, and the dice then deal as many pins as are left" {
   tab = open_tab("/#{codes.tea_for_two}")
   move_guest(tab, "Frog", 4)
   tab.reload()
-  expect pins(tab).size == 2 and not tab.is_visible(pin_notice)
+  expect pins(tab).size == 2 and not tab.is_visible(beat_six_came_out)
   tab.click("New required notes")
   expect verdict(tab) == "6 notes to draw" and pins(tab).size == 2
   expect guests(tab) == ["You", "Frog +3"]
@@ -428,11 +428,11 @@ test "the notice about a pin doesn't follow to another table that looks just the
   for _ in 0..2 {
     tab.visit("/#{codes.tea_for_two}")
     move_guest(tab, "Frog", 4)
-    expect tab.is_visible(pin_notice)
+    expect tab.is_visible(beat_six_came_out)
   }
 
   for card in ["A Friend's Round, solved", "A Friend's Round 2, solved"] {
     tab.click(card)
-    expect not tab.is_visible(pin_notice)
+    expect not tab.is_visible(beat_six_came_out)
   }
 }
