@@ -9,10 +9,12 @@ import ./state/game
 import ./views/board { Board }
 import ./views/controls { Controls, EditBar }
 import ./views/cursor { NoteBar, RhythmBar }
+import ./views/guest_list { GuestList }
 import ./views/help { HelpButton }
 import ./views/intervals { IntervalTable }
 import ./views/keepsake { ShareButton }
-import ./views/singers { GuestList, PinNotice, SeatPickers }
+import ./views/pin_notice { PinNotice }
+import ./views/seat_pickers { SeatPickers }
 import ./views/table_picker { NextTable, TablePicker }
 import ./views/tangles { KnotList }
 import ./views/wording

@@ -8,3 +8,4 @@
 .whiskers { stroke: #fdf3dd; stroke-width: 1.5; stroke-linecap: round; }
 .cat .eyes { color: #ffd977; }
 .frog .eyes { translate: 0 -14px; }
+.portrait { width: 1.6rem; height: 1.6rem; }

@@ -11,6 +11,11 @@ pub view Face(guest: Guest, mood: Mood = :waiting) {
   </g>
 }
 
+// A face as a small picture of its own, to go in a button.
+pub view Portrait(guest: Guest) {
+  <svg class="portrait" viewBox="-48 -52 96 96" aria-hidden="true"><Face guest={guest}/></svg>
+}
+
 view Head(guest: Guest) {
   match guest {
     :cat => {
