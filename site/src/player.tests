@@ -117,6 +117,15 @@ pub fn melody(tab: BrowserTab) -> Text {
 
 pub fn verdict(tab: BrowserTab) -> Text { tab.texts(css(".verdict")).join("") }
 
+pub fn guests(tab: BrowserTab) -> List<Text> { tab.texts(css(".guest-list button")) }
+
+// The beats that have pins.
+pub fn pins(tab: BrowserTab) -> List<Int> {
+  List
+    .filled_by(tab.count(css(".spoke")), place => place + 1)
+    .filter(beat => tab.count(css(".required[data-beat='{beat}']")) == 1)
+}
+
 pub fn knots(tab: BrowserTab) -> List<Text> { tab.texts(css(".knot-list li")) }
 
 // The rings, the beats, the guests and the intervals, as the page shows them.
@@ -151,10 +160,10 @@ pub fn move_guest(tab: BrowserTab, guest: Str, beat: Int) {
 }
 
 // The form starts as a copy of the present table, and `toggled` has the seats to press in it.
-pub fn lay_table(tab: BrowserTab, beats: Int? = none, pins: Int? = none, toggled: [Str] = []) {
+pub fn lay_table(tab: BrowserTab, beats: Int? = none, pin_count: Int? = none, toggled: [Str] = []) {
   tab.click("Lay your own")
   if beats is some(count) { tab.type("Beats", "{count}") }
-  if pins is some(count) { tab.type("Required notes", "{count}") }
+  if pin_count is some(count) { tab.type("Required notes", "{count}") }
   for label in toggled { tab.click(label) }
   tab.click("Lay the table")
 }

@@ -62,7 +62,7 @@ fn has(tab: BrowserTab, beat: Int, part: Str) -> Bool {
 test "Frère Jacques can be written, is printed in four bars, and lasts through a reload and a link" {
   set_time_limit(120s)
   tab = open_tab("/")
-  lay_table(tab, beats: 16, pins: 0, toggled: ["Beat 5", "Beat 9"])
+  lay_table(tab, beats: 16, pin_count: 0, toggled: ["Beat 5", "Beat 9"])
   tune = "do re mi do do re mi do mi fa sol hold mi fa sol hold"
   type_melody(tab, tune)
   tab.reload()

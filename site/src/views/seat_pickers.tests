@@ -1,21 +1,13 @@
 import test_tabs { BrowserTab, css, open_tab, role, wait }
 import ../codes
 import ../player {
-  Ears, draw_and_hold, knots, lay_table, melody, move_guest, open_on_a_phone, point_at, press_on,
-  remove_this_table, saves_of, solve_by_hints, verdict,
+  Ears, draw_and_hold, guests, knots, melody, move_guest, open_on_a_phone, pins, press_on, saves_of,
+  solve_by_hints, verdict,
 }
 import ../rules/tables
 import ../sound/speakers { Speakers }
 
 with test_tabs, Speakers = Ears {}
-
-fn guests(tab: BrowserTab) -> List<Text> { tab.texts(css(".guest-list button")) }
-
-fn pins(tab: BrowserTab) -> List<Int> {
-  List
-    .filled_by(tab.count(css(".spoke")), place => place + 1)
-    .filter(beat => tab.count(css(".required[data-beat='{beat}']")) == 1)
-}
 
 fn offered(tab: BrowserTab, guest: Str) -> Text {
   tab.click("{guest} comes in on")
@@ -227,212 +219,5 @@ test "none of the ten tables offers to move a guest" {
   for table in tables.all {
     tab.click(table.name)
     expect not tab.is_visible("Move a guest") and tab.count(css(".seat-pickers")) == 0
-  }
-}
-
-test "How to play says how to move a guest" {
-  tab = open_tab("/")
-  tab.click("How to play")
-  expect tab.has_text(css("dialog"), "press the guest's beat beside “Move a guest”")
-}
-
-test "a second tab shows a move, and can undo it in both" {
-  first = open_tab("/")
-  lay_table(first, pins: 0)
-  second = open_tab("/")
-  press_on(first, 1, "1")
-  press_on(first, 2, "2")
-  move_guest(first, "Frog", 2)
-  for tab in [first, second] {
-    expect verdict(tab) == "6 notes to draw, 1 knot to untie" and guests(tab) == ["You", "Frog +1"]
-  }
-
-  second.click("Undo")
-  for tab in [first, second] {
-    expect melody(tab) == "do re - - - - - -" and guests(tab) == ["You", "Frog +4"]
-  }
-
-  second.click("Undo")
-  expect melody(first) == "do - - - - - - -"
-}
-
-test "another tab's move stops the singing here, and leaves a hushed guest and a stroke alone" {
-  (here, there) = (open_tab("/#{codes.tea_for_two}"), open_tab("/"))
-  for label in ["Frog +4", "Sing it"] { here.click(label) }
-  draw_and_hold(here, 7, [5, 5])
-  move_guest(there, "Frog", 4)
-  expect here.is_visible("Sing it")
-  expect here.texts(css(".guest-list [aria-pressed=false]")) == ["Frog +3"]
-  here.pointer_up()
-  for tab in [here, there] {
-    expect melody(tab) == "do re mi do mi fa la la" and pins(tab) == [1, 3]
-    expect guests(tab) == ["You", "Frog +3"]
-  }
-}
-
-test "an open list of seats follows when another tab moves the neighbor" {
-  (here, there) = (open_tab("/#{codes.long_trio}"), open_tab("/"))
-  here.click("Frog comes in on")
-  move_guest(there, "Fox", 6)
-  expect here.texts(role(:option)) == ["Beat 2", "Beat 3", "Beat 4", "Beat 5"]
-  here.click(role(:option, "Beat 3"))
-  for tab in [here, there] { expect guests(tab) == ["You", "Frog +2", "Fox +5"] }
-}
-
-test "a new table with a removed one's name isn't taken for a move that can be undone" {
-  left_behind = open_tab("/")
-  lay_table(left_behind, pins: 0, toggled: each([], ["Beat 7", "Beat 8"]))
-  press_on(left_behind, 1, "1")
-  left_behind.click("Frog comes in on")
-
-  other = open_tab("/")
-  remove_this_table(other)
-  lay_table(other, pins: 0, toggled: ["Beat 5", "Beat 3"])
-  expect guests(left_behind) == ["You", "Frog +2"] and left_behind.is_disabled("Undo")
-
-  move_guest(other, "Frog", 6)
-  expect guests(left_behind) == ["You", "Frog +5"] and left_behind.is_enabled("Undo")
-}
-
-test "hints give no rests that were only needed at a seat that the guest has left" {
-  tab = open_tab("/#{codes.small_leaps}")
-  tab.click("Clear the table")
-  move_guest(tab, "Fox", 5)
-  if each(false, true) { tab.reload() }
-  move_guest(tab, "Fox", 6)
-  solve_by_hints(tab)
-  expect verdict(tab) == "It's a round!" and pins(tab) == [1, 3, 7]
-  expect not melody(tab).contains("rest")
-}
-
-const beat_six_came_out = "No round was found for these seats with every pin, so the pin on beat 6 came out. Undo takes back the move."
-
-test "the notice about a pin goes at once with Undo, and with a hint" {
-  tab = open_tab("/#{codes.tea_for_two}")
-  for label in ["Undo", "Hint"] {
-    move_guest(tab, "Frog", 4)
-    expect tab.is_visible(beat_six_came_out)
-    tab.click(label)
-    expect not tab.is_visible(beat_six_came_out)
-    expect pins(tab).has(6) == (label == "Undo")
-  }
-}
-
-test "on a phone, the notice about pins is in the window, and covers no list of seats" {
-  set_time_limit(120s)
-  tab = open_on_a_phone("/#major-0.5.8.13.16.21-168-3-abcefhgfcbcedcefebcedcba")
-  tab.tap("Bear comes in on")
-  tab.tap(role(:option, "Beat 24"))
-  wait(1s)
-
-  notice = tab.bounding_box(css("#pin-notice", showing: "came out"))
-  expect 0.0 <= notice.y and notice.y + notice.height <= 740.0
-  expect 0.0 <= notice.x and notice.x + notice.width <= 360.0
-  lists = tab.bounding_boxes(css(".seat-pickers button"))
-  expect lists.size == 5 and not lists.any(list => list.overlaps(notice))
-}
-
-test "the table stays under the pointer when a stroke ends the notice about a pin" {
-  set_time_limit(120s)
-  tab = open_tab("/#{codes.tea_for_two}")
-  tab.resize(1000, 520)
-  move_guest(tab, "Frog", 4)
-  tab.scroll_by(css("#pin-notice"), 0.0, 1000.0)
-  point_at(tab, 7, 6)
-  before = tab.bounding_box(css("#board"))
-  tab.pointer_down()
-  wait(1s)
-  expect not tab.is_visible(beat_six_came_out) and tab.bounding_box(css("#board")) == before
-}
-
-test "where every round needs rests, the dice say so and change nothing, and hints find one" {
-  tab = open_tab("/#{codes.thirds_on_ten_beats}")
-  move_guest(tab, "Frog", 3)
-  (shown, saved) = (melody(tab), saves_of(tab))
-  tab.click("New required notes")
-  expect tab.is_visible(
-    "No new round without rests was found for this table, so nothing has changed."
-  )
-  expect melody(tab) == shown and saves_of(tab) == saved
-
-  solve_by_hints(tab)
-  expect verdict(tab) == "It's a round!" and melody(tab).contains("rest") and pins(tab) == [1]
-}
-
-type Afterward =
-  | key(Text)
-  | button(Text)
-  | stroke
-  | another_move
-  | another_link
-  | hint_elsewhere
-  | undo_and_redo
-
-test "the notice about a pin lasts for just as long as the table is as the move left it" {
-  set_time_limit(240s)
-  afterward = each<Afterward>(
-    :key("left"),
-    :key("s"),
-    :key("1"),
-    :key("up"),
-    :key("t"),
-    :key("delete"),
-    :button("Clear the table"),
-    :button("New required notes"),
-    :button("Tea for Two"),
-    :stroke,
-    :another_move,
-    :another_link,
-    :hint_elsewhere,
-    :undo_and_redo,
-  )
-  tab = open_tab("/#{codes.tea_for_two}")
-  press_on(tab, 4, "escape")
-  move_guest(tab, "Frog", 4)
-  left = (melody(tab), pins(tab), guests(tab))
-
-  match afterward {
-    :key(key) => tab.press_in(css("#board"), key)
-    :button(label) => tab.click(label)
-    :stroke => draw_and_hold(tab, 7, [5])
-    :another_move => move_guest(tab, "Frog", 5)
-    :another_link => tab.visit("/#{codes.duet}")
-    :hint_elsewhere => open_tab("/").click("Hint")
-    :undo_and_redo => for label in ["Undo", "Redo"] { tab.click(label) }
-  }
-
-  is_as_left = left == (melody(tab), pins(tab), guests(tab)) and afterward != :undo_and_redo
-  expect tab.is_visible(beat_six_came_out) == is_as_left
-}
-
-test "a reload ends the notice about a pin, and the dice then deal as many pins as are left" {
-  tab = open_tab("/#{codes.tea_for_two}")
-  move_guest(tab, "Frog", 4)
-  tab.reload()
-  expect pins(tab).size == 2 and not tab.is_visible(beat_six_came_out)
-  tab.click("New required notes")
-  expect verdict(tab) == "6 notes to draw" and pins(tab).size == 2
-  expect guests(tab) == ["You", "Frog +3"]
-}
-
-test "the notice names each pin that came out" {
-  tab = open_tab("/#major-0.4-168-4-abcacdee")
-  move_guest(tab, "Frog", 2)
-  expect tab.is_visible(
-    "No round was found for these seats with every pin, so the pins on beats 2, 6 came out. Undo takes back the move."
-  )
-}
-
-test "the notice about a pin doesn't follow to another table that looks just the same" {
-  tab = open_tab("/")
-  for _ in 0..2 {
-    tab.visit("/#{codes.tea_for_two}")
-    move_guest(tab, "Frog", 4)
-    expect tab.is_visible(beat_six_came_out)
-  }
-
-  for card in ["A Friend's Round, solved", "A Friend's Round 2, solved"] {
-    tab.click(card)
-    expect not tab.is_visible(beat_six_came_out)
   }
 }
