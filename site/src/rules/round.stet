@@ -223,7 +223,7 @@ pub proof fn a_copy_passes_too(round: Round, same: Round) {
 }
 
 // Wherever the guests sit, only a ban on unisons can fail a melody that stays on one pitch.
-proof fn one_pitch_passes(round: Round, pitch: Pitch) {
+pub proof fn one_pitch_passes(round: Round, pitch: Pitch) {
   require every sign in round.melody.signs { sign == :note(pitch) }
   claim round.is_harmonious() or round.setting.harmony.clashes.has(:unison)
 }
