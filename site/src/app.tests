@@ -1,4 +1,5 @@
 import test_tabs { css, open_tab, wait }
+import ./codes
 import ./player { melody, solve_by_hints, verdict }
 
 with test_tabs
@@ -16,6 +17,17 @@ test "each hint draws one note, until there's nothing to hint at" {
   expect melody(tab) == "do re mi - - fa - -" and tab.is_visible("Beat 2: re")
   for _ in 0..4 { tab.click("Hint") }
   expect verdict(tab) == "It's a round!" and tab.is_disabled("Hint")
+}
+
+test "README.md's first round is sung after five hints, and its link opens" {
+  tab = open_tab("/")
+  for _ in 0..5 { tab.click("Hint") }
+  expect melody(tab) == "do re mi do mi fa sol sol" and verdict(tab) == "It's a round!"
+  expect tab.count(css(".flame")) == 1 and tab.is_visible("Stop") and tab.is_visible("Frog +4")
+
+  tab.visit("/#32-{codes.frere_jacques}")
+  expect tab.texts(css("h2")) == ["A Friend's Round"] and tab.is_visible("Sing it")
+  expect melody(tab) == "do re mi do do re mi do mi fa sol hold mi fa sol hold"
 }
 
 test "an evening goes through all ten tables, with more singers as it goes" {
