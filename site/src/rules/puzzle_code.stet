@@ -47,6 +47,16 @@ pub fn read(code: Str) -> Puzzle? {
   Puzzle.from_round(Round { setting, melody: try Melody.from_signs(signs) }, required_places)
 }
 
+// The places where a code has rests. It's quick, since it doesn't check the code as `read` does.
+pub fn rests_in(code: Str) -> List<Int> {
+  var places = List<Int>()
+  for place, symbol in (code.cut_last('-').1 else "").bytes {
+    if read_sign(symbol) == :rest { places.push(place) }
+  }
+
+  places
+}
+
 fn read_sign(symbol: u8) -> Sign? {
   if symbol == 't' { return :hold }
   if symbol == 'r' { return :rest }

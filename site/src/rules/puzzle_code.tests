@@ -54,6 +54,11 @@ test "a code keeps the rhythm, even where it starts on a hold" {
   expect write(puzzle) == "major-0.4-168-4-trct2d40" and read(write(puzzle)) == puzzle
 }
 
+test "a code's rests are found without reading all of it" {
+  expect rests_in(codes.frere_jacques_with_rests) == [11, 15]
+  expect rests_in(codes.tea_with_a_rest) == [0] and rests_in(codes.trio).is_empty()
+}
+
 // Nothing clashes at this table, and do is never too far from do.
 fn is_read(melody: Str) -> Bool { read("major-0.2--7-{melody}") is not none }
 

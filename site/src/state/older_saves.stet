@@ -45,7 +45,5 @@ fn upgrade(key: Str, older: Sitting) -> SavedTable {
 // guest's move may have made them up.
 fn doubtful_rests(saved: SavedTable) -> List<Int> {
   if saved.origin() is none { return [] }
-  answer = puzzle_code.read(saved.puzzle)?.answer else return []
-  answer.setting.places()
-    .filter(place => { answer.sign(place) == :rest and not saved.rests.has(place) })
+  puzzle_code.rests_in(saved.puzzle).filter(place => not saved.rests.has(place))
 }

@@ -20,8 +20,11 @@ live evening =
 // The key of the table that was saved last, in any tab.
 pub live last_key = @evening.value.last_table
 
+// This is a step of its own so that a change of last table doesn't upgrade them all again.
+live older_sittings = @evening.value.sittings
+
 // These go by the keys of the tables' ids. `unsaved` has what the browser had no room for.
-live upgraded = older_saves.upgrade_all(@evening.value.sittings)
+live upgraded = older_saves.upgrade_all(@older_sittings)
 var stored = read_stored()
 var unsaved = Map<Text, SavedTable>()
 
